@@ -1,0 +1,53 @@
+// log-receiver --listen HOST:PORT [--data DIR]
+//
+// Keeps exact copies of growing log files. SENDERS and READERS hold the clients' tokens, as
+// comma-separated name:token pairs. README.md describes the protocol.
+import cli
+import net
+import system
+import tasks
+import server/config
+import server/listener
+import server/saved_state
+import ./state { database }
+import ./talk { Clients }
+import ./values { Name }
+
+data Options is cli.Cli {
+  listen: net.Address,  // where senders and readers connect
+  data: cli.File?,      // the folder that holds the copies (data by default)
+}
+
+fn read_clients() -> Clients {
+  senders = config.tokens_from_env("SENDERS")
+  readers = config.tokens_from_env("READERS")
+  if (senders.names() + readers.names()).any(name => Name.of(name) is none) {
+    fail config.exit_error(2, "a token's name has to be 1 to 255 visible ASCII characters")
+  }
+
+  Clients { senders, readers }
+}
+
+fn run_listener(address: net.Address, clients: Clients) {
+  has_listened = listener.serve(
+    address.host,
+    address.port,
+    talk.options,
+    port => Console.line("listening on {address.line_with_port(port)}"),
+    connection => talk.handle_connection(edit connection, clients),
+    talk.send_goodbye,
+  )
+  if not has_listened { tasks.quit(1) }
+}
+
+// The exit code is 2 for a bad setting, 3 if the data is in use, 4 if it's damaged, and 1 for any
+// other failure.
+fn main() {
+  system.private_file_modes()  // so that this machine's other users can't read the logs
+  options = cli.read<Options>("log-receiver")
+  clients = read_clients()
+  data: Path = options.data?.path() else "data"
+  with saved_state.Store = database.open_in(data) {
+    database.upkeep().run(() => run_listener(options.listen, clients))
+  }
+}

@@ -1,0 +1,74 @@
+// Handles one connection: it signs the client in, and then serves it as a sender or as a reader.
+import net
+import server/auth_throttle
+import server/config
+import server/listener { Connection }
+import ./protocol { max_line_size }
+import ./reading
+import ./rejection { Rejection }
+import ./sending
+import ./values { Name }
+
+pub const options: listener.Options = listener.Options {
+  idle_timeout: 5m,
+  read_timeout: 30s,
+  shutdown_timeout: 4s,
+  files_per_connection: 0,
+}
+
+pub data Clients { senders: config.Tokens, readers: config.Tokens }
+
+pub fn handle_connection(edit connection: Connection, clients: Clients) {
+  serve(edit connection, clients) catch Rejection(reason) { connection.send("ERR {reason.name}\n") }
+}
+
+fn serve(edit connection: Connection, clients: Clients) {
+  greeting = protocol.parse_greeting(next_request(edit connection))
+  match greeting.role {
+    :sender => {
+      var session = sending.Session(sign_in(edit connection, greeting.token, clients.senders))
+      serve_requests(edit connection, (client, line) => session.respond(edit client, line))
+    }
+    :reader => {
+      _ = sign_in(edit connection, greeting.token, clients.readers)
+      serve_requests(edit connection, (client, line) => reading.respond(edit client, line))
+    }
+  }
+}
+
+fn sign_in(edit connection: Connection, token: Str, tokens: config.Tokens) -> Name {
+  match auth_throttle.verify_token_text(connection.socket, token, tokens) {
+    :valid(name) => {
+      connection.send("OK {name}\n")
+      Name.of(name) else panic("main checked the tokens' names")
+    }
+    :invalid => fail Rejection.denied
+    :try_later => fail Rejection.down
+  }
+}
+
+fn serve_requests(
+  edit connection: Connection,
+  respond: fn(edit Connection, [u8]) fails Rejection | listener.EndReason,
+) {
+  loop {
+    line = next_request(edit connection)
+    respond(edit connection, line) catch Rejection(reason) {
+      if reason.closes_connection { fail reason }
+      connection.send("ERR {reason.name}\n")
+    }
+  }
+}
+
+fn next_request(edit connection: Connection) -> List<u8> {
+  connection.mark_idle()  // A shutdown doesn't wait for a connection that is between requests.
+  connection.read_line(max_line_size)
+}
+
+pub fn send_goodbye(socket: net.Conn, reason: listener.EndReason) {
+  match reason {
+    :full => _ = Net.write(socket, "ERR down\n")
+    :too_long => _ = Net.write(socket, "ERR bad\n")
+    :draining | :idle | :stopped(_) | :closed | :aborted => {}
+  }
+}

@@ -1,0 +1,12 @@
+// The small values that the protocol and the store share. Each one's range is part of its type, so
+// it's checked once, where it comes in.
+
+// The name of a sender, a log or a file.
+pub type Name = Text where is_name(it)
+
+fn is_name(text: Str) -> Bool {
+  1 <= text.size <= 255 and text.bytes.all(c => c is '!'..='~')
+}
+
+// A position in a file, or a number of its bytes.
+pub type Offset = Int where 0 <= it <= 1 << 50
