@@ -1,4 +1,6 @@
 // These tests run the real main on a simulated network, disk and clock.
+import codec
+import sha256
 import server/scenarios { checkpoint, power_loss, send_sigterm, start, write_bytes }
 
 with scenarios
@@ -35,6 +37,34 @@ fn expect_hang_up(connection: Str, text: Str, expected: Str) {
   expect reply.is_closed()
 }
 
+// A file on a sender's machine.
+data LocalFile { name: Text, text: Text, is_closed: Bool }
+
+fn open(name: Str, text: Str) -> LocalFile { LocalFile { name, text, is_closed: false } }
+fn closed(name: Str, text: Str) -> LocalFile { LocalFile { name, text, is_closed: true } }
+
+fn checksum(text: Str) -> Text { codec.hex(sha256.sha256(text)) }
+
+// The samples are a file's first and last two bytes, so it's easy to make files that look alike.
+fn file_line(file: LocalFile) -> Text {
+  var line = "{file.name} {file.text.size} {if file.is_closed { "closed" } else { "open" }}"
+  size = min(2, file.text.size)
+  if size > 0 {
+    for start in [0, file.text.size - size] {
+      line.add(" {start}+{size}={checksum(file.text[start..start + size])}")
+    }
+  }
+
+  line + "\n"
+}
+
+// Describes the log "app", and returns the server's first reply.
+fn describe(connection: Str, files: [LocalFile]) -> Text {
+  send(connection, "FILES app {files.size}\n" + files.map(file => file_line(file)).join(""))
+}
+
+fn lines(texts: [Str]) -> Text { texts.join("\n") + "\n" }
+
 // ## Connections
 
 test "each sender has its own logs, which outlast a power failure" {
@@ -69,5 +99,34 @@ test "a shutdown doesn't wait for an idle client" {
     send_sigterm()
     expect since.exit_codes() == [0]
     expect checkpoint().at - since.at < 1000
+  })
+}
+
+// ## Generations and gaps
+
+test "files become generations in order, and what vanished unsent is a gap" {
+  with_server(() => {
+    connect_sender("web")
+    expect read("LIST web app") == "ERR missing\n"
+    expect describe("web", [closed("app.2", ""), closed("app.1", "one"), open("app", "three")])
+      == lines(["RESUME 3", "1 0 new", "2 0 new", "3 0 new"])
+    expect read("LIST web app") == lines([
+      "GENERATION 1 complete 0 0 app.2",
+      "GENERATION 2 arriving 0 3 app.1",
+      "GENERATION 3 growing 0 5 app",
+      "END",
+    ])
+
+    expect describe("web", [open("app", "x")]) == lines(["RESUME 1", "4 0 new"])
+    expect read("LIST web app") == lines([
+      "GENERATION 1 complete 0 0 app.2",
+      "GENERATION 2 cut 0 3 app.1",
+      "GAP 0 3",
+      "GENERATION 3 cut 0 5 app",
+      "GAP 0 5",
+      "GAP 5 ?",
+      "GENERATION 4 growing 0 1 app",
+      "END",
+    ])
   })
 }

@@ -1,15 +1,20 @@
 // Parses the lines that clients send. README.md describes the protocol.
+import arrays
+import codec
+import ./evidence { Checksum, File, Sample, Stretch }
 import ./rejection { Rejection }
-import ./values { Name }
+import ./values { Name, Offset }
 
 pub const max_line_size = 2_048
-const max_files = 0
+const max_files = 100
+const max_samples = 8
+const max_sample_size = 4_096
 
 pub type Role = sender | reader
 pub data Greeting { role: Role, token: Text }
 
 pub type SenderRequest = | files(log: Name, count: Size)
-pub type ReaderRequest = | logs
+pub type ReaderRequest = logs | list(sender: Name, log: Name)
 
 pub fn parse_greeting(line: [u8]) -> Greeting {
   match words(line) {
@@ -26,9 +31,36 @@ pub fn parse_sender_request(line: [u8]) -> SenderRequest {
   }
 }
 
+// Parses one of the lines that follow FILES.
+pub fn parse_file(line: [u8]) -> File {
+  fields = words(line)
+  [name, length_word, state_word, ..] = fields else fail Rejection.bad
+  length = parse_offset(length_word)
+  samples = fields[3..].map(word => parse_sample(word, length))
+  if samples.size > max_samples or (length > 0 and samples.is_empty()) { fail Rejection.bad }
+  is_closed = match state_word {
+    "open" => false
+    "closed" => true
+    else => fail Rejection.bad
+  }
+
+  File { name: parse_name(name), length, is_closed, samples }
+}
+
+// A sample is written START+SIZE=CHECKSUM.
+fn parse_sample(word: Str, file_length: Offset) -> Sample {
+  (start_word, some(rest)) = word.cut('+') else fail Rejection.bad
+  (size_word, some(checksum)) = rest.cut('=') else fail Rejection.bad
+  start = parse_offset(start_word)
+  end = start + parse_count(size_word, max_sample_size)
+  if not start < end <= file_length { fail Rejection.bad }
+  Sample { stretch: Stretch { start, end }, checksum: parse_checksum(checksum) }
+}
+
 pub fn parse_reader_request(line: [u8]) -> ReaderRequest {
   match words(line) {
     ["LOGS"] => :logs
+    ["LIST", sender, log] => :list(parse_name(sender), parse_name(log))
     else => fail Rejection.bad
   }
 }
@@ -36,6 +68,15 @@ pub fn parse_reader_request(line: [u8]) -> ReaderRequest {
 fn words(line: [u8]) -> List<Str> { (line.utf8() else fail Rejection.bad).split(' ').list() }
 
 fn parse_name(word: Str) -> Name { Name.of(word) else fail Rejection.bad }
+
+fn parse_checksum(word: Str) -> Checksum {
+  bytes = codec.from_hex(word) else fail Rejection.bad
+  arrays.from_list<32, u8>(bytes) else fail Rejection.bad
+}
+
+fn parse_offset(word: Str) -> Offset {
+  Offset.of(word.parse_digits(10) else fail Rejection.bad) else fail Rejection.bad
+}
 
 fn parse_count(word: Str, limit: Size) -> Size {
   count = word.parse_digits(10) else fail Rejection.bad

@@ -5,4 +5,6 @@ pub table Rejection | closes_connection: Bool {
   denied            | true  // The client didn't begin with a valid token for its role.
   down              | true  // The server can't do this now. A change may or may not have been saved.
   full              | false  // There's no room, and nothing was saved.
+  missing           | false  // There's no such log or generation.
+  stale             | false  // This connection hasn't described the log, or another has done so since.
 }

@@ -1,6 +1,7 @@
 // Serves a sender's requests. A reply is sent only once what it confirms is on disk.
 import server/listener { Connection }
-import ./protocol
+import ./evidence { File }
+import ./protocol { max_line_size }
 import ./state { Visit, change }
 import ./values { Name }
 
@@ -13,10 +14,21 @@ pub fn Session.new(sender: Name) -> Session { Session { sender } }
 
 pub fn Session.respond(edit self, edit connection: Connection, line: [u8]) {
   match protocol.parse_sender_request(line) {
-    :files(log, _) => {
-      sender = @sender
-      @visits[log] = change(state => state.begin_visit(sender, log))
-      connection.send("RESUME 0\n")
+    :files(log, count) => {
+      var files = List<File>()
+      for _ in 0..count {
+        files.push(protocol.parse_file(connection.read_line(max_line_size)))
+      }
+
+      @describe(edit connection, log, files)
     }
   }
+}
+
+fn Session.describe(edit self, edit connection: Connection, log: Name, files: [File]) {
+  sender = @sender
+  visit = change(state => state.begin_visit(sender, log))
+  numbers = change(state => state.record_files(visit, files))
+  @visits[log] = visit
+  connection.send("RESUME {files.size}\n" + numbers.map(number => "{number} 0 new\n").join(""))
 }

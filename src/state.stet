@@ -3,8 +3,10 @@ import error
 import server/rules
 import server/saved_state
 import server/store
+import ./evidence { File }
+import ./generations { Generation }
 import ./rejection { Rejection }
-import ./values { Name }
+import ./values { Name, Number }
 
 const max_logs_per_sender = 10_000
 
@@ -12,13 +14,16 @@ const max_logs_per_sender = 10_000
 pub data StoredLog {
   id: Int,
   visits: Int = 0,  // how many times its sender has begun to describe it
+  generation_count: Size = 0,
+  present: List<Number> = [],  // the generations in its latest description, oldest first
 }
 
 // A connection's right to change a log, which lasts until the sender describes that log again.
 pub data Visit { sender: Name, log: Name, number: Int }
 
 pub type State {
-  logs: store.Table<(Name, Name), StoredLog> = store.Table(),  // by sender and name
+  logs: store.Table<(Name, Name), StoredLog> = store.Table(),           // by sender and name
+  generations: store.Table<(Int, Number), Generation> = store.Table(),  // by log id and number
 }
 
 pub State is store.Tables
@@ -30,6 +35,10 @@ pub State is saved_state.Stored {
     logs_are_kept =
       after.logs.all_changes(before.logs, (_, was, now) => { was is none or now?.id == was?.id })
     tx.guard_rule("a log is never removed or replaced", logs_are_kept)
+
+    gone_is_final =
+      after.generations.all_old_rows(before.generations, was => { was.source is not :gone })
+    tx.guard_rule("a generation that's gone never changes", gone_is_final)
   }
 }
 
@@ -43,6 +52,8 @@ pub fn change<T: Copy + Owned>(apply: pure fn(edit State) -> T fails Rejection u
   }
 }
 
+// ## Senders
+
 // Creates the log if it's new, and ends any earlier visit to it.
 pub fn State.begin_visit(edit self, sender: Name, name: Name) -> Visit {
   var log = @logs.get((sender, name)) else {
@@ -53,6 +64,46 @@ pub fn State.begin_visit(edit self, sender: Name, name: Name) -> Visit {
   log.visits += 1
   @logs.put((sender, name), log)
   Visit { sender, log: name, number: log.visits }
+}
+
+fn State.visited_log(self, visit: Visit) -> StoredLog {
+  log = @logs.get((visit.sender, visit.log)) else panic("a visit's log exists")
+  if log.visits != visit.number { fail Rejection.stale }
+  log
+}
+
+// Records the files that a log has now, and returns the number of each one's generation.
+pub fn State.record_files(edit self, visit: Visit, files: [File]) -> List<Number> {
+  var log = @visited_log(visit), numbers = List<Number>()
+  for file in files {
+    number = Number.of(log.generation_count + 1) else fail Rejection.full
+    log.generation_count = number
+    @generations.insert((log.id, number), Generation(file))
+    numbers.push(number)
+  }
+
+  for number in log.present {
+    _ = @generations.update((log.id, number), generation => generation.mark_gone())
+  }
+
+  log.present = numbers
+  @logs.put((visit.sender, visit.log), log)
+  numbers
+}
+
+// ## Readers
+
+pub fn State.log(self, sender: Name, name: Name) -> StoredLog {
+  @logs.get((sender, name)) else fail Rejection.missing
+}
+
+// Returns the numbers of a log's generations, oldest first.
+pub fn State.generation_order(self, log: StoredLog) -> List<Number> {
+  @generations.all().under(log.id).keys().map(((_, number)) => number)
+}
+
+pub fn State.generation(self, log_id: Int, number: Number) -> Generation {
+  @generations.get((log_id, number)) else panic("a generation is never removed")
 }
 
 // Returns up to `limit` logs, each as its sender and name, in the order of those.

@@ -1,0 +1,14 @@
+// What a sender says about its files.
+import ./values { Name, Offset }
+
+// The SHA-256 of some bytes.
+pub type Checksum = [u8; 32]
+
+pub data Stretch { start: Offset, end: Offset } where start < end
+
+pub fn Stretch.size(self) -> Offset { @end - @start }
+
+pub data Sample { stretch: Stretch, checksum: Checksum }
+
+// One file as its sender sees it now. It's closed if nothing will write to it again.
+pub data File { name: Name, length: Offset, is_closed: Bool, samples: List<Sample> }

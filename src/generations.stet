@@ -1,0 +1,58 @@
+// One generation of a log: the life of one file, from its first byte until it's emptied or deleted.
+// The server's copy of it is always the file's first `stored` bytes.
+import server/store
+import ./evidence { File }
+import ./values { Name, Offset }
+
+// What the sender has of a generation.
+pub type Source =
+  | open    // It has the file, which may grow.
+  | closed  // It has the file, which won't grow.
+  | gone    // It no longer has the file.
+
+pub type Generation {
+  pub readonly name: Name,  // the file's latest name
+  pub readonly source: Source,
+  pub readonly stored: Offset = 0,
+  pub readonly length: Offset,       // the most that the file is known to have held
+  pub readonly has_known_end: Bool,  // whether it's known never to have held more
+} where stored <= length
+
+pub Generation is store.Row, Equal
+
+pub fn Generation.new(file: File) -> Generation {
+  Generation {
+    name: file.name,
+    source: if file.is_closed { :closed } else { :open },
+    length: file.length,
+    has_known_end: file.is_closed,
+  }
+}
+
+pub fn Generation.mark_gone(edit self) { @source = :gone }
+
+// ## What a reader is told
+
+pub type Progress = growing | arriving | complete | cut
+
+pub type Gap =
+  | exact(start: Offset, end: Offset)  // These bytes were written, and will never arrive.
+  | unknown(start: Offset)             // Anything that was written from here on is lost.
+
+// Bytes that may still arrive aren't a gap.
+pub fn Generation.gaps(self) -> List<Gap> {
+  var gaps = List<Gap>()
+  if @source is :open | :closed { return gaps }
+  if @stored < @length { gaps.push(:exact(@stored, @length)) }
+  if not @has_known_end { gaps.push(:unknown(@length)) }
+  gaps
+}
+
+pub fn Generation.progress(self) -> Progress {
+  if @has_known_end and @stored == @length { return :complete }
+  match @source {
+    :open => :growing
+    :closed => :arriving
+    :gone => :cut
+  }
+}
