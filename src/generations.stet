@@ -2,6 +2,7 @@
 // The server's copy of it is always the file's first `stored` bytes.
 import server/store
 import ./evidence { File }
+import ./rejection { Rejection }
 import ./values { Name, Offset }
 
 // What the sender has of a generation.
@@ -30,6 +31,18 @@ pub fn Generation.new(file: File) -> Generation {
 }
 
 pub fn Generation.mark_gone(edit self) { @source = :gone }
+
+// Counts the file's bytes from `start` on as stored, and returns those that weren't already.
+pub fn Generation.receive(edit self, start: Offset, bytes: [u8]) -> [u8] fails Rejection {
+  end = Offset.of(start + bytes.size) else fail Rejection.bad
+  if @source is :gone or (@source is :closed and end > @length) { fail Rejection.ended }
+  if start > @stored { fail Rejection.ahead }
+
+  known = min(@stored - start, bytes.size)
+  @length = max(@length, end)
+  @stored = max(@stored, end)
+  bytes[known..]
+}
 
 // ## What a reader is told
 

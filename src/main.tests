@@ -63,6 +63,16 @@ fn describe(connection: Str, files: [LocalFile]) -> Text {
   send(connection, "FILES app {files.size}\n" + files.map(file => file_line(file)).join(""))
 }
 
+// A request to write text[start..] to a generation, where `text` is the file from its beginning.
+fn write_request(number: Int, text: Str, start: Int = 0) -> Text {
+  seam = checksum(text[max(start - 1024, 0)..start])
+  "WRITE app {number} {start} {text.size - start} {seam}\n{text[start..]}"
+}
+
+fn write(connection: Str, number: Int, text: Str, start: Int = 0) -> Text {
+  send(connection, write_request(number, text, start)).trim_end()
+}
+
 fn lines(texts: [Str]) -> Text { texts.join("\n") + "\n" }
 
 // ## Connections
@@ -128,5 +138,63 @@ test "files become generations in order, and what vanished unsent is a gap" {
       "GENERATION 4 growing 0 1 app",
       "END",
     ])
+  })
+}
+
+// ## Writing
+
+// Signs in as "web", and stores a file as generation 1.
+fn store_first(file: LocalFile) {
+  connect_sender("web")
+  expect describe("web", [file]) == "RESUME 1\n1 0 new\n"
+  expect write("web", 1, file.text) == "OK {file.text.size}"
+}
+
+test "a copy grows with its file, and a resent stretch adds only what's new" {
+  with_server(() => {
+    store_first(open("app", "abc"))
+    expect write("web", 1, "abcde", start: 3) == "OK 5"
+    expect write("web", 1, "abcde", start: 3) == "OK 5"
+    expect write("web", 1, "ab", start: 1) == "OK 5"
+    expect write("web", 1, "abcdefg", start: 2) == "OK 7"
+    expect write("web", 1, "abcdefghi", start: 8) == "ERR ahead"
+    expect write("web", 2, "abc") == "ERR missing"
+    expect read("LIST web app") == "GENERATION 1 growing 7 7 app\nEND\n"
+  })
+}
+
+test "a file that's emptied and refilled while it's being sent is refused" {
+  with_server(() => {
+    store_first(open("app", "abc"))
+    expect write("web", 1, "xyzzy", start: each(0, 2, 3)) == "ERR changed"
+    expect write("web", 1, "abcde", start: 3) == "ERR stale"
+    expect read("LIST web app") == "GENERATION 1 growing 3 3 app\nEND\n"
+  })
+}
+
+test "a closed file can't grow, and one that's gone takes no more" {
+  with_server(() => {
+    store_first(closed("app.1", "abc"))
+    expect write("web", 1, "abcd", start: 3) == "ERR ended"
+    expect write("web", 1, "abc") == "OK 3"
+    expect describe("web", []) == "RESUME 0\n"
+    expect write("web", 1, "abc") == "ERR ended"
+  })
+}
+
+test "only the connection that last described a log can write to it" {
+  with_server(() => {
+    store_first(open("app", "abc"))
+    connect_sender("again")
+    connect_sender("db", "db")
+    expect write("again", 1, "abcd") == "ERR stale"
+    expect write("db", 1, "abcd") == "ERR stale"
+
+    expect describe("db", []) == "RESUME 0\n"
+    expect write("db", 1, "abcd") == "ERR missing"
+    expect write("web", 1, "abcd") == "OK 4"
+
+    expect describe("again", []) == "RESUME 0\n"
+    expect write("web", 1, "abcde") == "ERR stale"
   })
 }

@@ -3,9 +3,10 @@ import arrays
 import codec
 import ./evidence { Checksum, File, Sample, Stretch }
 import ./rejection { Rejection }
-import ./values { Name, Offset }
+import ./values { Name, Number, Offset }
 
 pub const max_line_size = 2_048
+const max_write_size = 1 << 20
 const max_files = 100
 const max_samples = 8
 const max_sample_size = 4_096
@@ -13,7 +14,10 @@ const max_sample_size = 4_096
 pub type Role = sender | reader
 pub data Greeting { role: Role, token: Text }
 
-pub type SenderRequest = | files(log: Name, count: Size)
+pub type SenderRequest =
+  | files(log: Name, count: Size)
+  | write(log: Name, number: Number, start: Offset, size: Size, seam: Checksum)
+
 pub type ReaderRequest = logs | list(sender: Name, log: Name)
 
 pub fn parse_greeting(line: [u8]) -> Greeting {
@@ -27,6 +31,13 @@ pub fn parse_greeting(line: [u8]) -> Greeting {
 pub fn parse_sender_request(line: [u8]) -> SenderRequest {
   match words(line) {
     ["FILES", log, count] => :files(parse_name(log), parse_count(count, max_files))
+    ["WRITE", log, number, start, size, seam] => :write(
+      parse_name(log),
+      parse_number(number),
+      parse_offset(start),
+      parse_count(size, max_write_size),
+      parse_checksum(seam),
+    )
     else => fail Rejection.bad
   }
 }
@@ -72,6 +83,10 @@ fn parse_name(word: Str) -> Name { Name.of(word) else fail Rejection.bad }
 fn parse_checksum(word: Str) -> Checksum {
   bytes = codec.from_hex(word) else fail Rejection.bad
   arrays.from_list<32, u8>(bytes) else fail Rejection.bad
+}
+
+fn parse_number(word: Str) -> Number {
+  Number.of(word.parse_digits(10) else fail Rejection.bad) else fail Rejection.bad
 }
 
 fn parse_offset(word: Str) -> Offset {

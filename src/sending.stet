@@ -1,9 +1,10 @@
 // Serves a sender's requests. A reply is sent only once what it confirms is on disk.
 import server/listener { Connection }
-import ./evidence { File }
+import ./evidence { File, Piece }
 import ./protocol { max_line_size }
+import ./rejection { Rejection }
 import ./state { Visit, change }
-import ./values { Name }
+import ./values { Name, Number, Offset }
 
 pub type Session {
   sender: Name,
@@ -22,6 +23,10 @@ pub fn Session.respond(edit self, edit connection: Connection, line: [u8]) {
 
       @describe(edit connection, log, files)
     }
+    :write(log, number, start, size, seam) => {
+      piece = Piece { start, bytes: connection.read_exact(size), seam }
+      connection.send("OK {@write(log, number, piece)}\n")
+    }
   }
 }
 
@@ -31,4 +36,13 @@ fn Session.describe(edit self, edit connection: Connection, log: Name, files: [F
   numbers = change(state => state.record_files(visit, files))
   @visits[log] = visit
   connection.send("RESUME {files.size}\n" + numbers.map(number => "{number} 0 new\n").join(""))
+}
+
+fn Session.write(edit self, log: Name, number: Number, piece: Piece) -> Offset {
+  visit = @visits.get(log) else fail Rejection.stale
+  change(state => state.write(visit, number, piece)) catch :changed {
+    // Any writes that are on their way come from the wrong file too, even if they seem to fit.
+    @visits.swap_remove(log)
+    fail Rejection.changed
+  }
 }

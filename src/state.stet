@@ -1,12 +1,14 @@
 // The stored data, and the rules that every change to it has to follow.
 import error
+import server/marks
 import server/rules
 import server/saved_state
 import server/store
-import ./evidence { File }
+import ./content { Content }
+import ./evidence { File, Piece }
 import ./generations { Generation }
 import ./rejection { Rejection }
-import ./values { Name, Number }
+import ./values { GenerationId, Name, Number, Offset }
 
 const max_logs_per_sender = 10_000
 
@@ -24,6 +26,7 @@ pub data Visit { sender: Name, log: Name, number: Int }
 pub type State {
   logs: store.Table<(Name, Name), StoredLog> = store.Table(),           // by sender and name
   generations: store.Table<(Int, Number), Generation> = store.Table(),  // by log id and number
+  pub readonly content: Content = Content(),
 }
 
 pub State is store.Tables
@@ -39,13 +42,15 @@ pub State is saved_state.Stored {
     gone_is_final =
       after.generations.all_old_rows(before.generations, was => { was.source is not :gone })
     tx.guard_rule("a generation that's gone never changes", gone_is_final)
+    tx.guard_rule("a stored byte never changes", after.content.has_only_grown(before.content))
   }
 }
 
 // Runs `apply` on a draft of the State, and waits until its edits are on disk. If it fails, they're
 // discarded.
-pub fn change<T: Copy + Owned>(apply: pure fn(edit State) -> T fails Rejection uses nothing) -> T
-    fails Rejection {
+pub fn change<T: Copy + Owned>(
+  apply: pure fn(edit State) -> T fails Rejection uses nothing allowing marks.Rows,
+) -> T fails Rejection {
   database.change(rules.no_caller(), (state, _) => apply(edit state)) catch error.Error(e) {
     Log.line("can't save a change: {e}")
     fail if e.status == 507 and e.had_no_effect() { Rejection.full } else { Rejection.down }
@@ -89,6 +94,23 @@ pub fn State.record_files(edit self, visit: Visit, files: [File]) -> List<Number
   log.present = numbers
   @logs.put((visit.sender, visit.log), log)
   numbers
+}
+
+// Adds whatever a piece has beyond the end of a copy, and returns the copy's new size.
+pub fn State.write(edit self, visit: Visit, number: Number, piece: Piece) -> Offset {
+  id = GenerationId { log: @visited_log(visit).id, number }
+  var generation = @generations.get((id.log, number)) else fail Rejection.missing
+  old_end = generation.stored
+  fresh = generation.receive(piece.start, piece.bytes)
+  resent = piece.bytes[..piece.bytes.size - fresh.size]
+  if @content.checksum(id, piece.seam_start(), piece.start) != piece.seam
+      or @content.bytes(id, piece.start, piece.start + resent.size) != resent {
+    fail Rejection.changed
+  }
+
+  @content.append(id, old_end, fresh)
+  @generations.put((id.log, number), generation)
+  generation.stored
 }
 
 // ## Readers

@@ -15,3 +15,5 @@ pub type Offset = Int where 0 <= it <= 1 << 50
 pub type Number = Int where 1 <= it <= max_generations
 
 pub const max_generations = 100_000
+
+pub data GenerationId { log: Int, number: Number }
