@@ -198,3 +198,35 @@ test "only the connection that last described a log can write to it" {
     expect write("web", 1, "abcde") == "ERR stale"
   })
 }
+
+// ## Reading
+
+test "a reader gets each generation's bytes and gaps in order, from any position" {
+  with_server(() => {
+    connect_sender("web")
+    _ = describe("web", [closed("app.1", "one\ntwo\n"), open("app", "three\n")])
+    expect write("web", 2, "three\n") == "OK 6"
+    expect write("web", 1, "one\n") == "OK 4"
+    _ = describe("web", [open("app", "four\n")])
+    expect write("web", 3, "four\n") == "OK 5"
+
+    first = lines(["GENERATION 1 cut 4 8 app.1", "DATA 0 4", "one", "GAP 4 8"])
+    second = "GENERATION 2 cut 6 6 app\n"
+    rest = lines(["GAP 6 ?", "GENERATION 3 growing 5 5 app", "DATA 0 5", "four", "END"])
+    expect read("READ web app") == first + second + "DATA 0 6\nthree\n" + rest
+    expect read("READ web app 2 2") == second + "DATA 2 4\nree\n" + rest
+    expect read("READ web app 2 6") == second + rest
+    expect read("READ web app 2 7") == "ERR ahead\n"
+    expect read("READ web app 4 0") == "ERR missing\n"
+    expect read("READ db app") == "ERR missing\n"
+  })
+}
+
+test "a long copy is read in several frames" {
+  with_server(() => {
+    full_frame = "abcdefg\n".repeat(8_192)
+    store_first(closed("app", full_frame + "tail\n"))
+    expect read("READ web app")
+      == "GENERATION 1 complete 65541 65541 app\nDATA 0 65536\n{full_frame}DATA 65536 5\ntail\nEND\n"
+  })
+}

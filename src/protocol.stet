@@ -18,7 +18,12 @@ pub type SenderRequest =
   | files(log: Name, count: Size)
   | write(log: Name, number: Number, start: Offset, size: Size, seam: Checksum)
 
-pub type ReaderRequest = logs | list(sender: Name, log: Name)
+pub type ReaderRequest =
+  | logs
+  | list(sender: Name, log: Name)
+  | read(sender: Name, log: Name, from: Position?)
+
+pub data Position { number: Number, offset: Offset }
 
 pub fn parse_greeting(line: [u8]) -> Greeting {
   match words(line) {
@@ -72,6 +77,11 @@ pub fn parse_reader_request(line: [u8]) -> ReaderRequest {
   match words(line) {
     ["LOGS"] => :logs
     ["LIST", sender, log] => :list(parse_name(sender), parse_name(log))
+    ["READ", sender, log] => :read(parse_name(sender), parse_name(log), none)
+    ["READ", sender, log, number, offset] => {
+      from = Position { number: parse_number(number), offset: parse_offset(offset) }
+      :read(parse_name(sender), parse_name(log), from)
+    }
     else => fail Rejection.bad
   }
 }

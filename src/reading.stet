@@ -1,22 +1,22 @@
 // Serves a reader's requests. A reader sees only what's on disk.
 import server/listener { Connection }
 import ./generations { Generation }
-import ./protocol
-import ./state { database }
-import ./values { Name, Number }
+import ./protocol { Position }
+import ./rejection { Rejection }
+import ./state { database, query }
+import ./values { GenerationId, Name, Number, Offset }
 
 const logs_per_send = 100
+const max_data_size = 64 << 10
 
 pub fn respond(edit connection: Connection, line: [u8]) {
   match protocol.parse_reader_request(line) {
     :logs => send_logs(edit connection)
-    :list(sender, name) => {
-      log = database.state().log(sender, name)
-      for number in database.state().generation_order(log) {
-        generation = database.state().generation(log.id, number)
-        connection.send(heading(number, generation) + gap_lines(generation))
-      }
+    :list(sender, log) => for id in database.state().generation_order(sender, log) {
+      generation = database.state().generation(id)
+      connection.send(heading(id.number, generation) + gap_lines(generation))
     }
+    :read(sender, log, from) => send_log(edit connection, sender, log, from)
   }
 
   connection.send("END\n")
@@ -30,6 +30,35 @@ fn send_logs(edit connection: Connection) {
     connection.send(logs.map(((sender, log)) => "LOG {sender} {log}\n").join(""))
     last = logs.last()
   }
+}
+
+fn send_log(edit connection: Connection, sender: Name, log: Name, from: Position?) {
+  ids = database.state().generation_order(sender, log)
+  var first = 0, start: Offset = 0
+  if from is some(position) {
+    first = ids.find_where(id => id.number == position.number) else fail Rejection.missing
+    start = position.offset
+  }
+
+  for id in ids[first..] {
+    send_generation(edit connection, id, start)
+    start = 0
+  }
+}
+
+// Sends a generation as it is now. Stored bytes never change, so there's no need to hold a snapshot
+// while a slow reader takes them.
+fn send_generation(edit connection: Connection, id: GenerationId, start: Offset) {
+  generation = database.state().generation(id)
+  if start > generation.stored { fail Rejection.ahead }
+  connection.send(heading(id.number, generation))
+  for offset in start..generation.stored by max_data_size {
+    end = min(offset + max_data_size, generation.stored)
+    bytes = query(state => state.content.bytes(id, offset, end))
+    connection.send(concat(["DATA {offset} {bytes.size}\n", bytes]))
+  }
+
+  connection.send(gap_lines(generation))
 }
 
 fn heading(number: Number, generation: Generation) -> Text {

@@ -7,7 +7,7 @@ pub table Rejection | closes_connection: Bool {
   full              | false  // There's no room, and nothing was saved.
   missing           | false  // There's no such log or generation.
   stale             | false  // This connection hasn't described the log, or another has done so since.
-  ahead             | false  // The write begins past the end of the copy.
+  ahead             | false  // The write or read begins past the end of the copy.
   ended             | false  // The generation is gone, or the write goes past the end of a closed file.
   changed           | false  // The file isn't the one that was described, so describe the log again.
 }

@@ -57,6 +57,15 @@ pub fn change<T: Copy + Owned>(
   }
 }
 
+// Runs `read_from` on the saved State. It may read tables on disk.
+pub fn query<T: Copy + Owned>(read_from: pure fn(State) -> T uses nothing allowing marks.Rows) -> T
+    fails Rejection {
+  store.read_state(database.state(), state => read_from(state)) catch e {
+    Log.line("can't read the store: {e}")
+    fail Rejection.down
+  }
+}
+
 // ## Senders
 
 // Creates the log if it's new, and ends any earlier visit to it.
@@ -115,17 +124,14 @@ pub fn State.write(edit self, visit: Visit, number: Number, piece: Piece) -> Off
 
 // ## Readers
 
-pub fn State.log(self, sender: Name, name: Name) -> StoredLog {
-  @logs.get((sender, name)) else fail Rejection.missing
+// Returns a log's generations, oldest first.
+pub fn State.generation_order(self, sender: Name, name: Name) -> List<GenerationId> {
+  log = @logs.get((sender, name)) else fail Rejection.missing
+  @generations.all().under(log.id).keys().map(((_, number)) => GenerationId { log: log.id, number })
 }
 
-// Returns the numbers of a log's generations, oldest first.
-pub fn State.generation_order(self, log: StoredLog) -> List<Number> {
-  @generations.all().under(log.id).keys().map(((_, number)) => number)
-}
-
-pub fn State.generation(self, log_id: Int, number: Number) -> Generation {
-  @generations.get((log_id, number)) else panic("a generation is never removed")
+pub fn State.generation(self, id: GenerationId) -> Generation {
+  @generations.get((id.log, id.number)) else panic("a generation is never removed")
 }
 
 // Returns up to `limit` logs, each as its sender and name, in the order of those.
