@@ -1,0 +1,79 @@
+// Decides which stored copy each of a sender's files continues. Files and copies are given by their
+// positions in two lists, both oldest first. A file's name is never evidence.
+import ./evidence { Checksum, Sample, Stretch }
+
+// A file and a copy that its description doesn't tell apart. The file can continue the copy only if
+// it has every one of `checks`.
+pub data Lookalike { file: Size, generation: Size, checks: List<Sample> }
+
+// Asks for the checksum of a stretch of a file.
+pub data Question { file: Size, stretch: Stretch }
+pub type Answers = Map<Question, Checksum>
+
+pub type Verdict = ask(List<Question>) | matched(List<Lookalike>)
+
+pub fn decide(lookalikes: [Lookalike], answers: Answers) -> Verdict {
+  questions = open_questions(lookalikes, answers)
+  if not questions.is_empty() { return :ask(questions) }
+  :matched(best_in_order(lookalikes.filter(pair => pair.is_confirmed(answers))))
+}
+
+fn open_questions(lookalikes: [Lookalike], answers: Answers) -> List<Question> {
+  var questions = Set<Question>()
+  for pair in lookalikes {
+    for sample in pair.checks {
+      question = Question { file: pair.file, stretch: sample.stretch }
+      if not answers.has(question) { questions.add(question) }
+    }
+  }
+
+  questions.keys()
+}
+
+fn Lookalike.is_confirmed(self, answers: Answers) -> Bool {
+  @checks.all(sample => {
+    answers.get(Question { file: @file, stretch: sample.stretch }) == some(sample.checksum)
+  })
+}
+
+// How much evidence there is for a confirmed pair. Even an empty copy is better matched than not.
+fn Lookalike.weight(self) -> Int { 1 + @checks.sum(sample => sample.stretch.size()) }
+
+// A file can be confirmed for several copies, or a copy for several files, if they're identical or
+// one is the start of another. This picks the pairs with the most evidence in all that keep both
+// lists in order, much as a diff does. Files move down the list and drop off its old end, so a tie
+// goes to the newer copy and the older file.
+fn best_in_order(pairs: [Lookalike]) -> List<Lookalike> {
+  file_count = (pairs.map(pair => pair.file).max() else return []) + 1
+  copy_count = (pairs.map(pair => pair.generation).max() else return []) + 1
+  var grid = List.filled(file_count, List<Size?>.filled(copy_count, none))
+  for index, pair in pairs { grid[pair.file][pair.generation] = index }
+
+  // best[f][c] is the most weight that the files from f on and the copies from c on can have.
+  var best = List.filled(file_count + 1, List.filled(copy_count + 1, 0))
+  for f in reverse 0..file_count {
+    for c in reverse 0..copy_count {
+      best[f][c] = max(best[f + 1][c], best[f][c + 1])
+      if grid[f][c] is some(index) {
+        best[f][c] = max(best[f][c], pairs[index].weight() + best[f + 1][c + 1])
+      }
+    }
+  }
+
+  var chosen = List<Lookalike>(), file = 0, generation = 0
+  while file < file_count and generation < copy_count {
+    goal = best[file][generation]
+    if best[file][generation + 1] == goal {
+      generation += 1
+    } else if grid[file][generation] is some(index)
+        and pairs[index].weight() + best[file + 1][generation + 1] == goal {
+      chosen.push(pairs[index])
+      file += 1
+      generation += 1
+    } else {
+      file += 1
+    }
+  }
+
+  chosen
+}
