@@ -1,7 +1,7 @@
 // One generation of a log: the life of one file, from its first byte until it's emptied or deleted.
 // The server's copy of it is always the file's first `stored` bytes.
 import server/store
-import ./evidence { File }
+import ./evidence { Checksum, File, Sample, Stretch }
 import ./rejection { Rejection }
 import ./values { Name, Offset }
 
@@ -28,6 +28,33 @@ pub fn Generation.new(file: File) -> Generation {
     length: file.length,
     has_known_end: file.is_closed,
   }
+}
+
+// ## Recognizing its file
+
+// Returns false if a file's length or state shows that it's another generation.
+pub fn Generation.could_be(self, file: File) -> Bool {
+  match @source {
+    :open => file.length >= @length
+    :closed => file.is_closed and file.length == @length
+    :gone => false
+  }
+}
+
+// Returns what a file has to contain to be this one. That's the whole copy, since two files can
+// agree at every sample and differ between them.
+pub fn Generation.checks(self, copy_checksum: Checksum) -> List<Sample> {
+  if @stored == 0 { return [] }
+  [Sample { stretch: Stretch { start: 0, end: @stored }, checksum: copy_checksum }]
+}
+
+// ## Changes
+
+// Takes in a new description of its file, which has passed the checks.
+pub fn Generation.resume(edit self, file: File) {
+  require @could_be(file)
+
+  self = Generation { ..Generation(file), stored: @stored }
 }
 
 pub fn Generation.mark_gone(edit self) { @source = :gone }

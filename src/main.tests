@@ -63,6 +63,24 @@ fn describe(connection: Str, files: [LocalFile]) -> Text {
   send(connection, "FILES app {files.size}\n" + files.map(file => file_line(file)).join(""))
 }
 
+// Answers the questions in an ASK, and returns the server's next reply.
+fn answer(connection: Str, asked: Str, files: [LocalFile]) -> Text {
+  var answers = ""
+  for question in asked.lines()[1..] {
+    numbers = question.replace("+", " ").words().filter_map(word => word.to_int())
+    [file, start, size] = numbers else panic("a question has three numbers")
+    answers.add(checksum(files[file - 1].text[start..start + size]) + "\n")
+  }
+
+  send(connection, answers)
+}
+
+// Describes the files, answers any questions, and returns the server's decision.
+fn resume(connection: Str, files: [LocalFile]) -> Text {
+  reply = describe(connection, files)
+  if reply.starts_with("ASK") { answer(connection, reply, files) } else { reply }
+}
+
 // A request to write text[start..] to a generation, where `text` is the file from its beginning.
 fn write_request(number: Int, text: Str, start: Int = 0) -> Text {
   seam = checksum(text[max(start - 1024, 0)..start])
@@ -228,5 +246,93 @@ test "a long copy is read in several frames" {
     store_first(closed("app", full_frame + "tail\n"))
     expect read("READ web app")
       == "GENERATION 1 complete 65541 65541 app\nDATA 0 65536\n{full_frame}DATA 65536 5\ntail\nEND\n"
+  })
+}
+
+// ## Coming back
+
+test "a file that grew is resumed where its copy ends, after a restart" {
+  with_server(() => {
+    store_first(open("app", "first"))
+    power_loss()
+    start([])
+
+    connect_sender("back")
+    expect describe("back", [open("app", "first, second")]) == lines(["ASK 1", "1 0+5"])
+    expect send("back", checksum("first") + "\n") == lines(["RESUME 1", "1 5 same"])
+    expect write("back", 1, "first, second", start: 5) == "OK 13"
+  })
+}
+
+test "a rotated file is finished under its new name, and later files follow it" {
+  with_server(() => {
+    store_first(open("app", "one"))
+    files = [closed("app.2", "one!"), closed("app.1", "two"), open("app", "three")]
+    expect resume("web", files) == lines(["RESUME 3", "1 3 renamed", "2 0 new", "3 0 new"])
+    expect write("web", 1, "one!", start: 3) == "OK 4"
+    expect resume("web", files) == lines(["RESUME 3", "1 4 same", "2 0 same", "3 0 same"])
+    expect read("LIST web app").starts_with("GENERATION 1 complete 4 4 app.2\nGENERATION 2 ")
+  })
+}
+
+test "an emptied file begins a new generation, however far it has grown again" {
+  with_server(() => {
+    store_first(open("app", "ab-cd"))
+
+    // The last two have the same samples as the old file, or the same start.
+    text = each("", "ab", "other, and longer", "ab+cd", "ab-cx and more")
+    expect resume("web", [open("app", text)]) == lines(["RESUME 1", "2 0 new"])
+    expect read("LIST web app").starts_with("GENERATION 1 cut 5 5 app\nGAP 5 ?\nGENERATION 2 ")
+  })
+}
+
+test "when a file's samples fit two copies, the server asks about both" {
+  with_server(() => {
+    connect_sender("web")
+    _ = describe("web", [open("app.1", "ab-one"), open("app", "ab-other")])
+    expect write("web", 1, "ab-one") == "OK 6" and write("web", 2, "ab-other") == "OK 8"
+
+    (text, expected) = each(
+      ("ab-one, and more", "1 6 renamed"),
+      ("ab-other, and more", "2 8 renamed"),
+      ("ab-neither of them", "3 0 new"),
+    )
+    files = [open("moved", text)]
+    asked = describe("web", files)
+    expect asked == lines(["ASK 2", "1 0+6", "1 0+8"])
+    expect answer("web", asked, files) == lines(["RESUME 1", expected])
+  })
+}
+
+test "a finished file that holds only a header isn't continued by a later one" {
+  with_server(() => {
+    store_first(closed("app.1", "header"))
+    file = each(open("app", "header"), open("app", "header, row"), closed("app.1", "header, row"))
+    expect resume("web", [file]) == lines(["RESUME 1", "2 0 new"])
+  })
+}
+
+test "nothing is decided if a file shrinks before it's asked about, or another visit begins" {
+  with_server(() => {
+    store_first(open("app", "abc"))
+    files = [open("renamed", "abcde")]
+    _ = describe("web", files)
+    expect send("web", "-\n") == "ERR changed\n"
+    expect write("web", 1, "abcde", start: 3) == "ERR stale"
+
+    asked = describe("web", files)
+    connect_sender("again")
+    _ = describe("again", files)
+    expect answer("web", asked, files) == "ERR stale\n"
+    expect read("LIST web app") == "GENERATION 1 growing 3 3 app\nEND\n"
+  })
+}
+
+test "a sender may take minutes over its answers" {
+  with_server(() => {
+    store_first(open("app", "abc"))
+    asked = describe("web", [open("app", "abc")])
+    scenarios.wait(4m)
+    expect answer("web", asked, [open("app", "abc")]) == lines(["RESUME 1", "1 3 same"])
   })
 }

@@ -73,6 +73,15 @@ fn parse_sample(word: Str, file_length: Offset) -> Sample {
   Sample { stretch: Stretch { start, end }, checksum: parse_checksum(checksum) }
 }
 
+// Parses one of the lines that answer ASK. It's none if the file no longer has the stretch.
+pub fn parse_answer(line: [u8]) -> Checksum? {
+  match words(line) {
+    ["-"] => none
+    [checksum] => parse_checksum(checksum)
+    else => fail Rejection.bad
+  }
+}
+
 pub fn parse_reader_request(line: [u8]) -> ReaderRequest {
   match words(line) {
     ["LOGS"] => :logs

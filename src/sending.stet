@@ -1,10 +1,14 @@
 // Serves a sender's requests. A reply is sent only once what it confirms is on disk.
 import server/listener { Connection }
 import ./evidence { File, Piece }
+import ./matching { Answers, Lookalike, Question }
 import ./protocol { max_line_size }
 import ./rejection { Rejection }
-import ./state { Visit, change }
+import ./state { Visit, change, query }
 import ./values { Name, Number, Offset }
+
+// A sender has time to work out its answers at this pace, which is 10 MB a second.
+const hashed_bytes_per_ms = 10_000
 
 pub type Session {
   sender: Name,
@@ -33,9 +37,38 @@ pub fn Session.respond(edit self, edit connection: Connection, line: [u8]) {
 fn Session.describe(edit self, edit connection: Connection, log: Name, files: [File]) {
   sender = @sender
   visit = change(state => state.begin_visit(sender, log))
-  numbers = change(state => state.record_files(visit, files))
+  matches = find_matches(edit connection, query(state => state.lookalikes(visit, files)))
+  resumptions = change(state => state.record_files(visit, files, matches))
   @visits[log] = visit
-  connection.send("RESUME {files.size}\n" + numbers.map(number => "{number} 0 new\n").join(""))
+  lines = resumptions.map(each => "{each.number} {each.offset} {each.finding.name}\n")
+  connection.send("RESUME {lines.size}\n{lines.join("")}")
+}
+
+fn find_matches(edit connection: Connection, lookalikes: [Lookalike]) -> List<Lookalike> {
+  var answers = Answers()
+  loop {
+    match matching.decide(lookalikes, answers) {
+      :ask(questions) => ask(edit connection, questions, edit answers)
+      :matched(matches) => return matches
+    }
+  }
+}
+
+fn ask(edit connection: Connection, questions: [Question], edit answers: Answers) {
+  lines = questions.map(each => "{each.file + 1} {each.stretch.start}+{each.stretch.size()}\n")
+  connection.send("ASK {lines.size}\n{lines.join("")}")
+
+  usual_timeout = connection.idle_timeout
+  hashing_ms = questions.sum(question => question.stretch.size() / hashed_bytes_per_ms)
+  connection.idle_timeout += Duration.from_ms(hashing_ms)
+  for question in questions {
+    connection.mark_idle()
+    answer = protocol.parse_answer(connection.read_line(max_line_size))
+    if answer is some(checksum) { answers[question] = checksum }
+  }
+
+  connection.idle_timeout = usual_timeout
+  if not questions.all(question => answers.has(question)) { fail Rejection.changed }
 }
 
 fn Session.write(edit self, log: Name, number: Number, piece: Piece) -> Offset {

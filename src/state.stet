@@ -5,8 +5,9 @@ import server/rules
 import server/saved_state
 import server/store
 import ./content { Content }
-import ./evidence { File, Piece }
+import ./evidence { File, Piece, Sample, Stretch }
 import ./generations { Generation }
+import ./matching { Lookalike }
 import ./rejection { Rejection }
 import ./values { GenerationId, Name, Number, Offset }
 
@@ -58,9 +59,10 @@ pub fn change<T: Copy + Owned>(
 }
 
 // Runs `read_from` on the saved State. It may read tables on disk.
-pub fn query<T: Copy + Owned>(read_from: pure fn(State) -> T uses nothing allowing marks.Rows) -> T
-    fails Rejection {
-  store.read_state(database.state(), state => read_from(state)) catch e {
+pub fn query<T: Copy + Owned>(
+  read_from: pure fn(State) -> T fails Rejection uses nothing allowing marks.Rows,
+) -> T fails Rejection {
+  store.read_state(database.state(), state => read_from(state)) catch error.Error(e) {
     Log.line("can't read the store: {e}")
     fail Rejection.down
   }
@@ -86,23 +88,78 @@ fn State.visited_log(self, visit: Visit) -> StoredLog {
   log
 }
 
-// Records the files that a log has now, and returns the number of each one's generation.
-pub fn State.record_files(edit self, visit: Visit, files: [File]) -> List<Number> {
-  var log = @visited_log(visit), numbers = List<Number>()
-  for file in files {
-    number = Number.of(log.generation_count + 1) else fail Rejection.full
-    log.generation_count = number
-    @generations.insert((log.id, number), Generation(file))
-    numbers.push(number)
+// Pairs each file with each copy that its description doesn't rule out. No other connection can
+// change those copies during the visit, so the pairs hold while the sender is asked about them.
+pub fn State.lookalikes(self, visit: Visit, files: [File]) -> List<Lookalike> {
+  log = @visited_log(visit)
+  var pairs = List<Lookalike>()
+  for position, number in log.present {
+    id = GenerationId { log: log.id, number }
+    generation = @generation(id)
+    for index, file in files {
+      if generation.could_be(file) and @agrees_with_copy(id, generation.stored, file.samples) {
+        checks = generation.checks(@content.checksum(id, 0, generation.stored))
+        pairs.push(Lookalike { file: index, generation: position, checks })
+      }
+    }
   }
 
-  for number in log.present {
+  pairs
+}
+
+// A sample that goes past the copy's end can't be compared, so it doesn't disagree.
+fn State.agrees_with_copy(self, id: GenerationId, copy_size: Offset, samples: [Sample]) -> Bool {
+  for sample in samples {
+    Stretch { start, end } = sample.stretch
+    if end <= copy_size and @content.checksum(id, start, end) != sample.checksum { return false }
+  }
+
+  true
+}
+
+pub type Finding = new | same | renamed
+
+// Tells a sender which generation a file is, and where to go on from.
+pub data Resumption { number: Number, offset: Offset, finding: Finding }
+
+// Records the files that a log has now. A file with no match begins a generation, and a generation
+// with no match is gone for good.
+pub fn State.record_files(
+  edit self,
+  visit: Visit,
+  files: [File],
+  matches: [Lookalike],
+) -> List<Resumption> {
+  var log = @visited_log(visit), resumptions = List<Resumption>()
+  for index, file in files {
+    if matches.first_where(pair => pair.file == index) is some(pair) {
+      resumptions.push(
+        @resume(GenerationId { log: log.id, number: log.present[pair.generation] }, file)
+      )
+    } else {
+      number = Number.of(log.generation_count + 1) else fail Rejection.full
+      log.generation_count = number
+      @generations.insert((log.id, number), Generation(file))
+      resumptions.push(Resumption { number, offset: 0, finding: :new })
+    }
+  }
+
+  present = resumptions.map(resumption => resumption.number)
+  for number in log.present.filter(number => not present.has(number)) {
     _ = @generations.update((log.id, number), generation => generation.mark_gone())
   }
 
-  log.present = numbers
+  log.present = present
   @logs.put((visit.sender, visit.log), log)
-  numbers
+  resumptions
+}
+
+fn State.resume(edit self, id: GenerationId, file: File) -> Resumption {
+  var generation = @generation(id)
+  finding: Finding = if generation.name == file.name { :same } else { :renamed }
+  generation.resume(file)
+  @generations.put((id.log, id.number), generation)
+  Resumption { number: id.number, offset: generation.stored, finding }
 }
 
 // Adds whatever a piece has beyond the end of a copy, and returns the copy's new size.
