@@ -15,8 +15,9 @@ pub type Generation {
   pub readonly name: Name,  // the file's latest name
   pub readonly source: Source,
   pub readonly stored: Offset = 0,
-  pub readonly length: Offset,       // the most that the file is known to have held
-  pub readonly has_known_end: Bool,  // whether it's known never to have held more
+  pub readonly length: Offset,         // the most that the file is known to have held
+  pub readonly has_known_end: Bool,    // whether it's known never to have held more
+  pub readonly awaited: List<Sample>,  // the sender's samples that go past the copy's end
 } where stored <= length
 
 pub Generation is store.Row, Equal
@@ -27,6 +28,7 @@ pub fn Generation.new(file: File) -> Generation {
     source: if file.is_closed { :closed } else { :open },
     length: file.length,
     has_known_end: file.is_closed,
+    awaited: file.samples,
   }
 }
 
@@ -42,10 +44,11 @@ pub fn Generation.could_be(self, file: File) -> Bool {
 }
 
 // Returns what a file has to contain to be this one. That's the whole copy, since two files can
-// agree at every sample and differ between them.
+// agree at every sample and differ between them. It's also the awaited samples, since a copy that
+// has little or nothing in it yet would fit many files.
 pub fn Generation.checks(self, copy_checksum: Checksum) -> List<Sample> {
-  if @stored == 0 { return [] }
-  [Sample { stretch: Stretch { start: 0, end: @stored }, checksum: copy_checksum }]
+  if @stored == 0 { return @awaited }
+  [Sample { stretch: Stretch { start: 0, end: @stored }, checksum: copy_checksum }] + @awaited
 }
 
 // ## Changes
@@ -54,7 +57,8 @@ pub fn Generation.checks(self, copy_checksum: Checksum) -> List<Sample> {
 pub fn Generation.resume(edit self, file: File) {
   require @could_be(file)
 
-  self = Generation { ..Generation(file), stored: @stored }
+  awaited = file.samples.filter(sample => sample.stretch.end > @stored)
+  self = Generation { ..Generation(file), stored: @stored, awaited }
 }
 
 pub fn Generation.mark_gone(edit self) { @source = :gone }
@@ -68,6 +72,7 @@ pub fn Generation.receive(edit self, start: Offset, bytes: [u8]) -> [u8] fails R
   known = min(@stored - start, bytes.size)
   @length = max(@length, end)
   @stored = max(@stored, end)
+  @awaited.retain(sample => sample.stretch.end > end)
   bytes[known..]
 }
 

@@ -190,6 +190,15 @@ test "a file that's emptied and refilled while it's being sent is refused" {
   })
 }
 
+test "bytes that contradict the file's own samples are refused" {
+  with_server(() => {
+    connect_sender("web")
+    _ = describe("web", [open("app", "abcdef")])
+    expect write("web", 1, each("xycdef", "abcdxy")) == "ERR changed"
+    expect read("READ web app") == "GENERATION 1 growing 0 6 app\nEND\n"
+  })
+}
+
 test "a closed file can't grow, and one that's gone takes no more" {
   with_server(() => {
     store_first(closed("app.1", "abc"))
@@ -301,6 +310,18 @@ test "when a file's samples fit two copies, the server asks about both" {
     asked = describe("web", files)
     expect asked == lines(["ASK 2", "1 0+6", "1 0+8"])
     expect answer("web", asked, files) == lines(["RESUME 1", expected])
+  })
+}
+
+test "a file that was described but hardly sent isn't taken for a later one with the same start" {
+  with_server(() => {
+    connect_sender("web")
+    _ = describe("web", [open("app", "header, old")])
+    sent = each("", "header")
+    expect write("web", 1, sent) == "OK {sent.size}"
+    expect resume("web", [open("app", "header, old, more")]) == "RESUME 1\n1 {sent.size} same\n"
+    expect resume("web", [open("app", "header, new, and longer")]) == "RESUME 1\n2 0 new\n"
+    expect read("LIST web app").contains("GAP {sent.size} 17\nGAP 17 ?\n")
   })
 }
 

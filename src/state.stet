@@ -162,11 +162,12 @@ fn State.resume(edit self, id: GenerationId, file: File) -> Resumption {
   Resumption { number: id.number, offset: generation.stored, finding }
 }
 
-// Adds whatever a piece has beyond the end of a copy, and returns the copy's new size.
+// Adds whatever a piece has beyond the end of a copy, and returns the copy's new size. If this
+// fails, the draft has to be discarded.
 pub fn State.write(edit self, visit: Visit, number: Number, piece: Piece) -> Offset {
   id = GenerationId { log: @visited_log(visit).id, number }
-  var generation = @generations.get((id.log, number)) else fail Rejection.missing
-  old_end = generation.stored
+  earlier = @generations.get((id.log, number)) else fail Rejection.missing
+  var generation = earlier
   fresh = generation.receive(piece.start, piece.bytes)
   resent = piece.bytes[..piece.bytes.size - fresh.size]
   if @content.checksum(id, piece.seam_start(), piece.start) != piece.seam
@@ -174,7 +175,8 @@ pub fn State.write(edit self, visit: Visit, number: Number, piece: Piece) -> Off
     fail Rejection.changed
   }
 
-  @content.append(id, old_end, fresh)
+  @content.append(id, earlier.stored, fresh)
+  if not @agrees_with_copy(id, generation.stored, earlier.awaited) { fail Rejection.changed }
   @generations.put((id.log, number), generation)
   generation.stored
 }
