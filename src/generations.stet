@@ -7,9 +7,10 @@ import ./values { Name, Offset }
 
 // What the sender has of a generation.
 pub type Source =
-  | open    // It has the file, which may grow.
-  | closed  // It has the file, which won't grow.
-  | gone    // It no longer has the file.
+  | open                       // It has the file, which may grow.
+  | closed                     // It has the file, which won't grow.
+  | shortened(length: Offset)  // It has a closed file with only the start of what's stored.
+  | gone                       // It no longer has the file.
 
 pub type Generation {
   pub readonly name: Name,  // the file's latest name
@@ -37,18 +38,30 @@ pub fn Generation.new(file: File) -> Generation {
 // Returns false if a file's length or state shows that it's another generation.
 pub fn Generation.could_be(self, file: File) -> Bool {
   match @source {
-    :open => file.length >= @length
+    :open => file.length >= @length or (file.is_closed and 0 < file.length <= @stored)
     :closed => file.is_closed and file.length == @length
+    :shortened(length) => file.is_closed and file.length == length
     :gone => false
   }
 }
 
-// Returns what a file has to contain to be this one. That's the whole copy, since two files can
-// agree at every sample and differ between them. It's also the awaited samples, since a copy that
-// has little or nothing in it yet would fit many files.
-pub fn Generation.checks(self, copy_checksum: Checksum) -> List<Sample> {
-  if @stored == 0 { return @awaited }
-  [Sample { stretch: Stretch { start: 0, end: @stored }, checksum: copy_checksum }] + @awaited
+// A log that's rotated by copying and then emptying it loses what was written in between. If those
+// bytes were sent, the rotated file is shorter than the server's copy, and has nothing to add to
+// it.
+pub fn Generation.is_cut_short_in(self, file: File) -> Bool { file.length < @length }
+
+// How many of the copy's bytes a file would have.
+pub fn Generation.shared_size(self, file: File) -> Offset { min(@stored, file.length) }
+
+// Returns what a file has to contain to be this one, given the checksum of their shared bytes.
+// That's all of those bytes, since two files can agree at every sample and differ between them.
+// It's also the awaited samples, since a copy that has little or nothing in it yet would fit many
+// files.
+pub fn Generation.checks(self, file: File, shared_checksum: Checksum) -> List<Sample> {
+  end = @shared_size(file)
+  if end == 0 { return @awaited }
+  shared = Sample { stretch: Stretch { start: 0, end }, checksum: shared_checksum }
+  if @is_cut_short_in(file) { [shared] } else { [shared] + @awaited }
 }
 
 // ## Changes
@@ -56,6 +69,12 @@ pub fn Generation.checks(self, copy_checksum: Checksum) -> List<Sample> {
 // Takes in a new description of its file, which has passed the checks.
 pub fn Generation.resume(edit self, file: File) {
   require @could_be(file)
+
+  if @is_cut_short_in(file) {
+    @name = file.name
+    @source = :shortened(file.length)
+    return
+  }
 
   awaited = file.samples.filter(sample => sample.stretch.end > @stored)
   self = Generation { ..Generation(file), stored: @stored, awaited }
@@ -66,7 +85,10 @@ pub fn Generation.mark_gone(edit self) { @source = :gone }
 // Counts the file's bytes from `start` on as stored, and returns those that weren't already.
 pub fn Generation.receive(edit self, start: Offset, bytes: [u8]) -> [u8] fails Rejection {
   end = Offset.of(start + bytes.size) else fail Rejection.bad
-  if @source is :gone or (@source is :closed and end > @length) { fail Rejection.ended }
+  if @source is :gone | :shortened(_) or (@source is :closed and end > @length) {
+    fail Rejection.ended
+  }
+
   if start > @stored { fail Rejection.ahead }
 
   known = min(@stored - start, bytes.size)
@@ -98,6 +120,6 @@ pub fn Generation.progress(self) -> Progress {
   match @source {
     :open => :growing
     :closed => :arriving
-    :gone => :cut
+    :shortened(_) | :gone => :cut
   }
 }

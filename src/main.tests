@@ -295,6 +295,28 @@ test "an emptied file begins a new generation, however far it has grown again" {
   })
 }
 
+test "a file that was copied before its last bytes, and then emptied, isn't stored twice" {
+  with_server(() => {
+    store_first(open("app", "one two"))
+    files = [closed("app.1", "one"), open("app", "three")]
+    expect resume("web", files) == lines(["RESUME 2", "1 3 renamed", "2 0 new"])
+    expect resume("web", files) == lines(["RESUME 2", "1 3 same", "2 0 same"])
+    expect write("web", 1, "one two three", start: 7) == "ERR ended"
+    expect read("READ web app")
+      .starts_with("GENERATION 1 cut 7 7 app.1\nDATA 0 7\none twoGAP 7 ?\n")
+  })
+}
+
+test "a header-only file stays itself when the longer file after it is emptied" {
+  with_server(() => {
+    store_first(closed("app.1", "header"))
+    _ = resume("web", [closed("app.1", "header"), open("app", "header, row")])
+    expect write("web", 2, "header, row") == "OK 11"
+    expect resume("web", [closed("app.1", "header"), open("app", "")])
+      == lines(["RESUME 2", "1 6 same", "3 0 new"])
+  })
+}
+
 test "when a file's samples fit two copies, the server asks about both" {
   with_server(() => {
     connect_sender("web")

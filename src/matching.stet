@@ -3,8 +3,13 @@
 import ./evidence { Checksum, Sample, Stretch }
 
 // A file and a copy that its description doesn't tell apart. The file can continue the copy only if
-// it has every one of `checks`.
-pub data Lookalike { file: Size, generation: Size, checks: List<Sample> }
+// it has every one of `checks`. `is_cut_short` means that the file has only the start of the copy.
+pub data Lookalike {
+  file: Size,
+  generation: Size,
+  checks: List<Sample>,
+  is_cut_short: Bool = false,
+}
 
 // Asks for the checksum of a stretch of a file.
 pub data Question { file: Size, stretch: Stretch }
@@ -36,8 +41,11 @@ fn Lookalike.is_confirmed(self, answers: Answers) -> Bool {
   })
 }
 
-// How much evidence there is for a confirmed pair. Even an empty copy is better matched than not.
-fn Lookalike.weight(self) -> Int { 1 + @checks.sum(sample => sample.stretch.size()) }
+// How much evidence there is for a confirmed pair. A whole copy counts for half a byte more than
+// the start of a longer one, so even an empty copy is better matched than not.
+fn Lookalike.weight(self) -> Int {
+  2 * @checks.sum(sample => sample.stretch.size()) + if @is_cut_short { 0 } else { 1 }
+}
 
 // A file can be confirmed for several copies, or a copy for several files, if they're identical or
 // one is the start of another. This picks the pairs with the most evidence in all that keep both

@@ -63,7 +63,7 @@ fn most_evidence(copies: [Str], files: [Str]) -> Int {
   if copies.is_empty() or files.is_empty() { return 0 }
   most = max(most_evidence(copies[1..], files), most_evidence(copies, files[1..]))
   if not files[0].starts_with(copies[0]) { return most }
-  max(most, 1 + copies[0].size + most_evidence(copies[1..], files[1..]))
+  max(most, 1 + 2 * copies[0].size + most_evidence(copies[1..], files[1..]))
 }
 
 table Content | text: Str {
@@ -82,5 +82,6 @@ test "no other pairing has more evidence" (stored: Contents, described: Contents
   files = described.map(content => content.text)
   pairs = matches(copies, files)
   expect pairs.all(((generation, file)) => files[file].starts_with(copies[generation]))
-  expect pairs.sum(((generation, _)) => 1 + copies[generation].size) == most_evidence(copies, files)
+  expect pairs.sum(((generation, _)) => 1 + 2 * copies[generation].size)
+    == most_evidence(copies, files)
 }

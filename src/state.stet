@@ -98,8 +98,9 @@ pub fn State.lookalikes(self, visit: Visit, files: [File]) -> List<Lookalike> {
     generation = @generation(id)
     for index, file in files {
       if generation.could_be(file) and @agrees_with_copy(id, generation.stored, file.samples) {
-        checks = generation.checks(@content.checksum(id, 0, generation.stored))
-        pairs.push(Lookalike { file: index, generation: position, checks })
+        checks = generation.checks(file, @content.checksum(id, 0, generation.shared_size(file)))
+        is_cut_short = generation.is_cut_short_in(file)
+        pairs.push(Lookalike { file: index, generation: position, checks, is_cut_short })
       }
     }
   }
@@ -159,7 +160,7 @@ fn State.resume(edit self, id: GenerationId, file: File) -> Resumption {
   finding: Finding = if generation.name == file.name { :same } else { :renamed }
   generation.resume(file)
   @generations.put((id.log, id.number), generation)
-  Resumption { number: id.number, offset: generation.stored, finding }
+  Resumption { number: id.number, offset: generation.shared_size(file), finding }
 }
 
 // Adds whatever a piece has beyond the end of a copy, and returns the copy's new size. If this
