@@ -159,6 +159,22 @@ test "files become generations in order, and what vanished unsent is a gap" {
   })
 }
 
+test "older files that turn up late are listed where they belong" {
+  with_server(() => {
+    store_first(open("app", "now"))
+    _ = resume("web", [closed("app.3", "a"), closed("app.1", "c"), open("app", "now")])
+    _ = resume("web", [closed("app.2", "b"), closed("app.1", "c"), open("app", "now")])
+    expect read("LIST web app") == lines([
+      "GENERATION 2 cut 0 1 app.3",
+      "GAP 0 1",
+      "GENERATION 4 arriving 0 1 app.2",
+      "GENERATION 3 arriving 0 1 app.1",
+      "GENERATION 1 growing 3 3 app",
+      "END",
+    ])
+  })
+}
+
 // ## Writing
 
 // Signs in as "web", and stores a file as generation 1.

@@ -8,6 +8,7 @@ import ./content { Content }
 import ./evidence { File, Piece, Sample, Stretch }
 import ./generations { Generation }
 import ./matching { Lookalike }
+import ./order
 import ./rejection { Rejection }
 import ./values { GenerationId, Name, Number, Offset }
 
@@ -27,6 +28,8 @@ pub data Visit { sender: Name, log: Name, number: Int }
 pub type State {
   logs: store.Table<(Name, Name), StoredLog> = store.Table(),           // by sender and name
   generations: store.Table<(Int, Number), Generation> = store.Table(),  // by log id and number
+  // For a generation that was described only after a newer one, the one that it goes in front of.
+  comes_before: store.Table<(Int, Number), Number> = store.Table(),
   pub readonly content: Content = Content(),
 }
 
@@ -141,6 +144,10 @@ pub fn State.record_files(
       number = Number.of(log.generation_count + 1) else fail Rejection.full
       log.generation_count = number
       @generations.insert((log.id, number), Generation(file))
+      if matches.first_where(pair => pair.file > index) is some(newer) {
+        @comes_before.insert((log.id, number), log.present[newer.generation])
+      }
+
       resumptions.push(Resumption { number, offset: 0, finding: :new })
     }
   }
@@ -187,7 +194,9 @@ pub fn State.write(edit self, visit: Visit, number: Number, piece: Piece) -> Off
 // Returns a log's generations, oldest first.
 pub fn State.generation_order(self, sender: Name, name: Name) -> List<GenerationId> {
   log = @logs.get((sender, name)) else fail Rejection.missing
-  @generations.all().under(log.id).keys().map(((_, number)) => GenerationId { log: log.id, number })
+  late =
+    Map.of(@comes_before.all().under(log.id).to_list(), (((_, number), next)) => (number, next))
+  order.oldest_first(log.generation_count, late).map(number => GenerationId { log: log.id, number })
 }
 
 pub fn State.generation(self, id: GenerationId) -> Generation {
