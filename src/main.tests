@@ -1,6 +1,7 @@
 // These tests run the real main on a simulated network, disk and clock.
 import codec
 import sha256
+import tasks
 import server/scenarios { checkpoint, power_loss, send_sigterm, start, write_bytes }
 
 with scenarios
@@ -393,5 +394,84 @@ test "a sender may take minutes over its answers" {
     asked = describe("web", [open("app", "abc")])
     scenarios.wait(4m)
     expect answer("web", asked, [open("app", "abc")]) == lines(["RESUME 1", "1 3 same"])
+  })
+}
+
+// ## Races and faults
+
+test "when two connections come back at once, a new file still gets one generation" {
+  with_server(() => {
+    store_first(open("app", "one"))
+    for name in ["a", "b"] { connect_sender(name) }
+    files = [closed("app.1", "one!"), open("app", "two")]
+    replies = simulate(only: [], () => tasks.map(["a", "b"], name => {
+      _ = resume(name, files)
+      [write(name, 1, "one!", start: 3), write(name, 2, "two")]
+    }))
+
+    expect replies.has(["OK 4", "OK 3"])
+    expect read("READ web app")
+      == "GENERATION 1 complete 4 4 app.1\nDATA 0 4\none!GENERATION 2 growing 3 3 app\nDATA 0 3\ntwoEND\n"
+  })
+}
+
+test "an old connection's write lands before a new one's questions, or not at all" {
+  with_server(() => {
+    store_first(open("app", "one"))
+    connect_sender("new")
+    outcome = simulate(
+      only: [],
+      () => tasks.all(
+        () => write("web", 1, "one two", start: 3),
+        () => resume("new", [open("app", "one two")]),
+      ),
+    )
+
+    expect outcome == ("OK 7", "RESUME 1\n1 7 same\n")
+      or outcome == ("ERR stale", "RESUME 1\n1 3 same\n")
+  })
+}
+
+// This runs many times, each with a different fault inside `simulate`: a crash, a power loss, a
+// full disk or a failed sync, at each write and sync in turn.
+test "whatever fails in a rotation, confirmed bytes are kept and a retry ends with exact copies" {
+  with_server(() => {
+    store_first(open("app", "one"))
+    files = [closed("app.1", "one!"), open("app", "two")]
+    confirmed = simulate(() => {
+      if not resume("web", files).starts_with("RESUME") { return 3 }
+      if write("web", 1, "one!", start: 2) == "OK 4" { 4 } else { 3 }
+    })
+
+    expect read("READ web app 1 {confirmed}").starts_with("GENERATION 1 ")
+    connect_sender("back")
+    expect resume("back", files).starts_with("RESUME 2\n1 ")
+    expect write("back", 1, "one!", start: 2) == "OK 4" and write("back", 2, "two") == "OK 3"
+
+    power_loss()
+    start([])
+    expect read("READ web app")
+      == "GENERATION 1 complete 4 4 app.1\nDATA 0 4\none!GENERATION 2 growing 3 3 app\nDATA 0 3\ntwoEND\n"
+  })
+}
+
+test "a write is refused while the disk is full, and works afterward" {
+  with_server(() => {
+    store_first(open("app", "one"))
+    scenarios.set_disk_fault(:full)
+    expect write("web", 1, "one two", start: 3) == "ERR full"
+    expect read("READ web app") == "GENERATION 1 growing 3 3 app\nDATA 0 3\noneEND\n"
+
+    scenarios.set_disk_fault(:ok)
+    expect write("web", 1, "one two", start: 3) == "OK 7"
+  })
+}
+
+test "a write that's cut off stores nothing" {
+  with_server(() => {
+    store_first(open("app", "one"))
+    expect send("web", write_request(1, "one two", start: 3).trim_suffix("wo")) == ""
+    scenarios.close("web")
+    expect read("LIST web app") == "GENERATION 1 growing 3 3 app\nEND\n"
   })
 }
