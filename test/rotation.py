@@ -1,0 +1,62 @@
+#!/usr/bin/env python3
+"""Copies real files through a rename, a copy-and-truncate, a truncation in mid-send and a kill."""
+import os
+import random
+import shutil
+
+from client import Client, Refused, start_server
+
+rng = random.Random(1)
+
+
+def grow(path, size):
+    data = rng.randbytes(size)
+    with open(path, "ab") as file:
+        file.write(data)
+    return data
+
+
+server = start_server()
+try:
+    first = grow("app", 3_000_000)
+    assert Client("SENDER").sync("app", ["app"]) == [(1, 0, "new")]
+
+    server.kill()
+    server.wait()
+    first += grow("app", 1_000)
+    os.rename("app", "app.1")
+    second = grow("app", 50_000)
+    server = start_server()
+    sender = Client("SENDER")
+    assert sender.sync("app", ["app.1", "app"]) == [(1, 3_000_000, "renamed"), (2, 0, "new")]
+
+    os.rename("app.1", "app.2")
+    shutil.copy("app", "app.1")
+    second += grow("app", 10)
+    assert sender.write("app", 2, "app", 40_000) == 50_010
+    os.truncate("app", 0)
+    third = grow("app", 9_000)
+    paths = ["app.2", "app.1", "app"]
+    assert sender.describe("app", paths) == [(1, 3_001_000, "renamed"), (2, 50_000, "renamed"), (3, 0, "new")]
+
+    assert sender.write("app", 3, "app", 0, size=4_000) == 4_000
+    os.truncate("app", 0)
+    fourth = grow("app", 20_000)
+    try:
+        sender.write("app", 3, "app", 4_000)
+        raise AssertionError("the new file's bytes were accepted")
+    except Refused as refusal:
+        assert refusal.args == ("changed",)
+    assert sender.sync("app", paths)[2] == (4, 0, "new")
+
+    assert Client("READER").read("app") == [
+        ("complete", first, []),
+        ("cut", second, ["50010 ?"]),
+        ("cut", third[:4_000], ["4000 9000", "9000 ?"]),
+        ("growing", fourth, []),
+    ]
+
+    server.terminate()
+    assert server.wait(20) == 0
+finally:
+    server.kill()
