@@ -3,7 +3,7 @@
 import server/store
 import ./evidence { Checksum, File, Sample, Stretch }
 import ./rejection { Rejection }
-import ./values { Name, Offset }
+import ./values { Name, Offset, max_length }
 
 // What the sender has of a generation.
 pub type Source =
@@ -19,7 +19,14 @@ pub type Generation {
   pub readonly length: Offset,         // the most that the file is known to have held
   pub readonly has_known_end: Bool,    // whether it's known never to have held more
   pub readonly awaited: List<Sample>,  // the sender's samples that go past the copy's end
-} where stored <= length
+}
+  where stored <= length,
+    match source {
+      :open => not has_known_end
+      :closed => has_known_end
+      :shortened(kept) => not has_known_end and 0 < kept <= stored and kept < length
+      :gone => true
+    }
 
 pub Generation is store.Row, Equal
 
@@ -37,6 +44,12 @@ pub fn Generation.new(file: File) -> Generation {
 
 // Returns false if a file's length or state shows that it's another generation.
 pub fn Generation.could_be(self, file: File) -> Bool {
+  // A file that was emptied isn't taken for the longer one that it used to be.
+  claim if result and not file.is_closed { @source is :open and file.length >= @length }
+
+  // A file that has only grown is never ruled out.
+  claim if @source is :open and file.length >= @length { result }
+
   match @source {
     :open => file.length >= @length or (file.is_closed and 0 < file.length <= @stored)
     :closed => file.is_closed and file.length == @length
@@ -58,6 +71,16 @@ pub fn Generation.shared_size(self, file: File) -> Offset { min(@stored, file.le
 // It's also the awaited samples, since a copy that has little or nothing in it yet would fit many
 // files.
 pub fn Generation.checks(self, file: File, shared_checksum: Checksum) -> List<Sample> {
+  // A file that could ever add to the copy is checked against every byte that's in it.
+  spec may_add = @could_be(file) and (not file.is_closed or file.length > @stored)
+  claim if may_add and @stored > 0 {
+    result.has(Sample { stretch: Stretch { start: 0, end: @stored }, checksum: shared_checksum })
+  }
+
+  claim if may_add {
+    every sample in @awaited { result.has(sample) }
+  }
+
   end = @shared_size(file)
   if end == 0 { return @awaited }
   shared = Sample { stretch: Stretch { start: 0, end }, checksum: shared_checksum }
@@ -69,6 +92,11 @@ pub fn Generation.checks(self, file: File, shared_checksum: Checksum) -> List<Sa
 // Takes in a new description of its file, which has passed the checks.
 pub fn Generation.resume(edit self, file: File) {
   require @could_be(file)
+  claim @stored == old @stored and @length >= old @length
+  claim if old @is_over() { @is_over() }
+
+  // A sender that repeats itself, as after a lost reply, isn't ruled out the second time.
+  claim @name == file.name and @could_be(file)
 
   if @is_cut_short_in(file) {
     @name = file.name
@@ -84,6 +112,24 @@ pub fn Generation.mark_gone(edit self) { @source = :gone }
 
 // Counts the file's bytes from `start` on as stored, and returns those that weren't already.
 pub fn Generation.receive(edit self, start: Offset, bytes: [u8]) -> [u8] fails Rejection {
+  // Each returned byte is the one that belongs at the copy's end, whatever was resent before it.
+  claim if succeeds {
+    @stored == max(old @stored, start + bytes.size) and result.size == @stored - old @stored
+  }
+
+  claim if succeeds {
+    every i in 0..result.size { result[i] == bytes[old @stored + i - start] }
+  }
+
+  claim if old @is_over() { @stored == old @stored and @is_over() }
+  claim if old @source is :open and start <= old @stored and start + bytes.size <= max_length {
+    succeeds
+  }
+
+  claim if old @source is :closed and start <= old @stored and start + bytes.size <= old @length {
+    succeeds
+  }
+
   end = Offset.of(start + bytes.size) else fail Rejection.bad
   if @source is :gone | :shortened(_) or (@source is :closed and end > @length) {
     fail Rejection.ended
@@ -98,6 +144,9 @@ pub fn Generation.receive(edit self, start: Offset, bytes: [u8]) -> [u8] fails R
   bytes[known..]
 }
 
+// Once a reader has been told either of these, it needn't look at the generation again.
+spec fn Generation.is_over(self) -> Bool { @progress() is :complete | :cut }
+
 // ## What a reader is told
 
 pub type Progress = growing | arriving | complete | cut
@@ -106,8 +155,28 @@ pub type Gap =
   | exact(start: Offset, end: Offset)  // These bytes were written, and will never arrive.
   | unknown(start: Offset)             // Anything that was written from here on is lost.
 
+spec fn Gap.covers(self, offset: Int) -> Bool {
+  match self {
+    :exact(start, end) => start <= offset < end
+    :unknown(start) => start <= offset
+  }
+}
+
 // Bytes that may still arrive aren't a gap.
 pub fn Generation.gaps(self) -> List<Gap> {
+  // Every byte that was written and won't arrive is marked, and no stored byte is.
+  claim every offset in @stored..@length {
+    if @is_over() {
+      any gap in result { gap.covers(offset) }
+    }
+  }
+
+  claim every offset in 0..@stored {
+    every gap in result { not gap.covers(offset) }
+  }
+
+  claim result.is_empty() == (@progress() is not :cut)
+
   var gaps = List<Gap>()
   if @source is :open | :closed { return gaps }
   if @stored < @length { gaps.push(:exact(@stored, @length)) }
@@ -116,6 +185,11 @@ pub fn Generation.gaps(self) -> List<Gap> {
 }
 
 pub fn Generation.progress(self) -> Progress {
+  claim if result is :complete { @stored == @length and @source is not :open }
+
+  // Nobody is left waiting for bytes that the sender no longer has.
+  claim if @source is :gone | :shortened(_) { result is :complete | :cut }
+
   if @has_known_end and @stored == @length { return :complete }
   match @source {
     :open => :growing

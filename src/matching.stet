@@ -18,12 +18,47 @@ pub type Answers = Map<Question, Checksum>
 pub type Verdict = ask(List<Question>) | matched(List<Lookalike>)
 
 pub fn decide(lookalikes: [Lookalike], answers: Answers) -> Verdict {
+  // Nothing is chosen while a check of any lookalike is unanswered, so a tie in the samples is
+  // never settled by a guess. Once all are answered, there's a decision.
+  claim (result is :matched(_)) == every pair in lookalikes { is_answered(pair, answers) }
+
+  // A file continues a copy only if its sender gave the right checksum for every check.
+  claim if result is :matched(chosen) {
+    every pair in chosen { lookalikes.has(pair) and passes(pair, answers) }
+  }
+
+  // No two files go into one copy, no file goes into two, and their order is kept.
+  claim if result is :matched(chosen) { is_in_order(chosen) }
+
   questions = open_questions(lookalikes, answers)
   if not questions.is_empty() { return :ask(questions) }
   :matched(best_in_order(lookalikes.filter(pair => pair.is_confirmed(answers))))
 }
 
+spec fn is_answered(pair: Lookalike, answers: Answers) -> Bool {
+  every sample in pair.checks {
+    answers.has(Question { file: pair.file, stretch: sample.stretch })
+  }
+}
+
+spec fn passes(pair: Lookalike, answers: Answers) -> Bool {
+  every sample in pair.checks {
+    answers.get(Question { file: pair.file, stretch: sample.stretch }) == some(sample.checksum)
+  }
+}
+
+spec fn is_in_order(pairs: [Lookalike]) -> Bool {
+  every later in 0..pairs.size {
+    every earlier in 0..later {
+      pairs[earlier].file < pairs[later].file
+        and pairs[earlier].generation < pairs[later].generation
+    }
+  }
+}
+
 fn open_questions(lookalikes: [Lookalike], answers: Answers) -> List<Question> {
+  claim result.is_empty() == every pair in lookalikes { is_answered(pair, answers) }
+
   var questions = Set<Question>()
   for pair in lookalikes {
     for sample in pair.checks {
@@ -52,30 +87,37 @@ fn Lookalike.weight(self) -> Int {
 // lists in order, much as a diff does. Files move down the list and drop off its old end, so a tie
 // goes to the newer copy and the older file.
 fn best_in_order(pairs: [Lookalike]) -> List<Lookalike> {
+  claim is_in_order(result)
+  claim every pair in result { pairs.has(pair) }
+
   file_count = (pairs.map(pair => pair.file).max() else return []) + 1
   copy_count = (pairs.map(pair => pair.generation).max() else return []) + 1
-  var grid = List.filled(file_count, List<Size?>.filled(copy_count, none))
-  for index, pair in pairs { grid[pair.file][pair.generation] = index }
+  grid = Map.of(pairs, pair => ((pair.file, pair.generation), pair))
 
   // best[f][c] is the most weight that the files from f on and the copies from c on can have.
   var best = List.filled(file_count + 1, List.filled(copy_count + 1, 0))
   for f in reverse 0..file_count {
     for c in reverse 0..copy_count {
       best[f][c] = max(best[f + 1][c], best[f][c + 1])
-      if grid[f][c] is some(index) {
-        best[f][c] = max(best[f][c], pairs[index].weight() + best[f + 1][c + 1])
+      if grid.get((f, c)) is some(pair) {
+        best[f][c] = max(best[f][c], pair.weight() + best[f + 1][c + 1])
       }
     }
   }
 
   var chosen = List<Lookalike>(), file = 0, generation = 0
   while file < file_count and generation < copy_count {
+    invariant is_in_order(chosen)
+    invariant every pair in chosen {
+      pairs.has(pair) and pair.file < file and pair.generation < generation
+    }
+
     goal = best[file][generation]
     if best[file][generation + 1] == goal {
       generation += 1
-    } else if grid[file][generation] is some(index)
-        and pairs[index].weight() + best[file + 1][generation + 1] == goal {
-      chosen.push(pairs[index])
+    } else if grid.get((file, generation)) is some(pair)
+        and pair.weight() + best[file + 1][generation + 1] == goal {
+      chosen.push(pair)
       file += 1
       generation += 1
     } else {

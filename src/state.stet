@@ -43,9 +43,16 @@ pub State is saved_state.Stored {
       after.logs.all_changes(before.logs, (_, was, now) => { was is none or now?.id == was?.id })
     tx.guard_rule("a log is never removed or replaced", logs_are_kept)
 
-    gone_is_final =
-      after.generations.all_old_rows(before.generations, was => { was.source is not :gone })
-    tx.guard_rule("a generation that's gone never changes", gone_is_final)
+    copies_only_grow = after.generations.all_changes(before.generations, (_, was, now) => {
+      match (was, now) {
+        (some(earlier), some(later)) =>
+          earlier.source is not :gone and later.stored >= earlier.stored
+        (some(_), none) => false
+        (none, _) => true
+      }
+    })
+
+    tx.guard_rule("a copy never shrinks, and never changes once its file is gone", copies_only_grow)
     tx.guard_rule("a stored byte never changes", after.content.has_only_grown(before.content))
   }
 }

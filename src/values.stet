@@ -9,7 +9,9 @@ fn is_name(text: Str) -> Bool {
 }
 
 // A position in a file, or a number of its bytes.
-pub type Offset = Int where 0 <= it <= 1 << 50
+pub type Offset = Int where 0 <= it <= max_length
+
+pub const max_length = 1 << 50
 
 // A log's generations are numbered from 1, as the server learns of them.
 pub type Number = Int where 1 <= it <= max_generations
