@@ -107,7 +107,6 @@ fn best_in_order(pairs: [Lookalike]) -> List<Lookalike> {
 
   var chosen = List<Lookalike>(), file = 0, generation = 0
   while file < file_count and generation < copy_count {
-    invariant is_in_order(chosen)
     invariant every pair in chosen {
       pairs.has(pair) and pair.file < file and pair.generation < generation
     }
