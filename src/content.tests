@@ -21,3 +21,15 @@ test "any stretch reads back, and has the right checksum, however the copy was s
     }
   }
 }
+
+test "only adding a chunk counts as growth" {
+  id = GenerationId { log: 1, number: 1 }
+  var before = Content()
+  before.append(id, 0, "abc")
+
+  var after = copy before
+  after.append(id, 3, "def")
+  expect after.has_only_grown(before)
+  _ = after.chunks.update((1, 1, 0), chunk => { chunk.bytes[0] = 'x' })
+  expect not after.has_only_grown(before)
+}

@@ -34,3 +34,7 @@ test "the longest valid line fits" {
 
 expect parse_sender_request("FILES app 100") == :files("app", 100)
 expect parse_sender_request("FILES app 101") fails :bad
+expect parse_sender_request("WRITE app 1 0 1048576 {zeros}") is :write(_, 1, 0, 1_048_576, _)
+expect parse_sender_request("WRITE app 1 0 1048577 {zeros}") fails :bad
+expect parse_sender_request("WRITE app 0 0 1 {zeros}") fails :bad
+expect parse_answer("{zeros} {zeros}") fails :bad

@@ -1,0 +1,53 @@
+import sha256
+
+const first_id = GenerationId { log: 1, number: 1 }
+
+fn empty_file() -> File {
+  File { name: "app", length: 0, is_closed: false, samples: [] }
+}
+
+// Returns a State whose one log has one generation, which holds "abc".
+fn state_with_copy() -> State {
+  var state = State {}
+  visit = state.begin_visit("web", "app")
+  _ = state.record_files(visit, [empty_file()], [])
+  _ = state.write(visit, 1, Piece { start: 0, bytes: copy "abc".bytes, seam: sha256.sha256("") })
+  state
+}
+
+fn is_allowed(before: State, make_edit: fn(edit State)) -> Bool {
+  var after = copy before, tx = saved_state.fake_tx("", Moment.epoch())
+  make_edit(edit after)
+  saved_state.run_rules(before, after, edit tx)
+  tx.broken_rule is none
+}
+
+test "the rules refuse a change that loses a log or shrinks a copy" {
+  before = state_with_copy()
+  expect is_allowed(before, state => {
+    _ = state.generations.update((1, 1), generation => generation.mark_gone())
+  })
+
+  expect not is_allowed(before, state => state.logs.remove(("web", "app")))
+  expect not is_allowed(before, state => state.generations.remove((1, 1)))
+  expect not is_allowed(before, state => state.generations.put((1, 1), Generation(empty_file())))
+}
+
+test "the rules refuse to bring back a generation that's gone" {
+  var before = state_with_copy()
+  alive = before.generation(first_id)
+  _ = before.record_files(before.begin_visit("web", "app"), [], [])
+  expect not is_allowed(before, state => state.generations.put((1, 1), alive))
+}
+
+test "a sender's logs are limited, and are listed in pages" {
+  var state = State {}
+  for index in 0..max_logs_per_sender { _ = state.begin_visit("web", "log-{index.zero_pad(4)}") }
+  expect state.begin_visit("web", "one-more") fails :full
+  expect state.begin_visit("web", "log-0000").number == 2
+  expect state.begin_visit("db", "app").number == 1
+
+  first_page = state.logs_after(none, 2)
+  expect first_page == [("db", "app"), ("web", "log-0000")]
+  expect state.logs_after(first_page.last(), 1) == [("web", "log-0001")]
+}
