@@ -14,6 +14,7 @@ pub const options: listener.Options = listener.Options {
   read_timeout: 30s,
   shutdown_timeout: 4s,
   files_per_connection: 0,
+  memory_per_connection: 256 << 10,  // A reader holds a frame of data a few times over.
 }
 
 pub data Clients { senders: config.Tokens, readers: config.Tokens }
