@@ -1,5 +1,4 @@
 // Parses the lines that clients send. README.md describes the protocol.
-import arrays
 import codec
 import ./evidence { Checksum, File, Sample, Stretch }
 import ./rejection { Rejection }
@@ -101,7 +100,10 @@ fn parse_name(word: Str) -> Name { Name.of(word) else fail Rejection.bad }
 
 fn parse_checksum(word: Str) -> Checksum {
   bytes = codec.from_hex(word) else fail Rejection.bad
-  arrays.from_list<32, u8>(bytes) else fail Rejection.bad
+  var checksum: Checksum = [0; 32]
+  if bytes.size != checksum.size { fail Rejection.bad }
+  for index, byte in bytes { checksum[index] = byte }
+  checksum
 }
 
 fn parse_number(word: Str) -> Number {
