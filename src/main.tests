@@ -372,6 +372,32 @@ test "a finished file that holds only a header isn't continued by a later one" {
   })
 }
 
+test "a file's own rows count for more than any number of headers" {
+  with_server(() => {
+    connect_sender("web")
+    _ = describe("web", [closed("a", "header"), closed("b", "header"), open("c", "header 1")])
+    expect write("web", 1, "header") == "OK 6" and write("web", 2, "header") == "OK 6"
+    sent = each("", "header", "header 1")
+    expect write("web", 3, sent) == "OK {sent.size}"
+
+    // The first two files were deleted, and two more like them were made.
+    files = [closed("c", "header 1"), closed("d", "header"), closed("e", "header")]
+    expect resume("web", files) == lines(["RESUME 3", "3 {sent.size} same", "4 0 new", "5 0 new"])
+  })
+}
+
+test "a file isn't appended to the header-only file that was deleted in front of it" {
+  with_server(() => {
+    connect_sender("web")
+    _ = describe("web", [open("a", "header"), open("b", "header 1")])
+    expect write("web", 1, "header") == "OK 6"
+    sent = each("", "header 1")
+    expect write("web", 2, sent) == "OK {sent.size}"
+    expect resume("web", [closed("b", "header 1"), closed("c", "header")])
+      == lines(["RESUME 2", "2 {sent.size} same", "3 0 new"])
+  })
+}
+
 test "nothing is decided if a file shrinks before it's asked about, or another visit begins" {
   with_server(() => {
     store_first(open("app", "abc"))

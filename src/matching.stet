@@ -1,6 +1,10 @@
 // Decides which stored copy each of a sender's files continues. Files and copies are given by their
 // positions in two lists, both oldest first. A file's name is never evidence.
-import ./evidence { Checksum, Sample, Stretch }
+import ./evidence { Checksum, File, Sample, Stretch }
+import ./values { Offset }
+
+// Bytes past this are taken to be a file's own, so a sender never has to read much for a witness.
+const max_header_size = 64 << 10
 
 // A file and a copy that its description doesn't tell apart. The file can continue the copy only if
 // it has every one of `checks`. `is_cut_short` means that the file has only the start of the copy.
@@ -9,7 +13,19 @@ pub data Lookalike {
   generation: Size,
   checks: List<Sample>,
   is_cut_short: Bool = false,
+  witness: Size? = none,  // an older file that's asked the same questions
 }
+
+// A log's files may all begin with the same header, which says little about which is which. This
+// picks an older file to ask. If that has the checks too, they cover only a header.
+pub fn witness_for(checks: [Sample], older_files: [File]) -> Size? {
+  end = reach(checks)
+  if end > max_header_size { return none }
+  older_files.find_where(file => file.length >= end)
+}
+
+// How far into a file the checks go.
+fn reach(checks: [Sample]) -> Offset { checks.map(sample => sample.stretch.end).max() else 0 }
 
 // Asks for the checksum of a stretch of a file.
 pub data Question { file: Size, stretch: Stretch }
@@ -24,7 +40,9 @@ pub fn decide(lookalikes: [Lookalike], answers: Answers) -> Verdict {
 
   // A file continues a copy only if its sender gave the right checksum for every check.
   claim if result is :matched(chosen) {
-    every pair in chosen { lookalikes.has(pair) and passes(pair, answers) }
+    every pair in chosen {
+      lookalikes.has(pair) and passes(pair.file, pair.checks, answers)
+    }
   }
 
   // No two files go into one copy, no file goes into two, and their order is kept.
@@ -32,18 +50,20 @@ pub fn decide(lookalikes: [Lookalike], answers: Answers) -> Verdict {
 
   questions = open_questions(lookalikes, answers)
   if not questions.is_empty() { return :ask(questions) }
-  :matched(best_in_order(lookalikes.filter(pair => pair.is_confirmed(answers))))
+  confirmed = lookalikes.filter(pair => has_checks(pair.file, pair.checks, answers))
+  :matched(best_in_order(confirmed, answers))
 }
 
 spec fn is_answered(pair: Lookalike, answers: Answers) -> Bool {
   every sample in pair.checks {
     answers.has(Question { file: pair.file, stretch: sample.stretch })
+      and answers.has(Question { file: pair.witness else pair.file, stretch: sample.stretch })
   }
 }
 
-spec fn passes(pair: Lookalike, answers: Answers) -> Bool {
-  every sample in pair.checks {
-    answers.get(Question { file: pair.file, stretch: sample.stretch }) == some(sample.checksum)
+spec fn passes(file: Size, checks: [Sample], answers: Answers) -> Bool {
+  every sample in checks {
+    answers.get(Question { file, stretch: sample.stretch }) == some(sample.checksum)
   }
 }
 
@@ -64,29 +84,46 @@ fn open_questions(lookalikes: [Lookalike], answers: Answers) -> List<Question> {
     for sample in pair.checks {
       question = Question { file: pair.file, stretch: sample.stretch }
       if not answers.has(question) { questions.add(question) }
+      of_witness = Question { ..question, file: pair.witness else pair.file }
+      if not answers.has(of_witness) { questions.add(of_witness) }
     }
   }
 
   questions.keys()
 }
 
-fn Lookalike.is_confirmed(self, answers: Answers) -> Bool {
-  @checks.all(sample => {
-    answers.get(Question { file: @file, stretch: sample.stretch }) == some(sample.checksum)
+fn has_checks(file: Size, checks: [Sample], answers: Answers) -> Bool {
+  checks.all(sample => {
+    answers.get(Question { file, stretch: sample.stretch }) == some(sample.checksum)
   })
 }
 
-// How much evidence there is for a confirmed pair. A whole copy counts for half a byte more than
-// the start of a longer one, so even an empty copy is better matched than not.
-fn Lookalike.weight(self) -> Int {
-  2 * @checks.sum(sample => sample.stretch.size()) + if @is_cut_short { 0 } else { 1 }
+// How well some pairs explain a description. The fields are compared in this order, so no number of
+// headers outweighs one file's own bytes.
+data Score {
+  own: Int = 0,     // the weight of the pairs whose bytes set their file apart
+  common: Int = 0,  // the weight of those that have only a header, or no bytes, to go on
+}
+
+Score is Ordered
+
+fn Score.plus(self, other: Score) -> Score {
+  Score { own: @own + other.own, common: @common + other.common }
+}
+
+// A whole copy counts for half a byte more than the start of a longer one, so even an empty copy is
+// better matched than not.
+fn Lookalike.score(self, answers: Answers) -> Score {
+  weight = 2 * reach(@checks) + if @is_cut_short { 0 } else { 1 }
+  is_header = @witness is some(older) and has_checks(older, @checks, answers)
+  if is_header or @checks.is_empty() { Score { common: weight } } else { Score { own: weight } }
 }
 
 // A file can be confirmed for several copies, or a copy for several files, if they're identical or
-// one is the start of another. This picks the pairs with the most evidence in all that keep both
+// one is the start of another. This picks the pairs with the best score in all that keep both
 // lists in order, much as a diff does. Files move down the list and drop off its old end, so a tie
 // goes to the newer copy and the older file.
-fn best_in_order(pairs: [Lookalike]) -> List<Lookalike> {
+fn best_in_order(pairs: [Lookalike], answers: Answers) -> List<Lookalike> {
   claim is_in_order(result)
   claim every pair in result { pairs.has(pair) }
 
@@ -94,13 +131,13 @@ fn best_in_order(pairs: [Lookalike]) -> List<Lookalike> {
   copy_count = (pairs.map(pair => pair.generation).max() else return []) + 1
   grid = Map.of(pairs, pair => ((pair.file, pair.generation), pair))
 
-  // best[f][c] is the most weight that the files from f on and the copies from c on can have.
-  var best = List.filled(file_count + 1, List.filled(copy_count + 1, 0))
+  // best[f][c] is the best score that the files from f on and the copies from c on can have.
+  var best = List.filled(file_count + 1, List.filled(copy_count + 1, Score {}))
   for f in reverse 0..file_count {
     for c in reverse 0..copy_count {
       best[f][c] = max(best[f + 1][c], best[f][c + 1])
       if grid.get((f, c)) is some(pair) {
-        best[f][c] = max(best[f][c], pair.weight() + best[f + 1][c + 1])
+        best[f][c] = max(best[f][c], pair.score(answers).plus(best[f + 1][c + 1]))
       }
     }
   }
@@ -115,7 +152,7 @@ fn best_in_order(pairs: [Lookalike]) -> List<Lookalike> {
     if best[file][generation + 1] == goal {
       generation += 1
     } else if grid.get((file, generation)) is some(pair)
-        and pair.weight() + best[file + 1][generation + 1] == goal {
+        and pair.score(answers).plus(best[file + 1][generation + 1]) == goal {
       chosen.push(pair)
       file += 1
       generation += 1

@@ -1,5 +1,9 @@
 import sha256
 
+fn file_of_length(length: Offset) -> File {
+  File { name: "app", length, is_closed: false, samples: [] }
+}
+
 // Pairs each file with each copy that isn't longer, as if all of their samples agreed.
 fn lookalikes_of(copies: [Str], files: [Str]) -> List<Lookalike> {
   var pairs = List<Lookalike>()
@@ -13,7 +17,10 @@ fn lookalikes_of(copies: [Str], files: [Str]) -> List<Lookalike> {
     }
 
     for file in 0..files.size {
-      if files[file].size >= text.size { pairs.push(Lookalike { file, generation, checks }) }
+      witness = witness_for(checks, files[..file].map(older => file_of_length(older.size)))
+      if files[file].size >= text.size {
+        pairs.push(Lookalike { file, generation, checks, witness })
+      }
     }
   }
 
@@ -58,12 +65,43 @@ expect matches(["head", "head"], ["head 1"]) == [(1, 0)]
 expect matches(["head"], ["head 1", "head 2"]) == [(0, 0)]
 expect matches(["", "data"], ["data", "", "more"]) == [(1, 0)]
 
-// Tries every way of pairing them in order.
-fn most_evidence(copies: [Str], files: [Str]) -> Int {
-  if copies.is_empty() or files.is_empty() { return 0 }
-  most = max(most_evidence(copies[1..], files), most_evidence(copies, files[1..]))
-  if not files[0].starts_with(copies[0]) { return most }
-  max(most, 1 + 2 * copies[0].size + most_evidence(copies[1..], files[1..]))
+// A header counts once, however many files have it.
+expect matches(["head", "head", "head 1"], ["head 1", "head", "head"]) == [(2, 0)]
+
+test "the witness is the oldest file that's long enough, and only a header's worth is asked of it" {
+  older = [3, max_header_size, max_header_size + 1].map(length => file_of_length(length))
+  (end, expected) = each((3, some(0)), (4, some(1)), (65_536, some(1)), (65_537, none))
+  checks = [Sample { stretch: Stretch { start: 2, end }, checksum: [0; 32] }]
+  expect witness_for(checks, older) == expected
+  expect witness_for(checks, []) is none
+}
+
+// The evidence for some matches, as their own bytes and then their headers.
+fn evidence_for(pairs: [(Int, Int)], copies: [Str], files: [Str]) -> (Int, Int) {
+  var own = 0, common = 0
+  for (generation, file) in pairs {
+    text = copies[generation]
+    witness = files[..file].first_where(older => older.size >= text.size)
+    is_common = text.is_empty() or (witness is some(older) and older.starts_with(text))
+    if is_common { common += 1 + 2 * text.size } else { own += 1 + 2 * text.size }
+  }
+
+  (own, common)
+}
+
+// Lists every way of pairing them in order, from a copy and a file on.
+fn pairings(copies: [Str], files: [Str], from_copy: Int, from_file: Int) -> List<List<(Int, Int)>> {
+  var all: List<List<(Int, Int)>> = [[]]
+  for generation in from_copy..copies.size {
+    for file in from_file..files.size {
+      if not files[file].starts_with(copies[generation]) { continue }
+      for rest in pairings(copies, files, generation + 1, file + 1) {
+        all.push([(generation, file)] + rest)
+      }
+    }
+  }
+
+  all
 }
 
 table Content | text: Str {
@@ -82,6 +120,6 @@ test "no other pairing has more evidence" (stored: Contents, described: Contents
   files = described.map(content => content.text)
   pairs = matches(copies, files)
   expect pairs.all(((generation, file)) => files[file].starts_with(copies[generation]))
-  expect pairs.sum(((generation, _)) => 1 + 2 * copies[generation].size)
-    == most_evidence(copies, files)
+  expect evidence_for(pairs, copies, files)
+    == pairings(copies, files, 0, 0).map(other => evidence_for(other, copies, files)).max()
 }

@@ -109,8 +109,13 @@ pub fn State.lookalikes(self, visit: Visit, files: [File]) -> List<Lookalike> {
     for index, file in files {
       if generation.could_be(file) and @agrees_with_copy(id, generation.stored, file.samples) {
         checks = generation.checks(file, @content.checksum(id, 0, generation.shared_size(file)))
-        is_cut_short = generation.is_cut_short_in(file)
-        pairs.push(Lookalike { file: index, generation: position, checks, is_cut_short })
+        pairs.push(Lookalike {
+          file: index,
+          generation: position,
+          checks,
+          is_cut_short: generation.is_cut_short_in(file),
+          witness: matching.witness_for(checks, files[..index]),
+        })
       }
     }
   }
