@@ -176,6 +176,21 @@ test "older files that turn up late are listed where they belong" {
   })
 }
 
+test "a file with nothing of its own doesn't put newer files in front of older ones" {
+  with_server(() => {
+    header = each("", "header")
+    store_first(closed("app.1", header))
+    _ = resume("web", [closed("app.1", header), open("app", "{header}old")])
+    expect write("web", 2, "{header}old") == "OK {header.size + 3}"
+
+    // Both of those are gone. The second of these is like the first, and like the second's start.
+    files = [closed("app.2", "{header}new"), closed("app.1", header), open("app", header)]
+    expect resume("web", files) == lines(["RESUME 3", "3 0 new", "4 0 new", "5 0 new"])
+    expect read("LIST web app").lines().filter_map(line => line.strip_prefix("GENERATION ")?.get(0))
+      == copy "12345".bytes
+  })
+}
+
 // ## Writing
 
 // Signs in as "web", and stores a file as generation 1.

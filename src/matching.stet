@@ -99,16 +99,19 @@ fn has_checks(file: Size, checks: [Sample], answers: Answers) -> Bool {
 }
 
 // How well some pairs explain a description. The fields are compared in this order, so no number of
-// headers outweighs one file's own bytes.
+// headers outweighs one file's own bytes, or puts a new file in front of a stored one.
 data Score {
   own: Int = 0,     // the weight of the pairs whose bytes set their file apart
-  common: Int = 0,  // the weight of those that have only a header, or no bytes, to go on
+  order: Int = 0,   // minus the number of files that are new, yet older than a matched one
+  common: Int = 0,  // the weight of the pairs that have only a header, or no bytes, to go on
 }
+
+const late_file = Score { order: -1 }
 
 Score is Ordered
 
 fn Score.plus(self, other: Score) -> Score {
-  Score { own: @own + other.own, common: @common + other.common }
+  Score { own: @own + other.own, order: @order + other.order, common: @common + other.common }
 }
 
 // A whole copy counts for half a byte more than the start of a longer one, so even an empty copy is
@@ -135,7 +138,7 @@ fn best_in_order(pairs: [Lookalike], answers: Answers) -> List<Lookalike> {
   var best = List.filled(file_count + 1, List.filled(copy_count + 1, Score {}))
   for f in reverse 0..file_count {
     for c in reverse 0..copy_count {
-      best[f][c] = max(best[f + 1][c], best[f][c + 1])
+      best[f][c] = max(late_file.plus(best[f + 1][c]), best[f][c + 1])
       if grid.get((f, c)) is some(pair) {
         best[f][c] = max(best[f][c], pair.score(answers).plus(best[f + 1][c + 1]))
       }

@@ -76,8 +76,8 @@ test "the witness is the oldest file that's long enough, and only a header's wor
   expect witness_for(checks, []) is none
 }
 
-// The evidence for some matches, as their own bytes and then their headers.
-fn evidence_for(pairs: [(Int, Int)], copies: [Str], files: [Str]) -> (Int, Int) {
+// The evidence for some matches: their own bytes, then how few files they make late, then headers.
+fn evidence_for(pairs: [(Int, Int)], copies: [Str], files: [Str]) -> (Int, Int, Int) {
   var own = 0, common = 0
   for (generation, file) in pairs {
     text = copies[generation]
@@ -86,7 +86,8 @@ fn evidence_for(pairs: [(Int, Int)], copies: [Str], files: [Str]) -> (Int, Int) 
     if is_common { common += 1 + 2 * text.size } else { own += 1 + 2 * text.size }
   }
 
-  (own, common)
+  late = if pairs.last() is some((_, last_file)) { last_file + 1 - pairs.size } else { 0 }
+  (own, -late, common)
 }
 
 // Lists every way of pairing them in order, from a copy and a file on.
