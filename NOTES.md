@@ -9,7 +9,7 @@
   the other. After asking, the server takes the pairing with the most evidence that keeps the files
   in order, and then the newer copy and the older file. An empty file leaves nothing to ask about.
   Evidence is measured by how far into the file it reaches. If it's all within the first 64 KiB, the
-  oldest earlier file that's long enough is asked too. Bytes that both have are a header, and
+  oldest other file that's long enough is asked too. Bytes that both have are a header, and
   headers only break a tie.
 - **Should a sender also identify a file, as by its inode?** The spec gives only lengths and
   checksums, which can't tell growth from a new file that begins with all that's known of an open
@@ -17,6 +17,10 @@
   copy is then exactly the new file, but the boundary isn't marked, nor is any loss at it. Between
   descriptions, a refilled file is caught only if it differs in a write's seam, its overlap or a
   sample that it completes.
+- **Where does a file belong if nothing shows which it is?** Rule 5's order can be wrong in two
+  cases, and both take a described file that has vanished. A file that continues an open copy with
+  no rows is listed in that copy's place, even if it's really newer. And a header that no other file
+  has yet, or that's over 64 KiB, counts as a file's own bytes. An inode would settle these too.
 - **How long are logs kept?** The spec doesn't say, so nothing is ever deleted, and senders share
   the disk with no quota of bytes.
 
@@ -34,6 +38,7 @@
   as a new generation. So is a closed file that grows, or is called open again.
 - A closed file that's shorter than an open copy, and is exactly its start, is taken for that
   generation, as after rotating by copy and truncate. The server keeps its longer copy, marked `cut`.
+  If that file has bytes that the copy lacks, it might have been refilled, so it's stored anew.
 - A file that's first described after a newer one is listed in front of that one, so generation
   numbers don't always rise. That takes a later file that's matched by more than a header.
   Otherwise the files from it on are all taken to be new.

@@ -339,6 +339,15 @@ test "a file that was copied before its last bytes, and then emptied, isn't stor
   })
 }
 
+test "a file that's shorter than it was, but longer than its copy, is stored anew" {
+  with_server(() => {
+    connect_sender("web")
+    _ = describe("web", [open("app", "one two three")])
+    expect write("web", 1, "one") == "OK 3"
+    expect resume("web", [closed("app.1", "one two")]) == lines(["RESUME 1", "2 0 new"])
+  })
+}
+
 test "a header-only file stays itself when the longer file after it is emptied" {
   with_server(() => {
     store_first(closed("app.1", "header"))
@@ -384,6 +393,19 @@ test "a finished file that holds only a header isn't continued by a later one" {
     store_first(closed("app.1", "header"))
     file = each(open("app", "header"), open("app", "header, row"), closed("app.1", "header, row"))
     expect resume("web", [file]) == lines(["RESUME 1", "2 0 new"])
+  })
+}
+
+test "files that hold only a header keep their generations while none of them vanishes" {
+  with_server(() => {
+    // The older one hasn't been given its header yet, or was cut back to it.
+    (before, after) =
+      each((open("a", ""), open("a", "")), (open("a", "header 1"), closed("a", "header")))
+    store_first(before)
+    expect resume("web", [after, open("b", "header")]).ends_with("2 0 new\n")
+    expect write("web", 2, "header") == "OK 6"
+    expect resume("web", [closed("a", "header"), open("b", "header")])
+      == lines(["RESUME 2", "1 {after.text.size} same", "2 6 same"])
   })
 }
 

@@ -13,15 +13,19 @@ pub data Lookalike {
   generation: Size,
   checks: List<Sample>,
   is_cut_short: Bool = false,
-  witness: Size? = none,  // an older file that's asked the same questions
+  witness: Size? = none,  // another file that's asked the same questions
 }
 
 // A log's files may all begin with the same header, which says little about which is which. This
-// picks an older file to ask. If that has the checks too, they cover only a header.
-pub fn witness_for(checks: [Sample], older_files: [File]) -> Size? {
+// picks another file to ask. If that has the checks too, they cover only a header.
+pub fn witness_for(file: Size, checks: [Sample], files: [File]) -> Size? {
   end = reach(checks)
   if end > max_header_size { return none }
-  older_files.find_where(file => file.length >= end)
+  for other, described in files {
+    if other != file and described.length >= end { return other }
+  }
+
+  none
 }
 
 // How far into a file the checks go.
@@ -101,9 +105,9 @@ fn has_checks(file: Size, checks: [Sample], answers: Answers) -> Bool {
 // How well some pairs explain a description. The fields are compared in this order, so no number of
 // headers outweighs one file's own bytes, or puts a new file in front of a stored one.
 data Score {
-  own: Int = 0,     // the weight of the pairs whose bytes set their file apart
+  own: Int = 0,     // the bytes of evidence that set a file apart
   order: Int = 0,   // minus the number of files that are new, yet older than a matched one
-  common: Int = 0,  // the weight of the pairs that have only a header, or no bytes, to go on
+  common: Int = 0,  // the rest of the evidence, in half bytes
 }
 
 const late_file = Score { order: -1 }
@@ -114,12 +118,15 @@ fn Score.plus(self, other: Score) -> Score {
   Score { own: @own + other.own, order: @order + other.order, common: @common + other.common }
 }
 
-// A whole copy counts for half a byte more than the start of a longer one, so even an empty copy is
-// better matched than not.
+// A whole copy counts for half a byte of header more than the start of a longer one, so even an
+// empty copy is better matched than not.
 fn Lookalike.score(self, answers: Answers) -> Score {
-  weight = 2 * reach(@checks) + if @is_cut_short { 0 } else { 1 }
-  is_header = @witness is some(older) and has_checks(older, @checks, answers)
-  if is_header or @checks.is_empty() { Score { common: weight } } else { Score { own: weight } }
+  bonus = if @is_cut_short { 0 } else { 1 }
+  if @witness is some(other) and has_checks(other, @checks, answers) {
+    Score { common: 2 * reach(@checks) + bonus }
+  } else {
+    Score { own: reach(@checks), common: bonus }
+  }
 }
 
 // A file can be confirmed for several copies, or a copy for several files, if they're identical or

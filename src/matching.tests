@@ -17,7 +17,7 @@ fn lookalikes_of(copies: [Str], files: [Str]) -> List<Lookalike> {
     }
 
     for file in 0..files.size {
-      witness = witness_for(checks, files[..file].map(older => file_of_length(older.size)))
+      witness = witness_for(file, checks, files.map(each => file_of_length(each.size)))
       if files[file].size >= text.size {
         pairs.push(Lookalike { file, generation, checks, witness })
       }
@@ -68,12 +68,12 @@ expect matches(["", "data"], ["data", "", "more"]) == [(1, 0)]
 // A header counts once, however many files have it.
 expect matches(["head", "head", "head 1"], ["head 1", "head", "head"]) == [(2, 0)]
 
-test "the witness is the oldest file that's long enough, and only a header's worth is asked of it" {
-  older = [3, max_header_size, max_header_size + 1].map(length => file_of_length(length))
+test "the witness is the oldest other file that's long enough, and is asked only for a header" {
+  files = [3, max_header_size, max_header_size + 1].map(length => file_of_length(length))
   (end, expected) = each((3, some(0)), (4, some(1)), (65_536, some(1)), (65_537, none))
   checks = [Sample { stretch: Stretch { start: 2, end }, checksum: [0; 32] }]
-  expect witness_for(checks, older) == expected
-  expect witness_for(checks, []) is none
+  expect witness_for(2, checks, files) == expected
+  expect witness_for(0, checks, files[2..]) is none
 }
 
 // The evidence for some matches: their own bytes, then how few files they make late, then headers.
@@ -81,9 +81,10 @@ fn evidence_for(pairs: [(Int, Int)], copies: [Str], files: [Str]) -> (Int, Int, 
   var own = 0, common = 0
   for (generation, file) in pairs {
     text = copies[generation]
-    witness = files[..file].first_where(older => older.size >= text.size)
-    is_common = text.is_empty() or (witness is some(older) and older.starts_with(text))
-    if is_common { common += 1 + 2 * text.size } else { own += 1 + 2 * text.size }
+    witness = (files[..file] + files[file + 1..]).first_where(other => other.size >= text.size)
+    is_header = witness is some(other) and other.starts_with(text)
+    if is_header { common += 2 * text.size } else { own += text.size }
+    common += 1
   }
 
   late = if pairs.last() is some((_, last_file)) { last_file + 1 - pairs.size } else { 0 }

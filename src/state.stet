@@ -35,6 +35,8 @@ pub type State {
 
 pub State is store.Tables
 
+pub fn State.new() -> State { State {} }
+
 pub const database = saved_state.Database<State>.new()
 
 pub State is saved_state.Stored {
@@ -114,7 +116,7 @@ pub fn State.lookalikes(self, visit: Visit, files: [File]) -> List<Lookalike> {
           generation: position,
           checks,
           is_cut_short: generation.is_cut_short_in(file),
-          witness: matching.witness_for(checks, files[..index]),
+          witness: matching.witness_for(index, checks, files),
         })
       }
     }

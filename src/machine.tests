@@ -1,0 +1,244 @@
+// A machine whose files can't always be told apart. Each one begins empty or with the same header,
+// a renamed one may stay open, and any of them may be deleted. No row is written twice, so a file
+// is known for certain once the server has been told of a row in it, and is *blank* until then.
+//
+// This drives the State directly, since the hard cases take thousands of runs to turn up.
+import random
+import sha256
+import ./evidence { File, Piece, Sample, Stretch }
+import ./matching { Answers }
+import ./state { Resumption, State, Visit }
+import ./values { Number }
+
+// A number picks one of the files that the event could happen to.
+type Event =
+  | append(u8)
+  | rename(stays_open: Bool)
+  | close(u8)
+  | truncate
+  | copy_truncate(misses_row: Bool)
+  | delete(u8)
+  | visit(Effort)  // The sender describes its files, and sends this much of each.
+
+type Effort = all | half | nothing
+
+// `id` counts the files in the order that they began.
+data TrueFile { id: Int, text: Text, is_closed: Bool = false, number: Number? = none }
+
+// What the server should have of a generation. `told` is the longest that its file was described
+// as.
+data TrueCopy { owner: Int, told: Text, sent: Size, is_open: Bool }
+
+data Machine {
+  start: Text,  // what a new file holds
+  header: Text,
+  files: List<TrueFile>,
+  row_count: Int = 0,
+  has_lost_file: Bool = false,  // whether a described file has vanished since the last visit
+  copies: Map<Number, TrueCopy> = Map(),
+  unplaced: Set<Number> = Set(),  // generations whose place in the order no evidence could show
+  server: State = State(),
+}
+
+const row_size = 3
+
+fn Machine.begin_file(edit self) {
+  @files.push(TrueFile { id: @files[@files.size - 1].id + 1, text: @start })
+}
+
+fn Machine.delete(edit self, index: Size) {
+  if @files.remove(index).number is not none { @has_lost_file = true }
+}
+
+fn Machine.apply(edit self, event: Event) {
+  live = @files.size - 1
+  match event {
+    :append(pick) => {
+      open = List.filled_by(@files.size, i => live - i).filter(i => not @files[i].is_closed)
+      edit text = @files[open[pick % open.size]].text
+      text.add(if text.size < @header.size { @header } else { "r{@row_count.zero_pad(2)}" })
+      @row_count += 1
+    }
+    :rename(stays_open) => {
+      @files[live].is_closed = not stays_open
+      @begin_file()
+    }
+    :close(pick) => if live > 0 { @files[pick % live].is_closed = true }
+    :truncate => {
+      @begin_file()
+      @delete(live)
+    }
+    :copy_truncate(misses_row) => {
+      if misses_row { @drop_last_row(live) }
+      @apply(:rename(false))
+    }
+    :delete(pick) => if live > 0 { @delete(pick % live) }
+    :visit(effort) => @visit(effort)
+  }
+}
+
+fn Machine.drop_last_row(edit self, index: Size) {
+  edit file = @files[index]
+  if file.text.size <= @header.size { return }
+  file.text.truncate(file.text.size - row_size)
+
+  // A file that's shorter than it was is only recognized by bytes that the server has (NOTES.md).
+  if file.number is some(number) and file.text.size < @copies[number].told.size {
+    if file.text.is_empty() or file.text.size > @copies[number].sent {
+      file.number = none
+      @has_lost_file = true
+    }
+  }
+}
+
+// The samples are the first and last two bytes, and a row's last two are its own.
+fn described(file: TrueFile) -> File {
+  size = file.text.size
+  starts: List<Size> = if size == 0 { [] } else { [0, size - 2] }
+  samples = starts.map(start => Sample {
+    stretch: Stretch { start, end: start + 2 },
+    checksum: sha256.sha256(file.text[start..start + 2]),
+  })
+
+  File { name: "app", length: size, is_closed: file.is_closed, samples }
+}
+
+fn Machine.describe(edit self, visit: Visit) -> List<Resumption> {
+  files = @files.map(file => described(file))
+  lookalikes = @server.lookalikes(visit, files)
+  var answers = Answers()
+  loop {
+    match matching.decide(lookalikes, answers) {
+      :ask(questions) => for question in questions {
+        Stretch { start, end } = question.stretch
+        answers[question] = sha256.sha256(@files[question.file].text[start..end])
+      }
+      :matched(matches) => return @server.record_files(visit, files, matches)
+    }
+  }
+}
+
+fn Machine.visit(edit self, effort: Effort) {
+  visit = @server.begin_visit("web", "app")
+  resumptions = @describe(visit)
+  for index, resumption in resumptions {
+    @check_match(index, resumption)
+    text = copy @files[index].text
+    start = resumption.offset
+    end = match effort {
+      :all => text.size
+      :half => (start + text.size) / 2
+      :nothing => start
+    }
+
+    if end == start { continue }
+    piece = Piece { start, bytes: text.bytes[start..end], seam: sha256.sha256(text[..start]) }
+    expect @server.write(visit, resumption.number, piece) == end
+    @copies[resumption.number].sent = end
+  }
+
+  // A header that only one file has yet looks like that file's own bytes, so it may be taken for a
+  // file that vanished. The empty files in front of it then go in front of that one.
+  written = @files.filter(file => not file.text.is_empty())
+  if @has_lost_file and not @header.is_empty() and written is [only] {
+    for index, file in @files {
+      if file.id < only.id { @unplaced.add(resumptions[index].number) }
+    }
+  }
+
+  @has_lost_file = false
+  @check_listing(resumptions.map(resumption => resumption.number))
+}
+
+fn Machine.check_match(edit self, index: Size, resumption: Resumption) {
+  edit file = @files[index]
+  number = resumption.number
+
+  // A file keeps its generation, unless it's blank and could be mistaken for one that vanished.
+  if file.number is some(earlier) {
+    is_blank = min(file.text.size, @copies[earlier].told.size) <= @header.size
+    expect number == earlier or (is_blank and @has_lost_file)
+  }
+
+  if file.number is none and not @has_lost_file { expect resumption.finding is :new }
+  expect (resumption.finding is :new) == not @copies.has(number)
+  edit held =
+    @copies.get_or_insert(number, TrueCopy { owner: file.id, told: "", sent: 0, is_open: true })
+
+  // A file is taken for another only if that's blank, or if it's blank for good itself.
+  if held.owner != file.id and not (file.is_closed and file.text.size <= @header.size) {
+    expect held.told.size <= @header.size and held.is_open
+    held.owner = file.id
+    @unplaced.add(number)
+  }
+
+  expect resumption.offset == min(held.sent, file.text.size)
+  if file.text.size > held.told.size { held.told = file.text }
+  held.is_open = not file.is_closed
+  file.number = number
+}
+
+fn Machine.check_listing(self, present: [Number]) {
+  ids = @server.generation_order("web", "app")
+  listed = ids.map(id => id.number)
+  expect listed.sorted() == @copies.keys().sorted()
+  expect listed.filter(number => present.has(number)) == present
+
+  // Rows are read in the order that their files began.
+  with_rows =
+    listed.filter(number => @copies[number].told.size > @header.size and not @unplaced.has(number))
+  expect with_rows.map(number => @copies[number].owner).is_sorted()
+
+  for id in ids {
+    held = @copies[id.number]
+    generation = @server.generation(id)
+    expect @server.content.bytes(id, 0, generation.stored) == held.told.bytes[..held.sent]
+    if not present.has(id.number) {
+      gaps = generation.gaps()
+      expect gaps.has(:exact(held.sent, held.told.size)) == (held.sent < held.told.size)
+      expect gaps.has(:unknown(held.told.size)) or not held.is_open
+    }
+  }
+}
+
+table Style      | start: Str    | header: Str {
+  plain          | ""            | ""
+  header_at_once | "# a header;" | "# a header;"
+  header_later   | ""            | "# a header;"
+}
+
+fn run(style: Style, events: [Event]) {
+  files: List<TrueFile> = [TrueFile { id: 0, text: style.start }]
+  var machine = Machine { start: style.start, header: style.header, files }
+  for event in events { machine.apply(event) }
+  machine.visit(:all)
+}
+
+type Events = List<Event> where it.size <= 40
+
+test "files that begin alike keep their own rows, in order" (style: Style, events: Events) {
+  run(style, events)
+}
+
+fn draw_event(edit rng: random.Rng) -> Event {
+  pick = u8(rng.below(6))
+  match rng.below(16) {
+    0..=2 => :append(if pick < 3 { 0 } else { pick })
+    3..=6 => :rename(pick < 2)
+    7 => :close(pick)
+    8 => :truncate
+    9 => :copy_truncate(pick < 4)
+    10..=13 => :delete(if pick < 3 { 0 } else { pick })
+    else => :visit(if pick < 4 { :all } else if pick == 4 { :half } else { :nothing })
+  }
+}
+
+test "they do in thousands of runs with long absences" {
+  set_time_limit(120s)
+  var rng = random.new(1)
+  for count in 0..12_000 {
+    var events = List<Event>()
+    for _ in 0..30 { events.push(draw_event(edit rng)) }
+    run(Style.all[count % 3], events)
+  }
+}
