@@ -31,6 +31,9 @@ pub type Generation {
 pub Generation is store.Row, Equal
 
 pub fn Generation.new(file: File) -> Generation {
+  claim result.stored == 0 and result.length == file.length and result.could_be(file)
+  claim result.has_known_end == file.is_closed and result.awaited == file.samples
+
   Generation {
     name: file.name,
     source: if file.is_closed { :closed } else { :open },
@@ -49,6 +52,14 @@ pub fn Generation.could_be(self, file: File) -> Bool {
 
   // A file that has only grown is never ruled out.
   claim if @source is :open and file.length >= @length { result }
+
+  // A file that's said to be finished is never taken for one of another length, nor one that's
+  // gone.
+  claim if @source is :closed { result == (file.is_closed and file.length == @length) }
+  claim if @source is :gone { not result }
+
+  // A shorter file is only taken for it if the copy has all of that file already.
+  claim if result and file.length < @length { file.is_closed and file.length <= @stored }
 
   match @source {
     :open => file.length >= @length or (file.is_closed and 0 < file.length <= @stored)
@@ -81,6 +92,19 @@ pub fn Generation.checks(self, file: File, shared_checksum: Checksum) -> List<Sa
     every sample in @awaited { result.has(sample) }
   }
 
+  // So is a file that's only the copy's start, against all of its own bytes.
+  spec shared_end = min(@stored, file.length)
+  claim if shared_end > 0 {
+    result.has(Sample { stretch: Stretch { start: 0, end: shared_end }, checksum: shared_checksum })
+  }
+
+  // Nothing else is required, so the right file can always pass.
+  claim every check in result {
+    is_shared = check.stretch.start == 0 and check.stretch.end == shared_end
+    (is_shared and check.checksum == shared_checksum)
+      or (@awaited.has(check) and (file.length >= @length or not @could_be(file)))
+  }
+
   end = @shared_size(file)
   if end == 0 { return @awaited }
   shared = Sample { stretch: Stretch { start: 0, end }, checksum: shared_checksum }
@@ -92,8 +116,14 @@ pub fn Generation.checks(self, file: File, shared_checksum: Checksum) -> List<Sa
 // Takes in a new description of its file, which has passed the checks.
 pub fn Generation.resume(edit self, file: File) {
   require @could_be(file)
-  claim @stored == old @stored and @length >= old @length
+  claim @stored == old @stored and @length == max(old @length, file.length)
   claim if old @is_over() { @is_over() }
+
+  // Its end is known only from a closed file that has everything that it ever held.
+  claim @has_known_end == (file.is_closed and file.length >= old @length)
+  claim every sample in file.samples {
+    if file.length >= old @length and sample.stretch.end > @stored { @awaited.has(sample) }
+  }
 
   // A sender that repeats itself, as after a lost reply, isn't ruled out the second time.
   claim @name == file.name and @could_be(file)
@@ -108,7 +138,12 @@ pub fn Generation.resume(edit self, file: File) {
   self = Generation { ..Generation(file), stored: @stored, awaited }
 }
 
-pub fn Generation.mark_gone(edit self) { @source = :gone }
+pub fn Generation.mark_gone(edit self) {
+  claim @source is :gone and @stored == old @stored
+  claim @length == old @length and @has_known_end == old @has_known_end
+
+  @source = :gone
+}
 
 // Counts the file's bytes from `start` on as stored, and returns those that weren't already.
 pub fn Generation.receive(edit self, start: Offset, bytes: [u8]) -> [u8] fails Rejection {
@@ -119,6 +154,11 @@ pub fn Generation.receive(edit self, start: Offset, bytes: [u8]) -> [u8] fails R
 
   claim if succeeds {
     every i in 0..result.size { result[i] == bytes[old @stored + i - start] }
+  }
+
+  claim @length == max(old @length, @stored) and @has_known_end == old @has_known_end
+  claim every sample in old @awaited {
+    if sample.stretch.end > @stored { @awaited.has(sample) }
   }
 
   claim if old @is_over() { @stored == old @stored and @is_over() }
@@ -145,7 +185,7 @@ pub fn Generation.receive(edit self, start: Offset, bytes: [u8]) -> [u8] fails R
 }
 
 // Once a reader has been told either of these, it needn't look at the generation again.
-spec fn Generation.is_over(self) -> Bool { @progress() is :complete | :cut }
+pub spec fn Generation.is_over(self) -> Bool { @progress() is :complete | :cut }
 
 // ## What a reader is told
 
@@ -175,6 +215,17 @@ pub fn Generation.gaps(self) -> List<Gap> {
     every gap in result { not gap.covers(offset) }
   }
 
+  // If its end was never seen, so is all that may have followed, whatever other gap it has.
+  claim if @source is :gone | :shortened(_) and not @has_known_end { result.has(:unknown(@length)) }
+
+  // No gap says that more was lost than may have been.
+  claim every gap in result {
+    match gap {
+      :exact(start, end) => start == @stored and end == @length
+      :unknown(start) => start == @length and not @has_known_end
+    }
+  }
+
   claim result.is_empty() == (@progress() is not :cut)
 
   var gaps = List<Gap>()
@@ -185,7 +236,9 @@ pub fn Generation.gaps(self) -> List<Gap> {
 }
 
 pub fn Generation.progress(self) -> Progress {
-  claim if result is :complete { @stored == @length and @source is not :open }
+  claim (result is :complete) == (@stored == @length and @has_known_end)
+  claim if @source is :open { result is :growing }
+  claim if @source is :closed { result is :arriving | :complete }
 
   // Nobody is left waiting for bytes that the sender no longer has.
   claim if @source is :gone | :shortened(_) { result is :complete | :cut }
