@@ -1,5 +1,7 @@
 // Decides which stored copy each of a sender's files continues. Files and copies are given by their
 // positions in two lists, both oldest first. A file's name is never evidence.
+part proofs/matching
+
 import ./evidence { Checksum, File, Sample, Stretch }
 import ./values { Offset }
 
@@ -29,7 +31,11 @@ pub fn witness_for(file: Size, checks: [Sample], files: [File]) -> Size? {
 }
 
 // How far into a file the checks go.
-fn reach(checks: [Sample]) -> Offset { checks.map(sample => sample.stretch.end).max() else 0 }
+fn reach(checks: [Sample]) -> Offset {
+  claim result == furthest_end(checks)
+
+  checks.map(sample => sample.stretch.end).max() else 0
+}
 
 // Asks for the checksum of a stretch of a file.
 pub data Question { file: Size, stretch: Stretch }
@@ -52,10 +58,36 @@ pub fn decide(lookalikes: [Lookalike], answers: Answers) -> Verdict {
   // No two files go into one copy, no file goes into two, and their order is kept.
   claim if result is :matched(chosen) { is_in_order(chosen) }
 
+  // No other way of pairing the confirmed files has better evidence, so none is stored again for
+  // nothing.
+  claim if result is :matched(chosen) and has_no_repeats(lookalikes) {
+    every other: List<Lookalike> {
+      if is_in_order(other) and every pair in other {
+        lookalikes.has(pair) and passes(pair.file, pair.checks, answers)
+      } {
+        is_at_least(total(chosen, answers), total(other, answers))
+      }
+    }
+  }
+
+  // In particular, a file whose own bytes are confirmed is only passed over for other matches.
+  claim if result is :matched(chosen) and has_no_repeats(lookalikes) {
+    every pair in lookalikes {
+      if passes(pair.file, pair.checks, answers) and own_bytes(pair, answers) > 0 {
+        chosen.sum(each => own_bytes(each, answers)) >= own_bytes(pair, answers)
+      }
+    }
+  }
+
   questions = open_questions(lookalikes, answers)
   if not questions.is_empty() { return :ask(questions) }
   confirmed = lookalikes.filter(pair => has_checks(pair.file, pair.checks, answers))
-  :matched(best_in_order(confirmed, answers))
+  matches = best_in_order(confirmed, answers)
+  prove every pair in confirmed {
+    if has_no_repeats(lookalikes) { is_at_least(total(matches, answers), total([pair], answers)) }
+  }
+
+  :matched(matches)
 }
 
 spec fn is_answered(pair: Lookalike, answers: Answers) -> Bool {
@@ -80,6 +112,54 @@ spec fn is_in_order(pairs: [Lookalike]) -> Bool {
   }
 }
 
+// Whether each file is paired with each copy only once.
+pub spec fn has_no_repeats(pairs: [Lookalike]) -> Bool {
+  every one in pairs {
+    every other in pairs {
+      if one.file == other.file and one.generation == other.generation { identical(one, other) }
+    }
+  }
+}
+
+// A Score, as the claims work it out.
+spec data Total { own: Int, order: Int, common: Int }
+
+spec fn total(pairs: [Lookalike], answers: Answers) -> Total {
+  late_files = if pairs.last() is some(last) { last.file + 1 - pairs.size } else { 0 }
+  Total {
+    own: pairs.sum(pair => own_bytes(pair, answers)),
+    order: -late_files,
+    common: pairs.sum(pair => common_half_bytes(pair, answers)),
+  }
+}
+
+spec fn own_bytes(pair: Lookalike, answers: Answers) -> Int {
+  if is_header(pair, answers) { 0 } else { furthest_end(pair.checks) }
+}
+
+spec fn common_half_bytes(pair: Lookalike, answers: Answers) -> Int {
+  2 * (furthest_end(pair.checks) - own_bytes(pair, answers)) + if pair.is_cut_short { 0 } else { 1 }
+}
+
+spec fn is_header(pair: Lookalike, answers: Answers) -> Bool {
+  pair.witness is some(other) and passes(other, pair.checks, answers)
+}
+
+spec fn furthest_end(checks: [Sample]) -> Int {
+  claim result >= 0
+  claim every sample in checks { sample.stretch.end <= result }
+  claim result == 0 or any sample in checks { sample.stretch.end == result }
+
+  last = checks.last() else return 0
+  max(furthest_end(checks[..checks.size - 1]), last.stretch.end)
+}
+
+spec fn is_at_least(one: Total, other: Total) -> Bool {
+  if one.own != other.own { return one.own > other.own }
+  if one.order != other.order { return one.order > other.order }
+  one.common >= other.common
+}
+
 fn open_questions(lookalikes: [Lookalike], answers: Answers) -> List<Question> {
   claim result.is_empty() == every pair in lookalikes { is_answered(pair, answers) }
 
@@ -97,6 +177,8 @@ fn open_questions(lookalikes: [Lookalike], answers: Answers) -> List<Question> {
 }
 
 fn has_checks(file: Size, checks: [Sample], answers: Answers) -> Bool {
+  claim result == passes(file, checks, answers)
+
   checks.all(sample => {
     answers.get(Question { file, stretch: sample.stretch }) == some(sample.checksum)
   })
@@ -121,6 +203,9 @@ fn Score.plus(self, other: Score) -> Score {
 // A whole copy counts for half a byte of header more than the start of a longer one, so even an
 // empty copy is better matched than not.
 fn Lookalike.score(self, answers: Answers) -> Score {
+  claim result.own == own_bytes(self, answers) and result.order == 0
+  claim result.common == common_half_bytes(self, answers)
+
   bonus = if @is_cut_short { 0 } else { 1 }
   if @witness is some(other) and has_checks(other, @checks, answers) {
     Score { common: 2 * reach(@checks) + bonus }
@@ -136,20 +221,26 @@ fn Lookalike.score(self, answers: Answers) -> Score {
 fn best_in_order(pairs: [Lookalike], answers: Answers) -> List<Lookalike> {
   claim is_in_order(result)
   claim every pair in result { pairs.has(pair) }
+  claim every other: List<Lookalike> {
+    if has_no_repeats(pairs) and is_in_order(other) and every pair in other { pairs.has(pair) } {
+      is_at_least(total(result, answers), total(other, answers))
+    }
+  }
 
   file_count = (pairs.map(pair => pair.file).max() else return []) + 1
   copy_count = (pairs.map(pair => pair.generation).max() else return []) + 1
   grid = Map.of(pairs, pair => ((pair.file, pair.generation), pair))
-
-  // best[f][c] is the best score that the files from f on and the copies from c on can have.
-  var best = List.filled(file_count + 1, List.filled(copy_count + 1, Score {}))
-  for f in reverse 0..file_count {
-    for c in reverse 0..copy_count {
-      best[f][c] = max(late_file.plus(best[f + 1][c]), best[f][c + 1])
-      if grid.get((f, c)) is some(pair) {
-        best[f][c] = max(best[f][c], pair.score(answers).plus(best[f + 1][c + 1]))
-      }
+  best = best_scores(grid, file_count, copy_count, answers)
+  prove every other: List<Lookalike> {
+    if has_no_repeats(pairs) and is_in_order(other) and every pair in other { pairs.has(pair) } {
+      is_at_least(as_total(best[0][0]), total(other, answers))
     }
+  } by {
+    prove every pair in other {
+      identical(grid.get((pair.file, pair.generation)), some(pair))
+    }
+
+    nothing_beats_the_table(best, grid, file_count, copy_count, answers, other, 0, 0)
   }
 
   var chosen = List<Lookalike>(), file = 0, generation = 0
@@ -158,6 +249,14 @@ fn best_in_order(pairs: [Lookalike], answers: Answers) -> List<Lookalike> {
       pairs.has(pair) and pair.file < file and pair.generation < generation
     }
 
+    invariant file <= file_count and generation <= copy_count
+    invariant chosen.sum(pair => own_bytes(pair, answers)) + best[file][generation].own
+      == best[0][0].own
+    invariant chosen.size - file + best[file][generation].order == best[0][0].order
+    invariant chosen.sum(pair => common_half_bytes(pair, answers)) + best[file][generation].common
+      == best[0][0].common
+
+    prove is_worked_out(best, grid, answers, file, generation)
     goal = best[file][generation]
     if best[file][generation + 1] == goal {
       generation += 1
@@ -172,4 +271,42 @@ fn best_in_order(pairs: [Lookalike], answers: Answers) -> List<Lookalike> {
   }
 
   chosen
+}
+
+type Grid = Map<(Size, Size), Lookalike>  // by file and copy
+
+// result[f][c] is the best score that the files from f on and the copies from c on can have.
+fn best_scores(
+  grid: Grid,
+  file_count: Size,
+  copy_count: Size,
+  answers: Answers,
+) -> List<List<Score>> {
+  claim is_table(result, grid, file_count, copy_count, answers)
+
+  var best = List.filled(file_count + 1, List.filled(copy_count + 1, Score {}))
+  for f in reverse 0..file_count {
+    invariant has_edges(best, file_count, copy_count)
+    invariant every i in f..file_count {
+      every j in 0..copy_count { is_worked_out(best, grid, answers, i, j) }
+    }
+
+    for c in reverse 0..copy_count {
+      invariant has_edges(best, file_count, copy_count)
+      invariant every i in f + 1..file_count {
+        every j in 0..copy_count { is_worked_out(best, grid, answers, i, j) }
+      }
+
+      invariant every j in c..copy_count { is_worked_out(best, grid, answers, f, j) }
+
+      var score = max(late_file.plus(best[f + 1][c]), best[f][c + 1])
+      if grid.get((f, c)) is some(pair) {
+        score = max(score, pair.score(answers).plus(best[f + 1][c + 1]))
+      }
+
+      best[f][c] = score
+    }
+  }
+
+  best
 }
