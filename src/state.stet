@@ -1,5 +1,6 @@
 // The stored data, and the rules that every change to it has to follow.
 import error
+import sha256 { sha256_of }
 import server/marks
 import server/rules
 import server/saved_state
@@ -10,7 +11,7 @@ import ./generations { Generation }
 import ./matching { Lookalike }
 import ./order
 import ./rejection { Rejection }
-import ./values { GenerationId, Name, Number, Offset }
+import ./values { GenerationId, Name, Number, Offset, max_length }
 
 const max_logs_per_sender = 10_000
 
@@ -80,6 +81,43 @@ pub fn query<T: Copy + Owned>(
   }
 }
 
+// ## Terms for the claims
+
+// Whether a copy's chunks hold exactly the bytes that its generation counts as stored.
+spec fn State.is_whole(self, id: GenerationId) -> Bool {
+  @content.is_sound(id) and @content.text(id).size == (@row(id)?.stored else 0)
+}
+
+spec fn State.row(self, id: GenerationId) -> Generation? { @generations.row((id.log, id.number)) }
+
+// The visit's log, unless its sender has begun to describe it again since.
+spec fn State.log_of(self, visit: Visit) -> StoredLog? {
+  log = try @logs.row((visit.sender, visit.log))
+  if log.visits == visit.number { log } else { none }
+}
+
+// Whether each of the samples that lies within the text has the text's checksum there.
+spec fn fit(samples: [Sample], text: [u8]) -> Bool {
+  every sample in samples {
+    Stretch { start, end } = sample.stretch
+    if end <= text.size { sample.checksum == sha256_of(text[start..end]) }
+  }
+}
+
+// Whether a piece could be from a file that begins with the text: it leaves no hole, its seam is
+// the text's, and so are the bytes that it sends again.
+spec fn follows(piece: Piece, text: [u8]) -> Bool {
+  overlap = min(text.size - piece.start, piece.bytes.size)
+  piece.start <= text.size
+    and piece.seam == sha256_of(text[max(piece.start - 1_024, 0)..piece.start])
+    and piece.bytes[..overlap] == text[piece.start..piece.start + overlap]
+}
+
+// The text, and then whatever the piece has beyond its end.
+spec fn extended(text: [u8], piece: Piece) -> [u8] {
+  text + piece.bytes[(text.size - piece.start).clamp(0, piece.bytes.size)..]
+}
+
 // ## Senders
 
 // Creates the log if it's new, and ends any earlier visit to it.
@@ -127,6 +165,10 @@ pub fn State.lookalikes(self, visit: Visit, files: [File]) -> List<Lookalike> {
 
 // A sample that goes past the copy's end can't be compared, so it doesn't disagree.
 fn State.agrees_with_copy(self, id: GenerationId, copy_size: Offset, samples: [Sample]) -> Bool {
+  claim if @content.is_sound(id) and @content.text(id).size == copy_size {
+    result == fit(samples, @content.text(id))
+  }
+
   for sample in samples {
     Stretch { start, end } = sample.stretch
     if end <= copy_size and @content.checksum(id, start, end) != sample.checksum { return false }
@@ -187,6 +229,40 @@ fn State.resume(edit self, id: GenerationId, file: File) -> Resumption {
 // Adds whatever a piece has beyond the end of a copy, and returns the copy's new size. If this
 // fails, the draft has to be discarded.
 pub fn State.write(edit self, visit: Visit, number: Number, piece: Piece) -> Offset {
+  spec log = (old self).log_of(visit)
+  spec target = GenerationId { log: log?.id else 0, number }
+  spec text = (old self).content.text(target)
+  spec was = (old self).row(target)
+  claim if succeeds { log is not none and was is not none }
+
+  // A piece is accepted just when its generation has room for it, and it agrees with the copy and
+  // with the samples that it completes.
+  claim if log is not none and was is some(generation) and (old self).is_whole(target) {
+    end = piece.start + piece.bytes.size
+    has_room = (generation.source is :open and end <= max_length)
+      or (generation.source is :closed and end <= generation.length)
+    succeeds
+      == (has_room and follows(piece, text) and fit(generation.awaited, extended(text, piece)))
+  }
+
+  // The copy then has each of its bytes once, at its own offset, and the reply is the copy's size.
+  claim if succeeds and (old self).is_whole(target) {
+    now = @content.text(target)
+    @is_whole(target)
+      and now == extended(text, piece)
+      and result == now.size
+      and now.size == max(text.size, piece.start + piece.bytes.size)
+      and now[piece.start..piece.start + piece.bytes.size] == piece.bytes
+  }
+
+  // Nothing else changes.
+  claim identical(@logs, old @logs) and identical(@comes_before, old @comes_before)
+  claim every other: GenerationId {
+    other == target
+      or (identical(@row(other), (old self).row(other))
+        and @content.has_same_copy(old @content, other))
+  }
+
   id = GenerationId { log: @visited_log(visit).id, number }
   earlier = @generations.get((id.log, number)) else fail Rejection.missing
   var generation = earlier
