@@ -96,6 +96,56 @@ spec fn State.log_of(self, visit: Visit) -> StoredLog? {
   if log.visits == visit.number { log } else { none }
 }
 
+// The generation at a position in a log's latest description.
+spec fn StoredLog.id_at(self, position: Int) -> GenerationId {
+  GenerationId { log: @id, number: @present.get(position) else 1 }
+}
+
+// Whether nothing in a file's description rules out a copy.
+spec fn State.looks_like(self, id: GenerationId, file: File) -> Bool {
+  @row(id) is some(generation)
+    and generation.could_be(file)
+    and fit(file.samples, @content.text(id))
+}
+
+// Whether a pair's checks come from its own copy. They're the checksum of all that the file would
+// share with that, and the samples that it awaits if the file could add to it.
+spec fn State.has_right_checks(self, pair: Lookalike, id: GenerationId, file: File) -> Bool {
+  generation = @row(id) else return false
+  text = @content.text(id)
+  shared = min(text.size, file.length)
+  may_add = not file.is_closed or file.length > text.size
+  pair.is_cut_short == (file.length < generation.length)
+    and (shared == 0 or any check in pair.checks { is_sum_of_start(check, text, shared) })
+    and (not may_add or every sample in generation.awaited { pair.checks.has(sample) })
+    and every check in pair.checks {
+      is_sum_of_start(check, text, shared) or generation.awaited.has(check)
+    }
+}
+
+spec fn is_sum_of_start(check: Sample, text: [u8], size: Int) -> Bool {
+  check.stretch.start == 0
+    and check.stretch.end == size
+    and size <= text.size
+    and check.checksum == sha256_of(text[..size])
+}
+
+spec fn State.is_lookalike(self, pair: Lookalike, log: StoredLog, files: [File]) -> Bool {
+  id = log.id_at(pair.generation)
+  pair.generation < log.present.size
+    and pair.file < files.size
+    and @looks_like(id, files[pair.file])
+    and @has_right_checks(pair, id, files[pair.file])
+}
+
+spec fn has_pair(pairs: [Lookalike], file: Int, position: Int) -> Bool {
+  any pair in pairs { pair.file == file and pair.generation == position }
+}
+
+spec fn State.has_whole_copies(self) -> Bool {
+  every id: GenerationId { @is_whole(id) }
+}
+
 // Whether each of the samples that lies within the text has the text's checksum there.
 spec fn fit(samples: [Sample], text: [u8]) -> Bool {
   every sample in samples {
@@ -141,12 +191,64 @@ fn State.visited_log(self, visit: Visit) -> StoredLog {
 // Pairs each file with each copy that its description doesn't rule out. No other connection can
 // change those copies during the visit, so the pairs hold while the sender is asked about them.
 pub fn State.lookalikes(self, visit: Visit, files: [File]) -> List<Lookalike> {
+  claim succeeds == (@log_of(visit) is not none)
+  claim if succeeds { matching.has_no_repeats(result) }
+
+  // Each pair looks alike, and is to be checked against its own copy.
+  claim if succeeds and @log_of(visit) is some(visited) and @has_whole_copies() {
+    every pair in result { @is_lookalike(pair, visited, files) }
+  }
+
+  // No copy that fits a file is left out, so all of them are asked about.
+  claim if succeeds and @log_of(visit) is some(visited) and @has_whole_copies() {
+    every position in 0..visited.present.size {
+      every index, file in files {
+        if @looks_like(visited.id_at(position), file) { has_pair(result, index, position) }
+      }
+    }
+  }
+
   log = @visited_log(visit)
   var pairs = List<Lookalike>()
   for position, number in log.present {
+    invariant matching.has_no_repeats(pairs) and every pair in pairs { pair.generation < position }
+    invariant if @has_whole_copies() {
+      every pair in pairs { @is_lookalike(pair, log, files) }
+    }
+
+    invariant if @has_whole_copies() {
+      every done in 0..position {
+        every index, file in files {
+          if @looks_like(log.id_at(done), file) { has_pair(pairs, index, done) }
+        }
+      }
+    }
+
     id = GenerationId { log: log.id, number }
     generation = @generation(id)
     for index, file in files {
+      invariant matching.has_no_repeats(pairs) and every pair in pairs {
+        pair.generation < position or (pair.generation == position and pair.file < index)
+      }
+
+      invariant if @has_whole_copies() {
+        every pair in pairs { @is_lookalike(pair, log, files) }
+      }
+
+      invariant if @has_whole_copies() {
+        every done in 0..position {
+          every i, each in files {
+            if @looks_like(log.id_at(done), each) { has_pair(pairs, i, done) }
+          }
+        }
+      }
+
+      invariant if @has_whole_copies() {
+        every i in 0..index {
+          if @looks_like(id, files[i]) { has_pair(pairs, i, position) }
+        }
+      }
+
       if generation.could_be(file) and @agrees_with_copy(id, generation.stored, file.samples) {
         checks = generation.checks(file, @content.checksum(id, 0, generation.shared_size(file)))
         pairs.push(Lookalike {
