@@ -111,7 +111,31 @@ pub fn Generation.checks(self, file: File, shared_checksum: Checksum) -> List<Sa
   if @is_cut_short_in(file) { [shared] } else { [shared] + @awaited }
 }
 
+// Whether it has taken in all that a description says of its file.
+pub spec fn Generation.is_up_to_date(self, file: File) -> Bool {
+  @name == file.name
+    and @could_be(file)
+    and @length >= file.length
+    and (@source is :open) == not file.is_closed
+    and every sample in file.samples {
+      if @length == file.length and sample.stretch.end > @stored { @awaited.has(sample) }
+    }
+}
+
 // ## Changes
+
+// Whether a generation may go from this to `later`, by any number of changes.
+pub fn Generation.may_become(self, later: Generation) -> Bool {
+  is_over = @progress() is :complete | :cut
+  later.stored >= @stored
+    and later.length >= @length
+    and (@source is not :gone or later == self)
+    and (not is_over
+      or (later.stored == @stored
+        and later.length == @length
+        and later.has_known_end == @has_known_end
+        and later.progress() == @progress()))
+}
 
 // Takes in a new description of its file, which has passed the checks.
 pub fn Generation.resume(edit self, file: File) {

@@ -103,7 +103,21 @@ spec fn passes(file: Size, checks: [Sample], answers: Answers) -> Bool {
   }
 }
 
-spec fn is_in_order(pairs: [Lookalike]) -> Bool {
+pub fn keeps_order(pairs: [Lookalike]) -> Bool {
+  claim result == is_in_order(pairs)
+
+  for at in 1..pairs.size {
+    invariant is_in_order(pairs[..min(at, pairs.size)])
+
+    if pairs[at - 1].file >= pairs[at].file or pairs[at - 1].generation >= pairs[at].generation {
+      return false
+    }
+  }
+
+  true
+}
+
+pub spec fn is_in_order(pairs: [Lookalike]) -> Bool {
   every later in 0..pairs.size {
     every earlier in 0..later {
       pairs[earlier].file < pairs[later].file

@@ -11,7 +11,7 @@ import ./generations { Generation }
 import ./matching { Lookalike }
 import ./order
 import ./rejection { Rejection }
-import ./values { GenerationId, Name, Number, Offset, max_length }
+import ./values { GenerationId, Name, Number, Offset, max_generations, max_length }
 
 const max_logs_per_sender = 10_000
 
@@ -144,6 +144,50 @@ spec fn has_pair(pairs: [Lookalike], file: Int, position: Int) -> Bool {
 
 spec fn State.has_whole_copies(self) -> Bool {
   every id: GenerationId { @is_whole(id) }
+}
+
+// Whether a log's generations are numbered without a hole, and its latest description has each of
+// them once, but for those that are gone.
+spec fn State.tracks(self, log: StoredLog) -> Bool {
+  (every later in 0..log.present.size {
+    every earlier in 0..later { log.present[earlier] != log.present[later] }
+  })
+    and every number: Number {
+      generation = @row(GenerationId { log: log.id, number })
+      (generation is not none) == (number <= log.generation_count)
+        and log.present.has(number) == (generation is some(found) and found.source is not :gone)
+    }
+}
+
+spec fn State.is_recorded(
+  self,
+  log: StoredLog,
+  file: File,
+  index: Int,
+  matches: [Lookalike],
+  resumption: Resumption,
+) -> Bool {
+  id = GenerationId { log: log.id, number: resumption.number }
+  generation = @row(id) else return false
+  generation.is_up_to_date(file)
+    and resumption.offset == min(generation.stored, file.length)
+    and match matches.first_where(pair => pair.file == index) {
+      some(pair) => resumption.finding is not :new
+        and log.present.get(pair.generation) == some(resumption.number)
+      none => resumption.finding is :new and resumption.number > log.generation_count
+    }
+}
+
+// Whether a generation has the same bytes as before, and is untouched unless it's in this log.
+spec fn State.is_kept(self, was: State, log: Int, id: GenerationId) -> Bool {
+  if id.log != log {
+    return identical(@row(id), was.row(id))
+      and @comes_before.row((id.log, id.number)) == was.comes_before.row((id.log, id.number))
+  }
+
+  (@row(id)?.stored else 0) == (was.row(id)?.stored else 0)
+    and (was.row(id) is none
+      or (was.row(id) is some(earlier) and @row(id) is some(later) and earlier.may_become(later)))
 }
 
 // Whether each of the samples that lies within the text has the text's checksum there.
@@ -292,8 +336,65 @@ pub fn State.record_files(
   files: [File],
   matches: [Lookalike],
 ) -> List<Resumption> {
+  require matching.keeps_order(matches)
+
+  spec was = old self
+  spec visited = was.log_of(visit) else StoredLog { id: 0 }
+  claim if succeeds { was.log_of(visit) is not none and result.size == files.size }
+  claim if was.log_of(visit) is not none
+      and visited.generation_count + files.size <= max_generations {
+    succeeds
+  }
+
+  // A file goes on with the copy that it was matched to, from where that ends. Any other begins a
+  // generation that didn't exist.
+  claim if succeeds and was.tracks(visited) {
+    every index, file in files { @is_recorded(visited, file, index, matches, result[index]) }
+  }
+
+  // Those generations are the log's files now, each once, and all of its others are gone.
+  claim if succeeds and was.tracks(visited) {
+    @log_of(visit) is some(log)
+      and log.id == visited.id
+      and @tracks(log)
+      and log.present == result.map(each => each.number)
+  }
+
+  // No copy gains or loses a byte, and no other log changes.
+  claim identical(@content, old @content)
+    and @logs.differs_only_at(old @logs, (visit.sender, visit.log))
+  claim every id: GenerationId { @is_kept(was, visited.id, id) }
+
   var log = @visited_log(visit), resumptions = List<Resumption>()
   for index, file in files {
+    invariant identical(@content, old @content) and identical(@logs, old @logs)
+    invariant identical(log, StoredLog { ..visited, generation_count: log.generation_count })
+    invariant 0 <= log.generation_count - visited.generation_count <= index
+      and resumptions.size == index
+    invariant every id: GenerationId { @is_kept(was, visited.id, id) }
+    invariant if was.tracks(visited) {
+      every done in 0..index {
+        @is_recorded(visited, files[done], done, matches, resumptions[done])
+      }
+    }
+
+    invariant if was.tracks(visited) {
+      every later in 0..index {
+        every earlier in 0..later { resumptions[earlier].number != resumptions[later].number }
+      }
+    }
+
+    invariant if was.tracks(visited) {
+      every number: Number {
+        generation = @row(GenerationId { log: log.id, number })
+        is_new = visited.generation_count < number <= log.generation_count
+        (generation is not none) == (number <= log.generation_count)
+          and (visited.present.has(number) or is_new)
+            == (generation is some(found) and found.source is not :gone)
+          and (not is_new or any each in resumptions { each.number == number })
+      }
+    }
+
     if matches.first_where(pair => pair.file == index) is some(pair) {
       resumptions.push(
         @resume(GenerationId { log: log.id, number: log.present[pair.generation] }, file)
@@ -311,7 +412,20 @@ pub fn State.record_files(
   }
 
   present = resumptions.map(resumption => resumption.number)
-  for number in log.present.filter(number => not present.has(number)) {
+  spec resumed = self
+  for at, number in log.present {
+    invariant identical(@content, old @content) and identical(@logs, old @logs)
+    invariant every id: GenerationId { @is_kept(was, visited.id, id) }
+    invariant every each: Number {
+      id = GenerationId { log: log.id, number: each }
+      if log.present[..at].has(each) and not present.has(each) and resumed.row(id) is not none {
+        @row(id) is some(generation) and generation.source is :gone
+      } else {
+        identical(@row(id), resumed.row(id))
+      }
+    }
+
+    if present.has(number) { continue }
     _ = @generations.update((log.id, number), generation => generation.mark_gone())
   }
 
@@ -321,6 +435,17 @@ pub fn State.record_files(
 }
 
 fn State.resume(edit self, id: GenerationId, file: File) -> Resumption {
+  claim identical(self, State { ..old self, generations: @generations })
+  claim @generations.differs_only_at(old @generations, (id.log, id.number))
+  claim result.number == id.number and result.finding is not :new
+  claim (old self).row(id) is some(earlier)
+    and @row(id) is some(later)
+    and earlier.source is not :gone
+    and earlier.may_become(later)
+    and later.stored == earlier.stored
+    and later.is_up_to_date(file)
+    and result.offset == min(later.stored, file.length)
+
   var generation = @generation(id)
   finding: Finding = if generation.name == file.name { :same } else { :renamed }
   generation.resume(file)
