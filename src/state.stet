@@ -41,24 +41,56 @@ pub fn State.new() -> State { State {} }
 pub const database = saved_state.Database<State>.new()
 
 pub State is saved_state.Stored {
+  // These are proved of every change, and the first three are checked as the server runs too.
   fn rules(before: State, after: State, edit tx: saved_state.Tx) {
     logs_are_kept =
       after.logs.all_changes(before.logs, (_, was, now) => { was is none or now?.id == was?.id })
-    tx.guard_rule("a log is never removed or replaced", logs_are_kept)
+    kept_logs = tx.keeps_rule("a log is never removed or replaced", logs_are_kept)
+    proved require kept_logs
 
     copies_only_grow = after.generations.all_changes(before.generations, (_, was, now) => {
       match (was, now) {
-        (some(earlier), some(later)) =>
-          earlier.source is not :gone and later.stored >= earlier.stored
+        (some(earlier), some(later)) => earlier.may_become(later)
         (some(_), none) => false
         (none, _) => true
       }
     })
 
-    tx.guard_rule("a copy never shrinks, and never changes once its file is gone", copies_only_grow)
-    tx.guard_rule("a stored byte never changes", after.content.has_only_grown(before.content))
+    kept_copies = tx.keeps_rule(
+      "a copy never shrinks, and takes no more once it's complete or cut",
+      copies_only_grow,
+    )
+    proved require kept_copies
+
+    kept_bytes =
+      tx.keeps_rule("a stored byte never changes", after.content.has_only_grown(before.content))
+    proved require kept_bytes
+
+    if not tx.skips_proof {
+      proved require if before.is_valid() { after.is_valid() }
+    }
   }
 }
+
+// What's true of every State that the server saves.
+spec fn State.is_valid(self) -> Bool {
+  log_count = @logs.count_in(:all)
+  @has_whole_copies()
+    and (every key: (Name, Name) {
+      if @logs.row(key) is some(log) { log.id <= log_count and @tracks(log) }
+    })
+    // No two logs share their generations, and a new log will have none.
+    and (every key: (Name, Name) {
+      every other: (Name, Name) {
+        if @logs.row(key) is some(log) and @logs.row(other)?.id == some(log.id) { key == other }
+      }
+    })
+    and every id: GenerationId {
+      if id.log > log_count { @row(id) is none }
+    }
+}
+
+pub proof fn a_new_state_is_valid() { claim State {}.is_valid() }
 
 // Runs `apply` on a draft of the State, and waits until its edits are on disk. If it fails, they're
 // discarded.
@@ -216,6 +248,21 @@ spec fn extended(text: [u8], piece: Piece) -> [u8] {
 
 // Creates the log if it's new, and ends any earlier visit to it.
 pub fn State.begin_visit(edit self, sender: Name, name: Name) -> Visit {
+  claim if succeeds {
+    result.sender == sender and result.log == name and @log_of(result) is not none
+  }
+
+  claim if (old self).is_valid() { @is_valid() }
+  claim identical(self, State { ..old self, logs: @logs })
+  claim every key: (Name, Name) {
+    key == (sender, name) or identical(@logs.row(key), (old @logs).row(key))
+  }
+
+  // Every earlier visit to it ends.
+  claim if succeeds and (old @logs).row((sender, name)) is some(earlier) {
+    identical(@logs.row((sender, name)), some(StoredLog { ..earlier, visits: earlier.visits + 1 }))
+  }
+
   var log = @logs.get((sender, name)) else {
     if @logs.count_under(sender) >= max_logs_per_sender { fail Rejection.full }
     StoredLog { id: @logs.size() + 1 }
@@ -360,10 +407,19 @@ pub fn State.record_files(
       and log.present == result.map(each => each.number)
   }
 
+  claim if succeeds and was.is_valid() { @is_valid() }
+
   // No copy gains or loses a byte, and no other log changes.
   claim identical(@content, old @content)
     and @logs.differs_only_at(old @logs, (visit.sender, visit.log))
   claim every id: GenerationId { @is_kept(was, visited.id, id) }
+  claim every key: (Int, Number) {
+    if (old @generations).row(key) is some(earlier) {
+      @generations.row(key) is some(later) and earlier.may_become(later)
+    }
+  } by {
+    prove @is_kept(was, visited.id, GenerationId { log: key.0, number: key.1 })
+  }
 
   var log = @visited_log(visit), resumptions = List<Resumption>()
   for index, file in files {
@@ -482,6 +538,14 @@ pub fn State.write(edit self, visit: Visit, number: Number, piece: Piece) -> Off
       and now[piece.start..piece.start + piece.bytes.size] == piece.bytes
   }
 
+  claim if succeeds and (old self).is_valid() { @is_valid() }
+  claim if succeeds {
+    was is some(earlier)
+      and @row(target) is some(later)
+      and earlier.may_become(later)
+      and later.source == earlier.source
+  }
+
   // Nothing else changes.
   claim identical(@logs, old @logs) and identical(@comes_before, old @comes_before)
   claim every other: GenerationId {
@@ -503,6 +567,12 @@ pub fn State.write(edit self, visit: Visit, number: Number, piece: Piece) -> Off
   @content.append(id, earlier.stored, fresh)
   if not @agrees_with_copy(id, generation.stored, earlier.awaited) { fail Rejection.changed }
   @generations.put((id.log, number), generation)
+  prove every other: GenerationId {
+    if other != id and (old self).is_whole(other) { @is_whole(other) }
+  } by {
+    content.same_copy_has_same_text(old @content, @content, other)
+  }
+
   generation.stored
 }
 

@@ -40,6 +40,21 @@ test "the rules refuse to bring back a generation that's gone" {
   expect not is_allowed(before, state => state.generations.put((1, 1), alive))
 }
 
+test "the rules refuse more bytes for a copy that's complete or cut, and a change of its mind" {
+  before = state_with_copy()
+  var longer = before.generation(first_id)
+  _ = longer.receive(3, "d")
+  expect is_allowed(before, state => state.generations.put((1, 1), longer))
+
+  // The file is closed at the copy's three bytes, or turns out to have only two.
+  var over = copy before
+  file = File { ..empty_file(), length: each(3, 2), is_closed: true }
+  _ = over.generations.update((1, 1), generation => generation.resume(file))
+  expect is_allowed(before, state => state.generations.put((1, 1), over.generation(first_id)))
+  expect not is_allowed(over, state => state.generations.put((1, 1), longer))
+  expect not is_allowed(over, state => state.generations.put((1, 1), before.generation(first_id)))
+}
+
 test "a sender's logs are limited, and are listed in pages" {
   var state = State {}
   for index in 0..max_logs_per_sender { _ = state.begin_visit("web", "log-{index.zero_pad(4)}") }
