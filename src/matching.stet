@@ -90,7 +90,7 @@ pub fn decide(lookalikes: [Lookalike], answers: Answers) -> Verdict {
   :matched(matches)
 }
 
-spec fn is_answered(pair: Lookalike, answers: Answers) -> Bool {
+pub spec fn is_answered(pair: Lookalike, answers: Answers) -> Bool {
   every sample in pair.checks {
     answers.has(Question { file: pair.file, stretch: sample.stretch })
       and answers.has(Question { file: pair.witness else pair.file, stretch: sample.stretch })

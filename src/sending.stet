@@ -4,7 +4,7 @@ import ./evidence { File, Piece }
 import ./matching { Answers, Lookalike, Question }
 import ./protocol { max_line_size }
 import ./rejection { Rejection }
-import ./state { Visit, change, query }
+import ./state { State, Visit, change, query }
 import ./values { Name, Number, Offset }
 
 // A sender has time to work out its answers at this pace, which is 10 MB a second.
@@ -35,6 +35,18 @@ pub fn Session.respond(edit self, edit connection: Connection, line: [u8]) {
 }
 
 fn Session.describe(edit self, edit connection: Connection, log: Name, files: [File]) {
+  // What's recorded is what was decided, about the lookalikes of these files in this visit.
+  claim before State.record_files(_, recorded_visit, recorded_files, recorded_matches) {
+    recorded_files == files
+      and (any State.lookalikes(_, asked_visit, asked_files) returned pairs {
+        asked_visit == recorded_visit
+          and asked_files == files
+          and any matching.decide(decided, _) returned :matched(chosen) {
+            decided == pairs and chosen == recorded_matches
+          }
+      })
+  }
+
   sender = @sender
   visit = change(state => state.begin_visit(sender, log))
   matches = find_matches(edit connection, query(state => state.lookalikes(visit, files)))

@@ -1,4 +1,6 @@
 // The stored data, and the rules that every change to it has to follow.
+part proofs/state
+
 import error
 import sha256 { sha256_of }
 import server/marks
@@ -8,7 +10,7 @@ import server/store
 import ./content { Content }
 import ./evidence { File, Piece, Sample, Stretch }
 import ./generations { Generation }
-import ./matching { Lookalike }
+import ./matching { Answers, Lookalike, Question }
 import ./order
 import ./rejection { Rejection }
 import ./values { GenerationId, Name, Number, Offset, max_generations, max_length }

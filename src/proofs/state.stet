@@ -1,0 +1,130 @@
+// Rules about several steps together. Nothing calls these functions, and `stet prove` proves that
+// each one returns true.
+part of state
+
+// Takes a description through all of its steps, with any answers that a sender might give.
+pub fn resumes_only_what_was_confirmed(
+  edit state: State,
+  visit: Visit,
+  files: [File],
+  answers: Answers,
+) -> ProofOnly<Bool> {
+  claim if succeeds and (old state).is_valid() { result }
+
+  spec was = state
+  lookalikes = state.lookalikes(visit, files)
+  :matched(matches) = matching.decide(lookalikes, answers) else return proof_only(true)
+  spec log = was.log_of(visit) else StoredLog { id: 0 }
+  prove if was.is_valid() { was.tracks(log) and was.has_whole_copies() }
+  prove every index in 0..files.size {
+    if was.is_valid() { was.has_asked_about_all(log, index, files[index], answers) }
+  } by {
+    all_are_asked_about(was, log, files, lookalikes, answers, index)
+  }
+
+  resumptions = state.record_files(visit, files, matches)
+  prove every index in 0..files.size {
+    if was.is_valid() {
+      state.may_go_on(was, log, index, files[index], answers, resumptions[index])
+    }
+  } by {
+    prove state.is_recorded(log, files[index], index, matches, resumptions[index])
+    spec id = GenerationId { log: log.id, number: resumptions[index].number }
+    prove was.is_whole(id) and state.is_kept(was, log.id, id)
+    if matches.first_where(pair => pair.file == index) is some(pair) {
+      prove lookalikes.has(pair)
+        and was.is_lookalike(pair, log, files)
+        and log.id_at(pair.generation) == id
+      prove was.has_right_checks(pair, id, files[index])
+    }
+  }
+
+  proof_only(
+    every index,
+    file in files {
+      was.has_asked_about_all(log, index, file, answers)
+        and state.may_go_on(was, log, index, file, answers, resumptions[index])
+    },
+  )
+}
+
+// Whether a file was asked for all that it would share with each copy that it looks like, out of
+// all of the log's copies.
+spec fn State.has_asked_about_all(
+  self,
+  log: StoredLog,
+  index: Size,
+  file: File,
+  answers: Answers,
+) -> Bool {
+  every number: Number {
+    id = GenerationId { log: log.id, number }
+    end = min(@content.text(id).size, file.length)
+    if @looks_like(id, file) and end > 0 {
+      answers.has(Question { file: index, stretch: Stretch { start: 0, end } })
+    }
+  }
+}
+
+// Whether a file's generation is new, or its sender gave the checksum of that very copy, up to
+// where it's told to go on. That's the whole copy, unless the generation will take no more bytes.
+spec fn State.may_go_on(
+  self,
+  was: State,
+  log: StoredLog,
+  index: Size,
+  file: File,
+  answers: Answers,
+  resumption: Resumption,
+) -> Bool {
+  id = GenerationId { log: log.id, number: resumption.number }
+  text = was.content.text(id)
+  end = resumption.offset
+  if resumption.finding is :new { return was.row(id) is none and end == 0 }
+  end <= min(text.size, file.length)
+    and (end == text.size or (@row(id) is some(generation) and generation.is_over()))
+    and (end == 0
+      or (answers.get(Question { file: index, stretch: Stretch { start: 0, end } }) is some(answer)
+        and answer == sha256_of(text[..end])))
+}
+
+proof fn all_are_asked_about(
+  state: State,
+  log: StoredLog,
+  files: [File],
+  pairs: [Lookalike],
+  answers: Answers,
+  index: Size,
+) {
+  require state.tracks(log), index < files.size
+  require every pair in pairs {
+    state.is_lookalike(pair, log, files) and matching.is_answered(pair, answers)
+  }
+
+  require every position in 0..log.present.size {
+    if state.looks_like(log.id_at(position), files[index]) { has_pair(pairs, index, position) }
+  }
+
+  claim state.has_asked_about_all(log, index, files[index], answers)
+
+  prove every number: Number {
+    id = GenerationId { log: log.id, number }
+    end = min(state.content.text(id).size, files[index].length)
+    if state.looks_like(id, files[index]) and end > 0 {
+      answers.has(Question { file: index, stretch: Stretch { start: 0, end } })
+    }
+  } by {
+    spec id = GenerationId { log: log.id, number }
+    if state.looks_like(id, files[index]) {
+      prove log.present.has(number)
+      if log.present.find(number) is some(position) {
+        prove log.id_at(position) == id and has_pair(pairs, index, position)
+        if pairs.first_where(pair => pair.file == index and pair.generation == position)
+            is some(pair) {
+          prove state.has_right_checks(pair, id, files[index])
+            and matching.is_answered(pair, answers)
+        }
+      }
+    }
+  }
+}
