@@ -10,9 +10,16 @@ import server/config
 import server/listener
 import server/saved_state
 import server/saved_state_disk
+import ./reading
+import ./sending
 import ./state { database }
 import ./talk { Clients }
 import ./values { Name }
+
+// The claims on these functions cover every way to the stored data.
+claim never uses saved_state.Database.change except [state.change]
+claim never uses state.change except [sending.Session.respond]
+claim never uses reading.respond except [talk.handle_connection]
 
 data Options is cli.Cli {
   listen: net.Address,  // where senders and readers connect

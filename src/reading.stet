@@ -10,6 +10,8 @@ const logs_per_send = 100
 const max_data_size = 64 << 10
 
 pub fn respond(edit connection: Connection, line: [u8]) {
+  claim never uses state.change
+
   match protocol.parse_reader_request(line) {
     :logs => send_logs(edit connection)
     :list(sender, log) => for id in database.state().generation_order(sender, log) {

@@ -11,13 +11,21 @@ import ./values { Name, Number, Offset }
 const hashed_bytes_per_ms = 10_000
 
 pub type Session {
-  sender: Name,
+  pub readonly sender: Name,
   visits: Map<Name, Visit> = Map(),  // the logs that this connection has described
 }
+  claim every _, visit in @visits { visit.sender == @sender }
 
 pub fn Session.new(sender: Name) -> Session { Session { sender } }
 
 pub fn Session.respond(edit self, edit connection: Connection, line: [u8]) {
+  claim @sender == old @sender
+
+  // Each of these is proved to change only the logs of the sender that it's given.
+  claim before State.begin_visit(_, sender, _) { sender == old @sender }
+  claim before State.record_files(_, visit, _, _) { visit.sender == old @sender }
+  claim before State.write(_, visit, _, _) { visit.sender == old @sender }
+
   match protocol.parse_sender_request(line) {
     :files(log, count) => {
       var files = List<File>()
@@ -35,6 +43,8 @@ pub fn Session.respond(edit self, edit connection: Connection, line: [u8]) {
 }
 
 fn Session.describe(edit self, edit connection: Connection, log: Name, files: [File]) {
+  claim before State.record_files(_, recorded_visit, _, _) { recorded_visit.sender == old @sender }
+
   // What's recorded is what was decided, about the lookalikes of these files in this visit.
   claim before State.record_files(_, recorded_visit, recorded_files, recorded_matches) {
     recorded_files == files
@@ -84,6 +94,14 @@ fn ask(edit connection: Connection, questions: [Question], edit answers: Answers
 }
 
 fn Session.write(edit self, log: Name, number: Number, piece: Piece) -> Offset {
+  // The size that's confirmed is from a saved write of this piece to this generation.
+  claim if succeeds {
+    change returned _
+      and any State.write(_, _, written_number, written_piece) returned stored {
+        written_number == number and written_piece == piece and stored == result
+      }
+  }
+
   visit = @visits.get(log) else fail Rejection.stale
   change(state => state.write(visit, number, piece)) catch :changed {
     // Any writes that are on their way come from the wrong file too, even if they seem to fit.

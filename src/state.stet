@@ -26,7 +26,7 @@ pub data StoredLog {
 }
 
 // A connection's right to change a log, which lasts until the sender describes that log again.
-pub data Visit { sender: Name, log: Name, number: Int }
+pub type Visit { pub readonly sender: Name, log: Name, number: Int }
 
 pub type State {
   logs: store.Table<(Name, Name), StoredLog> = store.Table(),           // by sender and name
@@ -128,6 +128,23 @@ spec fn State.row(self, id: GenerationId) -> Generation? { @generations.row((id.
 spec fn State.log_of(self, visit: Visit) -> StoredLog? {
   log = try @logs.row((visit.sender, visit.log))
   if log.visits == visit.number { log } else { none }
+}
+
+// Whether every other sender has the same logs as before, with the same generations, order and
+// bytes.
+spec fn State.differs_only_for(self, sender: Name, before: State) -> Bool {
+  every key: (Name, Name) {
+    if key.0 != sender {
+      identical(@logs.row(key), before.logs.row(key)) and every id: GenerationId {
+        if @logs.row(key)?.id == some(id.log) {
+          identical(@row(id), before.row(id))
+            and @comes_before.row((id.log, id.number))
+              == before.comes_before.row((id.log, id.number))
+            and @content.has_same_copy(before.content, id)
+        }
+      }
+    }
+  }
 }
 
 // The generation at a position in a log's latest description.
@@ -254,7 +271,7 @@ pub fn State.begin_visit(edit self, sender: Name, name: Name) -> Visit {
     result.sender == sender and result.log == name and @log_of(result) is not none
   }
 
-  claim if (old self).is_valid() { @is_valid() }
+  claim if (old self).is_valid() { @is_valid() and @differs_only_for(sender, old self) }
   claim identical(self, State { ..old self, logs: @logs })
   claim every key: (Name, Name) {
     key == (sender, name) or identical(@logs.row(key), (old @logs).row(key))
@@ -409,7 +426,7 @@ pub fn State.record_files(
       and log.present == result.map(each => each.number)
   }
 
-  claim if succeeds and was.is_valid() { @is_valid() }
+  claim if succeeds and was.is_valid() { @is_valid() and @differs_only_for(visit.sender, was) }
 
   // No copy gains or loses a byte, and no other log changes.
   claim identical(@content, old @content)
@@ -540,7 +557,10 @@ pub fn State.write(edit self, visit: Visit, number: Number, piece: Piece) -> Off
       and now[piece.start..piece.start + piece.bytes.size] == piece.bytes
   }
 
-  claim if succeeds and (old self).is_valid() { @is_valid() }
+  claim if succeeds and (old self).is_valid() {
+    @is_valid() and @differs_only_for(visit.sender, old self)
+  }
+
   claim if succeeds {
     was is some(earlier)
       and @row(target) is some(later)

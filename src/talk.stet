@@ -24,6 +24,19 @@ pub fn handle_connection(edit connection: Connection, clients: Clients) {
 }
 
 fn serve(edit connection: Connection, clients: Clients) {
+  // Logs are only read with a reader's token, and only changed as the sender whose token was given.
+  claim before reading.respond(_, _) {
+    any auth_throttle.verify_token_text(_, _, tokens) returned :valid(_) {
+      identical(tokens, clients.readers)
+    }
+  }
+
+  claim before sending.Session.respond(session, _, _) {
+    any auth_throttle.verify_token_text(_, _, tokens) returned :valid(name) {
+      identical(tokens, clients.senders) and name == session.sender
+    }
+  }
+
   greeting = protocol.parse_greeting(next_request(edit connection))
   match greeting.role {
     :sender => {
