@@ -547,6 +547,22 @@ pub fn State.write(edit self, visit: Visit, number: Number, piece: Piece) -> Off
       == (has_room and follows(piece, text) and fit(generation.awaited, extended(text, piece)))
   }
 
+  // A refusal says why.
+  claim if log is none { fails :stale } else if was is none { fails :missing }
+  claim if fails and log is not none and was is some(generation) {
+    end = piece.start + piece.bytes.size
+    if end > max_length {
+      fails :bad
+    } else if generation.source is not :open
+        and (generation.source is not :closed or end > generation.length) {
+      fails :ended
+    } else if piece.start > generation.stored {
+      fails :ahead
+    } else {
+      fails :changed
+    }
+  }
+
   // The copy then has each of its bytes once, at its own offset, and the reply is the copy's size.
   claim if succeeds and (old self).is_whole(target) {
     now = @content.text(target)

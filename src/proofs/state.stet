@@ -48,6 +48,39 @@ pub fn resumes_only_what_was_confirmed(
   )
 }
 
+// Makes the same write in two States that differ in another sender's logs, and compares the
+// replies.
+pub fn write_ignores_other_senders(
+  edit one: State,
+  edit other: State,
+  stranger: Name,
+  visit: Visit,
+  number: Number,
+  piece: Piece,
+) -> Bool fails nothing {
+  claim if (old one).is_valid()
+      and (old other).is_valid()
+      and stranger != visit.sender
+      and (old other).differs_only_for(stranger, old one) {
+    result
+  }
+
+  spec id = GenerationId { log: one.log_of(visit)?.id else 0, number }
+  proof {
+    if one.content.is_sound(id) and other.content.has_same_copy(one.content, id) {
+      content.same_copy_has_same_text(one.content, other.content, id)
+    }
+  }
+
+  reply_to_write(edit one, visit, number, piece) == reply_to_write(edit other, visit, number, piece)
+}
+
+type Reply = stored(Offset) | refused(Rejection)
+
+fn reply_to_write(edit state: State, visit: Visit, number: Number, piece: Piece) -> Reply {
+  :stored(state.write(visit, number, piece) catch reason { return :refused(reason) })
+}
+
 // Whether a file was asked for all that it would share with each copy that it looks like, out of
 // all of the log's copies.
 spec fn State.has_asked_about_all(
