@@ -69,13 +69,10 @@ pub fn Content.append(edit self, id: GenerationId, end: Offset, bytes: [u8]) {
   spec is_ready = @is_sound(id) and text.size == end
   var hash = @hash_up_to(id, end), offset = end
   for part in bytes.chunks(max_chunk_size) {
-    invariant end <= offset <= end + bytes.size
     invariant _rest.remaining().flat_map(each => each) == bytes[offset - end..]
     invariant if is_ready {
       @holds(id, text + bytes[..offset - end]) and hash.has_input(text + bytes[..offset - end])
     }
-
-    invariant every other: GenerationId { other == id or @has_same_copy(old self, other) }
 
     spec was = self
     spec earlier_hash = hash
@@ -87,12 +84,8 @@ pub fn Content.append(edit self, id: GenerationId, end: Offset, bytes: [u8]) {
 
     hash.add(part)
     offset += part.size
-    prove text + bytes[..offset - end] == done + part
     proof {
-      if is_ready {
-        adding_a_chunk(was, self, id, done, part, earlier_hash)
-        hash.add_appends_input(earlier_hash, done, part)
-      }
+      if is_ready { adding_a_chunk(was, self, id, done, part, earlier_hash) }
     }
   }
 
@@ -134,13 +127,7 @@ pub fn Content.checksum(self, id: GenerationId, start: Offset, end: Offset) -> C
     result == sha256.sha256_of(@text(id)[start..end])
   }
 
-  if start > 0 { return sha256.sha256(@bytes(id, start, end)) }
-  hash = @hash_up_to(id, end)
-  proof {
-    if @is_sound(id) and end <= @text(id).size { hash.digest_matches_spec(@text(id)[..end]) }
-  }
-
-  hash.digest()
+  if start == 0 { @hash_up_to(id, end).digest() } else { sha256.sha256(@bytes(id, start, end)) }
 }
 
 fn Content.hash_up_to(self, id: GenerationId, end: Offset) -> Sha256 {
@@ -149,15 +136,7 @@ fn Content.hash_up_to(self, id: GenerationId, end: Offset) -> Sha256 {
   if end == 0 { return Sha256() }
   (offset, chunk) = @chunk_at(id, end - 1)
   var hash = Sha256.restore_state(chunk.hash_before) else panic("a chunk has a saved hash")
-  spec restored = hash
   hash.add(chunk.bytes[..end - offset])
-  proof {
-    if @is_sound(id) and end <= @text(id).size {
-      hash.add_appends_input(restored, @text(id)[..offset], chunk.bytes[..end - offset])
-      prove @text(id)[..offset] + chunk.bytes[..end - offset] == @text(id)[..end]
-    }
-  }
-
   hash
 }
 

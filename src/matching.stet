@@ -107,8 +107,6 @@ pub fn keeps_order(pairs: [Lookalike]) -> Bool {
   claim result == is_in_order(pairs)
 
   for at in 1..pairs.size {
-    invariant is_in_order(pairs[..min(at, pairs.size)])
-
     if pairs[at - 1].file >= pairs[at].file or pairs[at - 1].generation >= pairs[at].generation {
       return false
     }
@@ -300,17 +298,12 @@ fn best_scores(
 
   var best = List.filled(file_count + 1, List.filled(copy_count + 1, Score {}))
   for f in reverse 0..file_count {
-    invariant has_edges(best, file_count, copy_count)
     invariant every i in f..file_count {
       every j in 0..copy_count { is_worked_out(best, grid, answers, i, j) }
     }
 
     for c in reverse 0..copy_count {
       invariant has_edges(best, file_count, copy_count)
-      invariant every i in f + 1..file_count {
-        every j in 0..copy_count { is_worked_out(best, grid, answers, i, j) }
-      }
-
       invariant every j in c..copy_count { is_worked_out(best, grid, answers, f, j) }
 
       var score = max(late_file.plus(best[f + 1][c]), best[f][c + 1])

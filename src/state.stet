@@ -605,6 +605,8 @@ pub fn State.write(edit self, visit: Visit, number: Number, piece: Piece) -> Off
   @content.append(id, earlier.stored, fresh)
   if not @agrees_with_copy(id, generation.stored, earlier.awaited) { fail Rejection.changed }
   @generations.put((id.log, number), generation)
+
+  // The other copies have the same chunks, and so the same text.
   prove every other: GenerationId {
     if other != id and (old self).is_whole(other) { @is_whole(other) }
   } by {

@@ -49,22 +49,9 @@ proof fn adding_a_chunk(
   }
 
   claim now.holds(id, text + part)
-
-  chunk = now.chunk(id, text.size) else return
-  prove every restored: Sha256 {
-    if restored.is_saved_in(chunk.hash_before) { restored.has_input(text) }
-  } by {
-    restored.restore_inverts_save(hash, chunk.hash_before, text)
-  }
-
-  prove every offset in 0..=text.size { (text + part)[..offset] == text[..offset] }
 }
 
 pub proof fn same_copy_has_same_text(was: Content, now: Content, id: GenerationId) {
   require now.has_same_copy(was, id), was.is_sound(id)
   claim now.is_sound(id) and now.text(id) == was.text(id)
-
-  prove now.holds(id, was.text(id))
-
-  text_is_what_it_holds(now, id, was.text(id), 0)
 }

@@ -77,10 +77,7 @@ proof fn nothing_beats_the_table(
 
   decreases file_count - f + copy_count - c
 
-  if f == file_count or c == copy_count {
-    prove pairs.is_empty()
-    return
-  }
+  if f == file_count or c == copy_count { return }
 
   prove is_worked_out(best, grid, answers, f, c)
   if pairs.is_empty() or pairs[0].generation > c {

@@ -30,7 +30,6 @@ pub fn resumes_only_what_was_confirmed(
   } by {
     prove state.is_recorded(log, files[index], index, matches, resumptions[index])
     spec id = GenerationId { log: log.id, number: resumptions[index].number }
-    prove was.is_whole(id) and state.is_kept(was, log.id, id)
     if matches.first_where(pair => pair.file == index) is some(pair) {
       prove lookalikes.has(pair)
         and was.is_lookalike(pair, log, files)
@@ -139,25 +138,4 @@ proof fn all_are_asked_about(
   }
 
   claim state.has_asked_about_all(log, index, files[index], answers)
-
-  prove every number: Number {
-    id = GenerationId { log: log.id, number }
-    end = min(state.content.text(id).size, files[index].length)
-    if state.looks_like(id, files[index]) and end > 0 {
-      answers.has(Question { file: index, stretch: Stretch { start: 0, end } })
-    }
-  } by {
-    spec id = GenerationId { log: log.id, number }
-    if state.looks_like(id, files[index]) {
-      prove log.present.has(number)
-      if log.present.find(number) is some(position) {
-        prove log.id_at(position) == id and has_pair(pairs, index, position)
-        if pairs.first_where(pair => pair.file == index and pair.generation == position)
-            is some(pair) {
-          prove state.has_right_checks(pair, id, files[index])
-            and matching.is_answered(pair, answers)
-        }
-      }
-    }
-  }
 }
