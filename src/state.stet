@@ -1,5 +1,5 @@
 // The stored data, and the rules that every change to it has to follow.
-part proofs/state
+part state_terms, proofs/state
 
 import error
 import sha256 { sha256_of }
@@ -74,26 +74,6 @@ pub State is saved_state.Stored {
   }
 }
 
-// What's true of every State that the server saves.
-spec fn State.is_valid(self) -> Bool {
-  log_count = @logs.count_in(:all)
-  @has_whole_copies()
-    and (every key: (Name, Name) {
-      if @logs.row(key) is some(log) { log.id <= log_count and @tracks(log) }
-    })
-    // No two logs share their generations, and a new log will have none.
-    and (every key: (Name, Name) {
-      every other: (Name, Name) {
-        if @logs.row(key) is some(log) and @logs.row(other)?.id == some(log.id) { key == other }
-      }
-    })
-    and every id: GenerationId {
-      if id.log > log_count { @row(id) is none }
-    }
-}
-
-pub proof fn a_new_state_is_valid() { claim State {}.is_valid() }
-
 // Runs `apply` on a draft of the State, and waits until its edits are on disk. If it fails, they're
 // discarded.
 pub fn change<T: Copy + Owned>(
@@ -113,154 +93,6 @@ pub fn query<T: Copy + Owned>(
     Log.line("can't read the store: {e}")
     fail Rejection.down
   }
-}
-
-// ## Terms for the claims
-
-// Whether a copy's chunks hold exactly the bytes that its generation counts as stored.
-spec fn State.is_whole(self, id: GenerationId) -> Bool {
-  @content.is_sound(id) and @content.text(id).size == (@row(id)?.stored else 0)
-}
-
-spec fn State.row(self, id: GenerationId) -> Generation? { @generations.row((id.log, id.number)) }
-
-// The visit's log, unless its sender has begun to describe it again since.
-spec fn State.log_of(self, visit: Visit) -> StoredLog? {
-  log = try @logs.row((visit.sender, visit.log))
-  if log.visits == visit.number { log } else { none }
-}
-
-// Whether every other sender has the same logs as before, with the same generations, order and
-// bytes.
-spec fn State.differs_only_for(self, sender: Name, before: State) -> Bool {
-  every key: (Name, Name) {
-    if key.0 != sender {
-      identical(@logs.row(key), before.logs.row(key)) and every id: GenerationId {
-        if @logs.row(key)?.id == some(id.log) {
-          identical(@row(id), before.row(id))
-            and @comes_before.row((id.log, id.number))
-              == before.comes_before.row((id.log, id.number))
-            and @content.has_same_copy(before.content, id)
-        }
-      }
-    }
-  }
-}
-
-// The generation at a position in a log's latest description.
-spec fn StoredLog.id_at(self, position: Int) -> GenerationId {
-  GenerationId { log: @id, number: @present.get(position) else 1 }
-}
-
-// Whether nothing in a file's description rules out a copy.
-spec fn State.looks_like(self, id: GenerationId, file: File) -> Bool {
-  @row(id) is some(generation)
-    and generation.could_be(file)
-    and fit(file.samples, @content.text(id))
-}
-
-// Whether a pair's checks come from its own copy. They're the checksum of all that the file would
-// share with that, and the samples that it awaits if the file could add to it.
-spec fn State.has_right_checks(self, pair: Lookalike, id: GenerationId, file: File) -> Bool {
-  generation = @row(id) else return false
-  text = @content.text(id)
-  shared = min(text.size, file.length)
-  may_add = not file.is_closed or file.length > text.size
-  pair.is_cut_short == (file.length < generation.length)
-    and (shared == 0 or any check in pair.checks { is_sum_of_start(check, text, shared) })
-    and (not may_add or every sample in generation.awaited { pair.checks.has(sample) })
-    and every check in pair.checks {
-      is_sum_of_start(check, text, shared) or generation.awaited.has(check)
-    }
-}
-
-spec fn is_sum_of_start(check: Sample, text: [u8], size: Int) -> Bool {
-  check.stretch.start == 0
-    and check.stretch.end == size
-    and size <= text.size
-    and check.checksum == sha256_of(text[..size])
-}
-
-spec fn State.is_lookalike(self, pair: Lookalike, log: StoredLog, files: [File]) -> Bool {
-  id = log.id_at(pair.generation)
-  pair.generation < log.present.size
-    and pair.file < files.size
-    and @looks_like(id, files[pair.file])
-    and @has_right_checks(pair, id, files[pair.file])
-}
-
-spec fn has_pair(pairs: [Lookalike], file: Int, position: Int) -> Bool {
-  any pair in pairs { pair.file == file and pair.generation == position }
-}
-
-spec fn State.has_whole_copies(self) -> Bool {
-  every id: GenerationId { @is_whole(id) }
-}
-
-// Whether a log's generations are numbered without a hole, and its latest description has each of
-// them once, but for those that are gone.
-spec fn State.tracks(self, log: StoredLog) -> Bool {
-  (every later in 0..log.present.size {
-    every earlier in 0..later { log.present[earlier] != log.present[later] }
-  })
-    and every number: Number {
-      generation = @row(GenerationId { log: log.id, number })
-      (generation is not none) == (number <= log.generation_count)
-        and log.present.has(number) == (generation is some(found) and found.source is not :gone)
-    }
-}
-
-spec fn State.is_recorded(
-  self,
-  log: StoredLog,
-  file: File,
-  index: Int,
-  matches: [Lookalike],
-  resumption: Resumption,
-) -> Bool {
-  id = GenerationId { log: log.id, number: resumption.number }
-  generation = @row(id) else return false
-  generation.is_up_to_date(file)
-    and resumption.offset == min(generation.stored, file.length)
-    and match matches.first_where(pair => pair.file == index) {
-      some(pair) => resumption.finding is not :new
-        and log.present.get(pair.generation) == some(resumption.number)
-      none => resumption.finding is :new and resumption.number > log.generation_count
-    }
-}
-
-// Whether a generation has the same bytes as before, and is untouched unless it's in this log.
-spec fn State.is_kept(self, was: State, log: Int, id: GenerationId) -> Bool {
-  if id.log != log {
-    return identical(@row(id), was.row(id))
-      and @comes_before.row((id.log, id.number)) == was.comes_before.row((id.log, id.number))
-  }
-
-  (@row(id)?.stored else 0) == (was.row(id)?.stored else 0)
-    and (was.row(id) is none
-      or (was.row(id) is some(earlier) and @row(id) is some(later) and earlier.may_become(later)))
-}
-
-// Whether each of the samples that lies within the text has the text's checksum there.
-spec fn fit(samples: [Sample], text: [u8]) -> Bool {
-  every sample in samples {
-    Stretch { start, end } = sample.stretch
-    if end <= text.size { sample.checksum == sha256_of(text[start..end]) }
-  }
-}
-
-// Whether a piece could be from a file that begins with the text: it leaves no hole, its seam is
-// the text's, and so are the bytes that it sends again.
-spec fn follows(piece: Piece, text: [u8]) -> Bool {
-  overlap = min(text.size - piece.start, piece.bytes.size)
-  piece.start <= text.size
-    and piece.seam == sha256_of(text[max(piece.start - 1_024, 0)..piece.start])
-    and piece.bytes[..overlap] == text[piece.start..piece.start + overlap]
-}
-
-// The text, and then whatever the piece has beyond its end.
-spec fn extended(text: [u8], piece: Piece) -> [u8] {
-  text + piece.bytes[(text.size - piece.start).clamp(0, piece.bytes.size)..]
 }
 
 // ## Senders
