@@ -58,7 +58,8 @@ pub fn Generation.could_be(self, file: File) -> Bool {
   claim if @source is :closed { result == (file.is_closed and file.length == @length) }
   claim if @source is :gone { not result }
 
-  // A shorter file is only taken for it if the copy has all of that file already.
+  // A shorter file could be it, but only if it's closed and the copy has all of it already.
+  claim if @source is :open and file.is_closed and 0 < file.length <= @stored { result }
   claim if result and file.length < @length { file.is_closed and file.length <= @stored }
 
   match @source {

@@ -43,7 +43,7 @@ pub fn State.new() -> State { State {} }
 pub const database = saved_state.Database<State>.new()
 
 pub State is saved_state.Stored {
-  // These are proved of every change, and the first three are checked as the server runs too.
+  // These are proved of every change, and all but the last are checked as the server runs too.
   fn rules(before: State, after: State, edit tx: saved_state.Tx) {
     logs_are_kept =
       after.logs.all_changes(before.logs, (_, was, now) => { was is none or now?.id == was?.id })
@@ -67,6 +67,13 @@ pub State is saved_state.Stored {
     kept_bytes =
       tx.keeps_rule("a stored byte never changes", after.content.has_only_grown(before.content))
     proved require kept_bytes
+
+    places_are_fixed = after.comes_before.all_changes(
+      before.comes_before,
+      (key, _, _) => not before.generations.has(key),
+    )
+    kept_places = tx.keeps_rule("a generation keeps its place in the order", places_are_fixed)
+    proved require kept_places
 
     if not tx.skips_proof {
       proved require if before.is_valid() { after.is_valid() }
@@ -266,7 +273,9 @@ pub fn State.record_files(
   claim every id: GenerationId { @is_kept(was, visited.id, id) }
   claim every key: (Int, Number) {
     if (old @generations).row(key) is some(earlier) {
-      @generations.row(key) is some(later) and earlier.may_become(later)
+      @generations.row(key) is some(later)
+        and earlier.may_become(later)
+        and @comes_before.row(key) == (old @comes_before).row(key)
     }
   } by {
     prove @is_kept(was, visited.id, GenerationId { log: key.0, number: key.1 })

@@ -55,6 +55,15 @@ test "the rules refuse more bytes for a copy that's complete or cut, and a chang
   expect not is_allowed(over, state => state.generations.put((1, 1), before.generation(first_id)))
 }
 
+test "the rules refuse to move a generation, but let a new one go in front of it" {
+  before = state_with_copy()
+  expect not is_allowed(before, state => state.comes_before.put((1, 1), 2))
+  expect is_allowed(before, state => {
+    state.generations.put((1, 2), Generation(empty_file()))
+    state.comes_before.put((1, 2), 1)
+  })
+}
+
 test "a sender's logs are limited, and are listed in pages" {
   var state = State {}
   for index in 0..max_logs_per_sender { _ = state.begin_visit("web", "log-{index.zero_pad(4)}") }

@@ -148,16 +148,15 @@ spec fn State.is_recorded(
     }
 }
 
-// Whether a generation has the same bytes as before, and is untouched unless it's in this log.
+// Whether a generation has the same bytes and place as before, and is untouched unless it's in this
+// log.
 spec fn State.is_kept(self, was: State, log: Int, id: GenerationId) -> Bool {
-  if id.log != log {
-    return identical(@row(id), was.row(id))
-      and @comes_before.row((id.log, id.number)) == was.comes_before.row((id.log, id.number))
-  }
-
-  (@row(id)?.stored else 0) == (was.row(id)?.stored else 0)
-    and (was.row(id) is none
-      or (was.row(id) is some(earlier) and @row(id) is some(later) and earlier.may_become(later)))
+  key = (id.log, id.number)
+  has_same_place = @comes_before.row(key) == was.comes_before.row(key)
+  if id.log != log { return identical(@row(id), was.row(id)) and has_same_place }
+  earlier = was.row(id) else return (@row(id)?.stored else 0) == 0
+  later = @row(id) else return false
+  earlier.may_become(later) and later.stored == earlier.stored and has_same_place
 }
 
 // ## Writing
