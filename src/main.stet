@@ -16,10 +16,11 @@ import ./state { database }
 import ./talk { Clients }
 import ./values { Name }
 
-// The claims on these functions cover every way to the stored data.
+// Every change and every request goes through these functions, and so is covered by their claims.
 claim never uses saved_state.Database.change except [state.change]
 claim never uses state.change except [sending.Session.respond]
-claim never uses reading.respond except [talk.handle_connection]
+claim never uses sending.Session.respond except [talk.serve]
+claim never uses reading.respond except [talk.serve]
 
 data Options is cli.Cli {
   listen: net.Address,  // where senders and readers connect
