@@ -40,8 +40,8 @@
   generation, as after rotating by copy and truncate. The server keeps its longer copy, marked `cut`.
   If that file has bytes that the copy lacks, it might have been refilled, so it's stored anew.
 - A file that's first described after a newer one is listed in front of that one, so generation
-  numbers don't always rise. That takes a later file that's matched by more than a header.
-  Otherwise the files from it on are all taken to be new.
+  numbers don't always rise. That takes a newer file that's matched by more than a header.
+  Otherwise it and the files after it are all taken to be new.
 - A description ends every earlier right to write to that log, even if it isn't finished.
 - A sender may have 10,000 logs, a log 100,000 generations, and a file 2^50 bytes.
 - A connection is closed after 5 minutes of silence, or 30 seconds in the middle of a request. After

@@ -64,7 +64,7 @@ Lines are words with single spaces between them. Names are 1 to 255 visible ASCI
 
 A file is `closed` if nothing will write to it again. So keep a renamed file `open` until its writer has let go, and call a finished copy `closed` at once. A file that isn't empty has 1 to 8 samples of up to 4,096 bytes. Its first and last bytes are a good choice.
 
-If a file looks like any stored copies, the server replies **`ASK count`**, and that many lines of `file start+size`, where the first file is 1. Read them all, and then send a line for each with that stretch's checksum, or `-` if the file has changed meanwhile.
+If a file looks like any stored copies, the server replies **`ASK count`**, and that many lines of `file start+size`, where the first file is 1. Some may be about another of the files, to learn whether they share a header. Read them all, and then send a line for each with that stretch's checksum, or `-` if the file has changed meanwhile.
 
 Then it replies **`RESUME count`**, and for each file `generation offset new|same|renamed`.
 
@@ -105,12 +105,36 @@ A rejected request gets `ERR word`. The first three also close the connection.
 | `full` | The disk, memory or a quota is used up, and nothing was added |
 
 ## What's proved and what's tested
-**Proved,** of the functions that decide (src/matching.stet and src/generations.stet):
-- Given the copies that look like each file, none is chosen until every question about all of them is answered. A file continues a copy only if all of that pair's answers were right. No two files go into one copy, no file goes into two, and their order is kept.
-- If a file could add to a copy, the questions cover the whole copy and the samples still awaited. An open file that's shorter than before never continues its old copy.
-- A write to an open or closed file that leaves no hole and stays in range passes the offset checks. Just the bytes beyond the copy's end are passed on to be stored, each for its own offset.
-- Once a generation is complete or cut, it takes no more bytes. Every byte that it's known to lack is in a gap, and no stored byte is.
+The proofs are about calls that return. They take the store library's word for its tables, and treat equal checksums as equal bytes.
 
-**Checked on every change,** which isn't saved otherwise: stored bytes are never changed or removed, a copy never shrinks, and a generation whose file is gone never changes.
+**Proved of every change to the stored data** (`State.rules` in src/state.stet):
+- A stored byte is never changed or removed, a log is never removed, and a generation's saved place in the order never changes.
+- A copy never shrinks. Once it's complete or cut, its size, length and progress are final.
+- A copy's chunks lie end to end, and hold exactly the number of bytes that it counts as stored. No two logs share a generation. A log's latest description has each generation that isn't gone, once.
 
-**Only tested:** finding the lookalikes, working out checksums, picking the best of several confirmed matches and recording it, noticing a changed file in a write, storing and reading the bytes, the order of a listing, parsing, sign-in, races between connections, and surviving crashes and a full disk. One test compares the server with a model of a machine that rotates its log.
+The first two are also checked on every change as the server runs. The third isn't: it's proved of a new store and kept by every change, and the proofs below rely on it.
+
+**Proved of a description** (src/matching.stet, src/state.stet and src/proofs/state.stet):
+- Nothing is chosen until each file has been asked about every copy of its log that its length, state and samples fit.
+- A file resumes a copy only if its sender gave that very copy's checksum, up to the offset that it's told. That's the whole copy, unless the generation will take no more bytes. An open file that's shorter than before never continues its old copy.
+- No two files go into one copy, no file goes into two, and matched files keep their order. Of all such pairings of confirmed files, none has better evidence than the one chosen.
+- What's recorded is what was decided. Every other file begins a new generation, and every generation that's left out is gone.
+
+These cover a log that doesn't change while its sender is being asked. That another connection can't change it then is only tested. So are the choice of which file to ask about a header, and whether the best evidence is what really happened.
+
+**Proved of a write** (`State.write`):
+- It passes just when its connection's description is the latest, the generation has room, it leaves no hole, and its seam, its overlap and the awaited samples that it completes all agree with the copy. Otherwise it gets the error for its case. Saving it may still fail.
+- The copy is then its old bytes and the write's bytes beyond them, each once and at its own offset. The size that's confirmed is that copy's, and comes only after the store has accepted the change.
+
+**Proved of reading** (src/content.stet and src/generations.stet):
+- Any stretch that's read from a copy is the bytes that were stored there, and any checksum of one is their SHA-256. That a read has found all of its chunks is checked on every call.
+- Once a generation is complete or cut, every byte that it's known to lack is in a gap, and no stored byte is. If its end was never seen, it has a `GAP n ?` too.
+
+**Proved of who may do what** (src/talk.stet, src/sending.stet and src/main.stet):
+- A reader's requests are served only after a reader's token, and change nothing.
+- A connection describes and writes only as the sender whose token it gave. Those requests leave every other sender's logs, generations and bytes as they were.
+- Whether a write passes, and its size or error, doesn't depend on another sender's logs. All senders share the disk and memory, so one can still cause another's `full`, or slow it down.
+
+**Only tested:** the order of a listing, parsing requests and formatting replies, matching each answer to its question, races between connections, surviving crashes and a full disk, and that the reply to a description doesn't depend on another sender's logs.
+
+Two tests compare the server with a model of a machine that rotates its log. In src/main.tests, every file can be told apart, and the real server runs through crashes. In src/machine.tests, files may be empty or hold only a header, stay open after a rename, or be deleted from the middle. That model excuses the two cases of order that NOTES.md lists as open.
