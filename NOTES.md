@@ -20,7 +20,8 @@
 - **Where does a file belong if nothing shows which it is?** Rule 5's order can be wrong in two
   cases, and both take a described file that has vanished. A file that continues an open copy with
   no rows is listed in that copy's place, even if it's really newer. And a header that no other file
-  has yet, or that's over 64 KiB, counts as a file's own bytes. An inode would settle these too.
+  has yet, or that's over 64 KiB, counts as a file's own bytes. Several headers of that size can
+  also outweigh a file's rows, which are then stored again. An inode would settle these too.
 - **How long are logs kept?** The spec doesn't say, so nothing is ever deleted, and senders share
   the disk with no quota of bytes.
 

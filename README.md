@@ -110,12 +110,12 @@ The proofs are about calls that return. They take the store library's word for i
 **Proved of every change to the stored data** (`State.rules` in src/state.stet):
 - A stored byte is never changed or removed, a log is never removed, and a generation's saved place in the order never changes.
 - A copy never shrinks. Once it's complete or cut, its size, length and progress are final.
-- A copy's chunks lie end to end, and hold exactly the number of bytes that it counts as stored. No two logs share a generation. A log's latest description has each generation that isn't gone, once.
+- A copy's chunks join up with no hole, into exactly the number of bytes that it counts as stored. No two logs share a generation. A log's latest description has each generation that isn't gone, once.
 
 The first two are also checked on every change as the server runs. The third isn't: it's proved of a new store and kept by every change, and the proofs below rely on it.
 
 **Proved of a description** (src/matching.stet, src/state.stet and src/proofs/state.stet):
-- Nothing is chosen until each file has been asked about every copy of its log that its length, state and samples fit.
+- Nothing is chosen until each file has been asked about every copy of its log that its length, state and samples fit, unless they'd share no bytes.
 - A file resumes a copy only if its sender gave that very copy's checksum, up to the offset that it's told. That's the whole copy, unless the generation will take no more bytes. An open file that's shorter than before never continues its old copy.
 - No two files go into one copy, no file goes into two, and matched files keep their order. Of all such pairings of confirmed files, none has better evidence than the one chosen.
 - What's recorded is what was decided. Every other file begins a new generation, and every generation that's left out is gone.

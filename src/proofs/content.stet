@@ -1,7 +1,7 @@
 // Why a copy's chunks always add up to the bytes that were appended.
 part of content
 
-// Whether the chunks of a copy lie end to end, and are the parts of this text.
+// Whether the chunks of a copy are parts of this text, and join up to cover it.
 spec fn Content.holds(self, id: GenerationId, text: [u8]) -> Bool {
   text.size <= max_length
     and (text.is_empty() or @chunk(id, 0) is not none)
