@@ -435,6 +435,19 @@ test "a file isn't appended to the header-only file that was deleted in front of
   })
 }
 
+test "a header is still a header when the log's oldest file doesn't have it" {
+  with_server(() => {
+    connect_sender("web")
+    archive = closed("old.gz", "compressed rows")
+    _ = describe("web", [archive, open("a", "header"), open("b", "header 1")])
+    expect write("web", 2, "header") == "OK 6" and write("web", 3, "header 1") == "OK 8"
+
+    // "a" was deleted, and the log was rotated twice with no new rows.
+    files = [archive, closed("b", "header 1"), closed("c", "header"), open("d", "header")]
+    expect resume("web", files) == lines(["RESUME 4", "1 0 same", "3 8 same", "4 0 new", "5 0 new"])
+  })
+}
+
 test "nothing is decided if a file shrinks before it's asked about, or another visit begins" {
   with_server(() => {
     store_first(open("app", "abc"))
