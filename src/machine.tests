@@ -1,6 +1,7 @@
-// A machine whose files can't always be told apart. Each one begins empty or with the same header,
-// a renamed one may stay open, and any of them may be deleted. No row is written twice, so a file
-// is known for certain once the server has been told of a row in it, and is *blank* until then.
+// A machine whose files can't always be told apart. Each one begins empty or with one of two
+// headers, a renamed one may stay open, and any of them may be deleted. No row is written twice, so
+// a file is known for certain once the server has been told of a row in it, and is *blank* until
+// then.
 //
 // This drives the State directly, since the hard cases take thousands of runs to turn up.
 import random
@@ -18,6 +19,7 @@ type Event =
   | truncate
   | copy_truncate(misses_row: Bool)
   | delete(u8)
+  | switch_header  // Files get the other header from now on.
   | visit(Effort)  // The sender describes its files, and sends this much of each.
 
 type Effort = all | half | nothing
@@ -30,9 +32,10 @@ data TrueFile { id: Int, text: Text, is_closed: Bool = false, number: Number? = 
 data TrueCopy { owner: Int, told: Text, sent: Size, is_open: Bool }
 
 data Machine {
-  start: Text,  // what a new file holds
+  has_header_at_once: Bool,  // Otherwise a new file is empty.
   header: Text,
-  files: List<TrueFile>,
+  other_header: Text,  // It's the same size.
+  files: List<TrueFile> = [],
   row_count: Int = 0,
   has_lost_file: Bool = false,  // whether a described file has vanished since the last visit
   copies: Map<Number, TrueCopy> = Map(),
@@ -43,7 +46,8 @@ data Machine {
 const row_size = 3
 
 fn Machine.begin_file(edit self) {
-  @files.push(TrueFile { id: @files[@files.size - 1].id + 1, text: @start })
+  id = if @files.last() is some(last) { last.id + 1 } else { 0 }
+  @files.push(TrueFile { id, text: if @has_header_at_once { @header } else { "" } })
 }
 
 fn Machine.delete(edit self, index: Size) {
@@ -73,6 +77,7 @@ fn Machine.apply(edit self, event: Event) {
       @apply(:rename(false))
     }
     :delete(pick) => if live > 0 { @delete(pick % live) }
+    :switch_header => swap(edit @header, edit @other_header)
     :visit(effort) => @visit(effort)
   }
 }
@@ -138,11 +143,13 @@ fn Machine.visit(edit self, effort: Effort) {
   }
 
   // A header that only one file has yet looks like that file's own bytes, so it may be taken for a
-  // file that vanished. The empty files in front of it then go in front of that one.
-  written = @files.filter(file => not file.text.is_empty())
-  if @has_lost_file and not @header.is_empty() and written is [only] {
-    for index, file in @files {
-      if file.id < only.id { @unplaced.add(resumptions[index].number) }
+  // file that vanished. The new files in front of it then go in front of that one.
+  for header in [@header, @other_header] {
+    holders = @files.filter(file => file.text.starts_with(header))
+    if @has_lost_file and not header.is_empty() and holders is [only] {
+      for index, file in @files {
+        if file.id < only.id { @unplaced.add(resumptions[index].number) }
+      }
     }
   }
 
@@ -173,7 +180,7 @@ fn Machine.check_match(edit self, index: Size, resumption: Resumption) {
   }
 
   expect resumption.offset == min(held.sent, file.text.size)
-  if file.text.size > held.told.size { held.told = file.text }
+  if file.text.size >= held.told.size { held.told = file.text }
   held.is_open = not file.is_closed
   file.number = number
 }
@@ -201,15 +208,22 @@ fn Machine.check_listing(self, present: [Number]) {
   }
 }
 
-table Style      | start: Str    | header: Str {
-  plain          | ""            | ""
-  header_at_once | "# a header;" | "# a header;"
-  header_later   | ""            | "# a header;"
+// The samples tell the second header from the first in one style, and don't in the others.
+table Style      | has_header_at_once: Bool | header: Str   | other_header: Str {
+  plain          | false                    | ""            | ""
+  header_at_once | true                     | "# a header;" | "# b header;"
+  header_later   | false                    | "# a header;" | "# b header;"
+  unlike_headers | true                     | "# a header;" | "% a header;"
 }
 
 fn run(style: Style, events: [Event]) {
-  files: List<TrueFile> = [TrueFile { id: 0, text: style.start }]
-  var machine = Machine { start: style.start, header: style.header, files }
+  var machine = Machine {
+    has_header_at_once: style.has_header_at_once,
+    header: style.header,
+    other_header: style.other_header,
+  }
+
+  machine.begin_file()
   for event in events { machine.apply(event) }
   machine.visit(:all)
 }
@@ -236,9 +250,15 @@ fn draw_event(edit rng: random.Rng) -> Event {
 test "they do in thousands of runs with long absences" {
   set_time_limit(120s)
   var rng = random.new(1)
-  for count in 0..12_000 {
+  for count in 0..16_000 {
+    // Half of each style's runs keep to one header.
+    switches_header = count % 8 >= 4
     var events = List<Event>()
-    for _ in 0..30 { events.push(draw_event(edit rng)) }
-    run(Style.all[count % 3], events)
+    for _ in 0..30 {
+      if switches_header and rng.below(8) == 0 { events.push(:switch_header) }
+      events.push(draw_event(edit rng))
+    }
+
+    run(Style.all[count % 4], events)
   }
 }
