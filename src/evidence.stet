@@ -8,6 +8,10 @@ pub data Stretch { start: Offset, end: Offset } where start < end
 
 pub fn Stretch.size(self) -> Offset { @end - @start }
 
+pub fn Stretch.contains(self, other: Stretch) -> Bool {
+  @start <= other.start and other.end <= @end
+}
+
 pub data Sample { stretch: Stretch, checksum: Checksum }
 
 // One file as its sender sees it now. It's closed if nothing will write to it again.

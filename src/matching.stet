@@ -15,19 +15,34 @@ pub data Lookalike {
   generation: Size,
   checks: List<Sample>,
   is_cut_short: Bool = false,
-  witness: Size? = none,  // another file that's asked the same questions
+  witnesses: List<Size> = [],  // other files that are asked the same questions
 }
 
-// A log's files may all begin with the same header, which says little about which is which. This
-// picks another file to ask. If that has the checks too, they cover only a header.
-pub fn witness_for(file: Size, checks: [Sample], files: [File]) -> Size? {
+// A log's files may begin with the same header, which says little about which is which. This
+// returns every other file that might have the checks too. If one does, they cover only a header.
+pub fn witnesses_for(file: Size, checks: [Sample], files: [File]) -> List<Size> {
+  var witnesses = List<Size>()
   end = reach(checks)
-  if end > max_header_size { return none }
+  if end > max_header_size { return witnesses }
+
+  // There's no need to ask a file whose samples already differ from these.
+  checked = files[file].samples.filter(sample => {
+    checks.any(check => check.stretch.contains(sample.stretch))
+  })
+
   for other, described in files {
-    if other != file and described.length >= end { return other }
+    if other != file and described.length >= end and not disagree(checked, described.samples) {
+      witnesses.push(other)
+    }
   }
 
-  none
+  witnesses
+}
+
+fn disagree(samples: [Sample], others: [Sample]) -> Bool {
+  samples.any(one => {
+    others.any(other => one.stretch == other.stretch and one.checksum != other.checksum)
+  })
 }
 
 // How far into a file the checks go.
@@ -93,7 +108,7 @@ pub fn decide(lookalikes: [Lookalike], answers: Answers) -> Verdict {
 pub spec fn is_answered(pair: Lookalike, answers: Answers) -> Bool {
   every sample in pair.checks {
     answers.has(Question { file: pair.file, stretch: sample.stretch })
-      and answers.has(Question { file: pair.witness else pair.file, stretch: sample.stretch })
+      and every file in pair.witnesses { answers.has(Question { file, stretch: sample.stretch }) }
   }
 }
 
@@ -154,7 +169,7 @@ spec fn common_half_bytes(pair: Lookalike, answers: Answers) -> Int {
 }
 
 spec fn is_header(pair: Lookalike, answers: Answers) -> Bool {
-  pair.witness is some(other) and passes(other, pair.checks, answers)
+  any other in pair.witnesses { passes(other, pair.checks, answers) }
 }
 
 spec fn furthest_end(checks: [Sample]) -> Int {
@@ -180,8 +195,10 @@ fn open_questions(lookalikes: [Lookalike], answers: Answers) -> List<Question> {
     for sample in pair.checks {
       question = Question { file: pair.file, stretch: sample.stretch }
       if not answers.has(question) { questions.add(question) }
-      of_witness = Question { ..question, file: pair.witness else pair.file }
-      if not answers.has(of_witness) { questions.add(of_witness) }
+      for file in pair.witnesses {
+        of_witness = Question { ..question, file }
+        if not answers.has(of_witness) { questions.add(of_witness) }
+      }
     }
   }
 
@@ -219,7 +236,7 @@ fn Lookalike.score(self, answers: Answers) -> Score {
   claim result.common == common_half_bytes(self, answers)
 
   bonus = if @is_cut_short { 0 } else { 1 }
-  if @witness is some(other) and has_checks(other, @checks, answers) {
+  if @witnesses.any(other => has_checks(other, @checks, answers)) {
     Score { common: 2 * reach(@checks) + bonus }
   } else {
     Score { own: reach(@checks), common: bonus }

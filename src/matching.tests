@@ -17,9 +17,9 @@ fn lookalikes_of(copies: [Str], files: [Str]) -> List<Lookalike> {
     }
 
     for file in 0..files.size {
-      witness = witness_for(file, checks, files.map(each => file_of_length(each.size)))
+      witnesses = witnesses_for(file, checks, files.map(each => file_of_length(each.size)))
       if files[file].size >= text.size {
-        pairs.push(Lookalike { file, generation, checks, witness })
+        pairs.push(Lookalike { file, generation, checks, witnesses })
       }
     }
   }
@@ -68,12 +68,27 @@ expect matches(["", "data"], ["data", "", "more"]) == [(1, 0)]
 // A header counts once, however many files have it.
 expect matches(["head", "head", "head 1"], ["head 1", "head", "head"]) == [(2, 0)]
 
-test "the witness is the oldest other file that's long enough, and is asked only for a header" {
+test "every other file that's long enough is a witness, but only for a header" {
   files = [3, max_header_size, max_header_size + 1].map(length => file_of_length(length))
-  (end, expected) = each((3, some(0)), (4, some(1)), (65_536, some(1)), (65_537, none))
+  cases: List<(Int, List<Size>)> = [(3, [0, 1]), (4, [1]), (65_536, [1]), (65_537, [])]
+  (end, expected) = each(cases)
   checks = [Sample { stretch: Stretch { start: 2, end }, checksum: [0; 32] }]
-  expect witness_for(2, checks, files) == expected
-  expect witness_for(0, checks, files[2..]) is none
+  expect witnesses_for(2, checks, files) == expected
+  expect witnesses_for(0, checks, files[2..]).is_empty()
+}
+
+fn sample_of(text: Str, start: Offset, end: Offset) -> Sample {
+  Sample { stretch: Stretch { start, end }, checksum: sha256.sha256(text[start..end]) }
+}
+
+test "a file isn't asked if its samples already differ within what's checked" {
+  files = ["head 1", "head 2", "HEAD 1", "heAD 1"].map(text => File {
+    ..file_of_length(6),
+    samples: [sample_of(text, 0, 2), sample_of(text, 3, 6)],
+  })
+
+  expect witnesses_for(0, [sample_of("head", 0, 4)], files) == [1, 3]
+  expect witnesses_for(0, [sample_of("head 1", 0, 6)], files).is_empty()
 }
 
 // The evidence for some matches: their own bytes, then how few files they make late, then headers.
@@ -81,8 +96,7 @@ fn evidence_for(pairs: [(Int, Int)], copies: [Str], files: [Str]) -> (Int, Int, 
   var own = 0, common = 0
   for (generation, file) in pairs {
     text = copies[generation]
-    witness = (files[..file] + files[file + 1..]).first_where(other => other.size >= text.size)
-    is_header = witness is some(other) and other.starts_with(text)
+    is_header = (files[..file] + files[file + 1..]).any(other => other.starts_with(text))
     if is_header { common += 2 * text.size } else { own += text.size }
     common += 1
   }

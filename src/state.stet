@@ -205,7 +205,7 @@ pub fn State.lookalikes(self, visit: Visit, files: [File]) -> List<Lookalike> {
           generation: position,
           checks,
           is_cut_short: generation.is_cut_short_in(file),
-          witness: matching.witness_for(index, checks, files),
+          witnesses: matching.witnesses_for(index, checks, files),
         })
       }
     }
