@@ -126,8 +126,9 @@ fn Machine.describe(edit self, visit: Visit) -> List<Resumption> {
 fn Machine.visit(edit self, effort: Effort) {
   visit = @server.begin_visit("web", "app")
   resumptions = @describe(visit)
+  blanks = @files.map(file => @is_blank(file))
   for index, resumption in resumptions {
-    @check_match(index, resumption)
+    @check_match(index, resumption, blanks[index])
     text = copy @files[index].text
     start = resumption.offset
     end = match effort {
@@ -157,15 +158,17 @@ fn Machine.visit(edit self, effort: Effort) {
   @check_listing(resumptions.map(resumption => resumption.number))
 }
 
-fn Machine.check_match(edit self, index: Size, resumption: Resumption) {
+fn Machine.is_blank(self, file: TrueFile) -> Bool {
+  number = file.number else return true
+  min(file.text.size, @copies[number].told.size) <= @header.size
+}
+
+fn Machine.check_match(edit self, index: Size, resumption: Resumption, is_blank: Bool) {
   edit file = @files[index]
   number = resumption.number
 
   // A file keeps its generation, unless it's blank and could be mistaken for one that vanished.
-  if file.number is some(earlier) {
-    is_blank = min(file.text.size, @copies[earlier].told.size) <= @header.size
-    expect number == earlier or (is_blank and @has_lost_file)
-  }
+  if file.number is some(earlier) { expect number == earlier or (is_blank and @has_lost_file) }
 
   if file.number is none and not @has_lost_file { expect resumption.finding is :new }
   expect (resumption.finding is :new) == not @copies.has(number)
