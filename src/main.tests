@@ -448,6 +448,20 @@ test "a header is still a header when the log's oldest file doesn't have it" {
   })
 }
 
+test "a file isn't appended to an older copy of its header, though no other file has that" {
+  with_server(() => {
+    connect_sender("web")
+    stored = [open("a", "header"), open("b", "HEADER"), open("c", "header 1")]
+    _ = describe("web", stored)
+    for index, file in stored {
+      expect write("web", index + 1, file.text) == "OK {file.text.size}"
+    }
+
+    expect resume("web", [closed("c", "header 1"), open("d", "HEADER")])
+      == lines(["RESUME 2", "3 8 same", "4 0 new"])
+  })
+}
+
 test "nothing is decided if a file shrinks before it's asked about, or another visit begins" {
   with_server(() => {
     store_first(open("app", "abc"))
