@@ -139,3 +139,27 @@ test "no other pairing has more evidence" (stored: Contents, described: Contents
   expect evidence_for(pairs, copies, files)
     == pairings(copies, files, 0, 0).map(other => evidence_for(other, copies, files)).max()
 }
+
+// Each Bool is a file that holds only a header, and says which of the two.
+type Blanks = List<Bool> where it.size <= 4
+
+// The older files have vanished, and the newer ones look just like them.
+fn expect_rows_to_win(headers: [Str], older: Blanks, newer: Blanks) {
+  with_rows = "{headers[0]} row"
+  copies = older.map(is_other => copy headers[if is_other { 1 } else { 0 }]) + [with_rows]
+  files = [with_rows] + newer.map(is_other => copy headers[if is_other { 1 } else { 0 }])
+  expect matches(copies.map(text => text[..]), files.map(text => text[..])) == [(older.size, 0)]
+}
+
+test "a file with rows keeps its copy among any header-only files" (older: Blanks, newer: Blanks) {
+  expect_rows_to_win(["head", "HEAD"], older, newer)
+}
+
+test "it does if their header is too large to ask other files about" {
+  header = "#".repeat(max_header_size + 1)
+  expect_rows_to_win(
+    [header, header],
+    List.filled(each(0..=3), false),
+    List.filled(each(0..=3), false),
+  )
+}
