@@ -9,8 +9,8 @@
   the other. After asking, the server takes the pairing with the most evidence that keeps the files
   in order, and then the newer copy and the older file. An empty file leaves nothing to ask about.
   Evidence is measured by how far into the file it reaches. If it's all within the first 64 KiB,
-  every other file that might have it is asked too. Bytes that two files have are a header, and
-  headers only break a tie.
+  every other file that might have it is asked too. Bytes that two files have are a header, and so
+  are those that fit another of the same file's confirmed copies. Headers only break a tie.
 - **Should a sender also identify a file, as by its inode?** The spec gives only lengths and
   checksums, which can't tell growth from a new file that begins with all that's known of an open
   one. That takes an old file that was empty, held only a header, or was written again exactly. The

@@ -56,9 +56,14 @@ fn reach(checks: [Sample]) -> Offset {
 pub data Question { file: Size, stretch: Stretch }
 pub type Answers = Map<Question, Checksum>
 
+// All that's known once the sender has answered.
+data Inquiry { lookalikes: [Lookalike], answers: read Answers }
+
 pub type Verdict = ask(List<Question>) | matched(List<Lookalike>)
 
 pub fn decide(lookalikes: [Lookalike], answers: Answers) -> Verdict {
+  spec known = Inquiry { lookalikes, answers }
+
   // Nothing is chosen while a check of any lookalike is unanswered, so a tie in the samples is
   // never settled by a guess. Once all are answered, there's a decision.
   claim (result is :matched(_)) == every pair in lookalikes { is_answered(pair, answers) }
@@ -80,7 +85,7 @@ pub fn decide(lookalikes: [Lookalike], answers: Answers) -> Verdict {
       if is_in_order(other) and every pair in other {
         lookalikes.has(pair) and passes(pair.file, pair.checks, answers)
       } {
-        is_at_least(total(chosen, answers), total(other, answers))
+        is_at_least(total(chosen, known), total(other, known))
       }
     }
   }
@@ -88,8 +93,8 @@ pub fn decide(lookalikes: [Lookalike], answers: Answers) -> Verdict {
   // In particular, a file whose own bytes are confirmed is only passed over for other matches.
   claim if result is :matched(chosen) and has_no_repeats(lookalikes) {
     every pair in lookalikes {
-      if passes(pair.file, pair.checks, answers) and own_bytes(pair, answers) > 0 {
-        chosen.sum(each => own_bytes(each, answers)) >= own_bytes(pair, answers)
+      if passes(pair.file, pair.checks, answers) and own_bytes(pair, known) > 0 {
+        chosen.sum(each => own_bytes(each, known)) >= own_bytes(pair, known)
       }
     }
   }
@@ -97,19 +102,22 @@ pub fn decide(lookalikes: [Lookalike], answers: Answers) -> Verdict {
   questions = open_questions(lookalikes, answers)
   if not questions.is_empty() { return :ask(questions) }
   confirmed = lookalikes.filter(pair => has_checks(pair.file, pair.checks, answers))
-  matches = best_in_order(confirmed, answers)
+  inquiry = Inquiry { lookalikes, answers }
+  matches = best_in_order(confirmed, inquiry)
   prove every pair in confirmed {
-    if has_no_repeats(lookalikes) { is_at_least(total(matches, answers), total([pair], answers)) }
+    if has_no_repeats(lookalikes) { is_at_least(total(matches, inquiry), total([pair], inquiry)) }
   }
 
   :matched(matches)
 }
 
 pub spec fn is_answered(pair: Lookalike, answers: Answers) -> Bool {
-  every sample in pair.checks {
-    answers.has(Question { file: pair.file, stretch: sample.stretch })
-      and every file in pair.witnesses { answers.has(Question { file, stretch: sample.stretch }) }
-  }
+  has_answered(pair.file, pair.checks, answers)
+    and every witness in pair.witnesses { has_answered(witness, pair.checks, answers) }
+}
+
+spec fn has_answered(file: Size, checks: [Sample], answers: Answers) -> Bool {
+  every sample in checks { answers.has(Question { file, stretch: sample.stretch }) }
 }
 
 spec fn passes(file: Size, checks: [Sample], answers: Answers) -> Bool {
@@ -151,25 +159,31 @@ pub spec fn has_no_repeats(pairs: [Lookalike]) -> Bool {
 // A Score, as the claims work it out.
 spec data Total { own: Int, order: Int, common: Int }
 
-spec fn total(pairs: [Lookalike], answers: Answers) -> Total {
+spec fn total(pairs: [Lookalike], inquiry: Inquiry) -> Total {
   late_files = if pairs.last() is some(last) { last.file + 1 - pairs.size } else { 0 }
   Total {
-    own: pairs.sum(pair => own_bytes(pair, answers)),
+    own: pairs.sum(pair => own_bytes(pair, inquiry)),
     order: -late_files,
-    common: pairs.sum(pair => common_half_bytes(pair, answers)),
+    common: pairs.sum(pair => common_half_bytes(pair, inquiry)),
   }
 }
 
-spec fn own_bytes(pair: Lookalike, answers: Answers) -> Int {
-  if is_header(pair, answers) { 0 } else { furthest_end(pair.checks) }
+spec fn own_bytes(pair: Lookalike, inquiry: Inquiry) -> Int {
+  if is_header(pair, inquiry) { 0 } else { furthest_end(pair.checks) }
 }
 
-spec fn common_half_bytes(pair: Lookalike, answers: Answers) -> Int {
-  2 * (furthest_end(pair.checks) - own_bytes(pair, answers)) + if pair.is_cut_short { 0 } else { 1 }
+spec fn common_half_bytes(pair: Lookalike, inquiry: Inquiry) -> Int {
+  2 * (furthest_end(pair.checks) - own_bytes(pair, inquiry)) + if pair.is_cut_short { 0 } else { 1 }
 }
 
-spec fn is_header(pair: Lookalike, answers: Answers) -> Bool {
-  any other in pair.witnesses { passes(other, pair.checks, answers) }
+spec fn is_header(pair: Lookalike, inquiry: Inquiry) -> Bool {
+  (any other in pair.witnesses { passes(other, pair.checks, inquiry.answers) })
+    or any rival in inquiry.lookalikes {
+      rival.file == pair.file
+        and rival.generation != pair.generation
+        and passes(rival.file, rival.checks, inquiry.answers)
+        and furthest_end(rival.checks) >= furthest_end(pair.checks)
+    }
 }
 
 spec fn furthest_end(checks: [Sample]) -> Int {
@@ -191,18 +205,30 @@ fn open_questions(lookalikes: [Lookalike], answers: Answers) -> List<Question> {
   claim result.is_empty() == every pair in lookalikes { is_answered(pair, answers) }
 
   var questions = Set<Question>()
-  for pair in lookalikes {
-    for sample in pair.checks {
-      question = Question { file: pair.file, stretch: sample.stretch }
-      if not answers.has(question) { questions.add(question) }
-      for file in pair.witnesses {
-        of_witness = Question { ..question, file }
-        if not answers.has(of_witness) { questions.add(of_witness) }
-      }
+  for at, pair in lookalikes {
+    invariant questions.is_empty() == every done in 0..at { is_answered(lookalikes[done], answers) }
+
+    add_unanswered(edit questions, pair.file, pair.checks, answers)
+    spec was_empty = questions.is_empty()
+    for index, witness in pair.witnesses {
+      invariant questions.is_empty()
+        == (was_empty
+          and every done in 0..index { has_answered(pair.witnesses[done], pair.checks, answers) })
+
+      add_unanswered(edit questions, witness, pair.checks, answers)
     }
   }
 
   questions.keys()
+}
+
+fn add_unanswered(edit questions: Set<Question>, file: Size, checks: [Sample], answers: Answers) {
+  claim questions.is_empty() == ((old questions).is_empty() and has_answered(file, checks, answers))
+
+  for sample in checks {
+    question = Question { file, stretch: sample.stretch }
+    if not answers.has(question) { questions.add(question) }
+  }
 }
 
 fn has_checks(file: Size, checks: [Sample], answers: Answers) -> Bool {
@@ -231,45 +257,60 @@ fn Score.plus(self, other: Score) -> Score {
 
 // A whole copy counts for half a byte of header more than the start of a longer one, so even an
 // empty copy is better matched than not.
-fn Lookalike.score(self, answers: Answers) -> Score {
-  claim result.own == own_bytes(self, answers) and result.order == 0
-  claim result.common == common_half_bytes(self, answers)
+fn Lookalike.score(self, inquiry: Inquiry) -> Score {
+  claim result.own == own_bytes(self, inquiry) and result.order == 0
+  claim result.common == common_half_bytes(self, inquiry)
 
   bonus = if @is_cut_short { 0 } else { 1 }
-  if @witnesses.any(other => has_checks(other, @checks, answers)) {
+  if @covers_only_header(inquiry) {
     Score { common: 2 * reach(@checks) + bonus }
   } else {
     Score { own: reach(@checks), common: bonus }
   }
 }
 
+// Bytes don't set a file apart if another file has them, or if they're the start of another copy
+// that this file is confirmed for.
+fn Lookalike.covers_only_header(self, inquiry: Inquiry) -> Bool {
+  claim result == is_header(self, inquiry)
+
+  end = reach(@checks)
+  @witnesses.any(other => has_checks(other, @checks, inquiry.answers))
+    or inquiry.lookalikes.any(rival => {
+      rival.file == @file
+        and rival.generation != @generation
+        and has_checks(rival.file, rival.checks, inquiry.answers)
+        and reach(rival.checks) >= end
+    })
+}
+
 // A file can be confirmed for several copies, or a copy for several files, if they're identical or
 // one is the start of another. This picks the pairs with the best score in all that keep both
 // lists in order, much as a diff does. Files move down the list and drop off its old end, so a tie
 // goes to the newer copy and the older file.
-fn best_in_order(pairs: [Lookalike], answers: Answers) -> List<Lookalike> {
+fn best_in_order(pairs: [Lookalike], inquiry: Inquiry) -> List<Lookalike> {
   claim is_in_order(result)
   claim every pair in result { pairs.has(pair) }
   claim every other: List<Lookalike> {
     if has_no_repeats(pairs) and is_in_order(other) and every pair in other { pairs.has(pair) } {
-      is_at_least(total(result, answers), total(other, answers))
+      is_at_least(total(result, inquiry), total(other, inquiry))
     }
   }
 
   file_count = (pairs.map(pair => pair.file).max() else return []) + 1
   copy_count = (pairs.map(pair => pair.generation).max() else return []) + 1
   grid = Map.of(pairs, pair => ((pair.file, pair.generation), pair))
-  best = best_scores(grid, file_count, copy_count, answers)
+  best = best_scores(grid, file_count, copy_count, inquiry)
   prove every other: List<Lookalike> {
     if has_no_repeats(pairs) and is_in_order(other) and every pair in other { pairs.has(pair) } {
-      is_at_least(as_total(best[0][0]), total(other, answers))
+      is_at_least(as_total(best[0][0]), total(other, inquiry))
     }
   } by {
     prove every pair in other {
       identical(grid.get((pair.file, pair.generation)), some(pair))
     }
 
-    nothing_beats_the_table(best, grid, file_count, copy_count, answers, other, 0, 0)
+    nothing_beats_the_table(best, grid, file_count, copy_count, inquiry, other, 0, 0)
   }
 
   var chosen = List<Lookalike>(), file = 0, generation = 0
@@ -279,18 +320,18 @@ fn best_in_order(pairs: [Lookalike], answers: Answers) -> List<Lookalike> {
     }
 
     invariant file <= file_count and generation <= copy_count
-    invariant chosen.sum(pair => own_bytes(pair, answers)) + best[file][generation].own
+    invariant chosen.sum(pair => own_bytes(pair, inquiry)) + best[file][generation].own
       == best[0][0].own
     invariant chosen.size - file + best[file][generation].order == best[0][0].order
-    invariant chosen.sum(pair => common_half_bytes(pair, answers)) + best[file][generation].common
+    invariant chosen.sum(pair => common_half_bytes(pair, inquiry)) + best[file][generation].common
       == best[0][0].common
 
-    prove is_worked_out(best, grid, answers, file, generation)
+    prove is_worked_out(best, grid, inquiry, file, generation)
     goal = best[file][generation]
     if best[file][generation + 1] == goal {
       generation += 1
     } else if grid.get((file, generation)) is some(pair)
-        and pair.score(answers).plus(best[file + 1][generation + 1]) == goal {
+        and pair.score(inquiry).plus(best[file + 1][generation + 1]) == goal {
       chosen.push(pair)
       file += 1
       generation += 1
@@ -309,23 +350,23 @@ fn best_scores(
   grid: Grid,
   file_count: Size,
   copy_count: Size,
-  answers: Answers,
+  inquiry: Inquiry,
 ) -> List<List<Score>> {
-  claim is_table(result, grid, file_count, copy_count, answers)
+  claim is_table(result, grid, file_count, copy_count, inquiry)
 
   var best = List.filled(file_count + 1, List.filled(copy_count + 1, Score {}))
   for f in reverse 0..file_count {
     invariant every i in f..file_count {
-      every j in 0..copy_count { is_worked_out(best, grid, answers, i, j) }
+      every j in 0..copy_count { is_worked_out(best, grid, inquiry, i, j) }
     }
 
     for c in reverse 0..copy_count {
       invariant has_edges(best, file_count, copy_count)
-      invariant every j in c..copy_count { is_worked_out(best, grid, answers, f, j) }
+      invariant every j in c..copy_count { is_worked_out(best, grid, inquiry, f, j) }
 
       var score = max(late_file.plus(best[f + 1][c]), best[f][c + 1])
       if grid.get((f, c)) is some(pair) {
-        score = max(score, pair.score(answers).plus(best[f + 1][c + 1]))
+        score = max(score, pair.score(inquiry).plus(best[f + 1][c + 1]))
       }
 
       best[f][c] = score

@@ -97,6 +97,9 @@ fn evidence_for(pairs: [(Int, Int)], copies: [Str], files: [Str]) -> (Int, Int, 
   for (generation, file) in pairs {
     text = copies[generation]
     is_header = (files[..file] + files[file + 1..]).any(other => other.starts_with(text))
+      or (copies[..generation] + copies[generation + 1..]).any(
+        other => other.starts_with(text) and files[file].starts_with(other)
+      )
     if is_header { common += 2 * text.size } else { own += text.size }
     common += 1
   }

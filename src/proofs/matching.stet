@@ -10,10 +10,10 @@ spec fn is_table(
   grid: Grid,
   file_count: Int,
   copy_count: Int,
-  answers: Answers,
+  inquiry: Inquiry,
 ) -> Bool {
   has_edges(best, file_count, copy_count) and every f in 0..file_count {
-    every c in 0..copy_count { is_worked_out(best, grid, answers, f, c) }
+    every c in 0..copy_count { is_worked_out(best, grid, inquiry, f, c) }
   }
 }
 
@@ -29,7 +29,7 @@ spec fn has_edges(best: [List<Score>], file_count: Int, copy_count: Int) -> Bool
 }
 
 // A cell has the best of skipping its file, skipping its copy and pairing the two.
-spec fn is_worked_out(best: [List<Score>], grid: Grid, answers: Answers, f: Size, c: Size) -> Bool {
+spec fn is_worked_out(best: [List<Score>], grid: Grid, inquiry: Inquiry, f: Size, c: Size) -> Bool {
   if not (f + 1 < best.size and c + 1 < best[f].size and c + 1 < best[f + 1].size) { return false }
   cell = as_total(best[f][c])
   skip_file = Total { ..as_total(best[f + 1][c]), order: best[f + 1][c].order - 1 }
@@ -37,9 +37,9 @@ spec fn is_worked_out(best: [List<Score>], grid: Grid, answers: Answers, f: Size
   rest = best[f + 1][c + 1]
   paired = match grid.get((f, c)) {
     some(pair) => Total {
-      own: rest.own + own_bytes(pair, answers),
+      own: rest.own + own_bytes(pair, inquiry),
       order: rest.order,
-      common: rest.common + common_half_bytes(pair, answers),
+      common: rest.common + common_half_bytes(pair, inquiry),
     }
     none => skip_copy
   }
@@ -55,12 +55,12 @@ proof fn nothing_beats_the_table(
   grid: Grid,
   file_count: Size,
   copy_count: Size,
-  answers: Answers,
+  inquiry: Inquiry,
   pairs: [Lookalike],
   f: Size,
   c: Size,
 ) {
-  require is_table(best, grid, file_count, copy_count, answers), f <= file_count, c <= copy_count
+  require is_table(best, grid, file_count, copy_count, inquiry), f <= file_count, c <= copy_count
   require is_in_order(pairs)
   require every pair in pairs {
     f <= pair.file < file_count
@@ -69,7 +69,7 @@ proof fn nothing_beats_the_table(
   }
 
   // The files before f don't count as late.
-  spec whole = total(pairs, answers)
+  spec whole = total(pairs, inquiry)
   claim is_at_least(as_total(best[f][c]), Total {
     ..whole,
     order: if pairs.is_empty() { 0 } else { whole.order + f },
@@ -79,12 +79,12 @@ proof fn nothing_beats_the_table(
 
   if f == file_count or c == copy_count { return }
 
-  prove is_worked_out(best, grid, answers, f, c)
+  prove is_worked_out(best, grid, inquiry, f, c)
   if pairs.is_empty() or pairs[0].generation > c {
-    nothing_beats_the_table(best, grid, file_count, copy_count, answers, pairs, f, c + 1)
+    nothing_beats_the_table(best, grid, file_count, copy_count, inquiry, pairs, f, c + 1)
   } else if pairs[0].file > f {
-    nothing_beats_the_table(best, grid, file_count, copy_count, answers, pairs, f + 1, c)
+    nothing_beats_the_table(best, grid, file_count, copy_count, inquiry, pairs, f + 1, c)
   } else {
-    nothing_beats_the_table(best, grid, file_count, copy_count, answers, pairs[1..], f + 1, c + 1)
+    nothing_beats_the_table(best, grid, file_count, copy_count, inquiry, pairs[1..], f + 1, c + 1)
   }
 }
