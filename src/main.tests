@@ -522,6 +522,20 @@ test "an old connection's write lands before a new one's questions, or not at al
   })
 }
 
+test "a description that's held up on an abandoned connection doesn't undo a newer one" {
+  with_server(() => {
+    store_first(open("app", "old"))
+
+    // The file is emptied. The sender describes it, hears nothing, and connects again.
+    connect_sender("new")
+    expect resume("new", [open("app", "one")]) == lines(["RESUME 1", "2 0 new"])
+    expect write("new", 2, "one") == "OK 3"
+
+    expect describe("web", [open("app", "")]) == "ERR stale\n"
+    expect write("new", 2, "one two", start: 3) == "OK 7"
+  })
+}
+
 // This runs many times, each with a different fault inside `simulate`: a crash, a power loss, a
 // full disk or a failed sync, at each write and sync in turn.
 test "whatever fails in a rotation, confirmed bytes are kept and a retry ends with exact copies" {
