@@ -536,6 +536,42 @@ test "a description that's held up on an abandoned connection doesn't undo a new
   })
 }
 
+// A sender's file only grows. In each step it connects, and may describe the file and send it. Then
+// it describes it again, or for the first time, but the network holds that up. It's delivered once
+// `delay` more steps have passed.
+data Attempt { syncs_first: Bool, delay: FewSteps }
+type FewSteps = Int where 0 <= it <= 3
+type Attempts = List<Attempt> where it.size <= 5
+
+fn sync(connection: Str, text: Str) {
+  expect resume(connection, [open("app", text)]).starts_with("RESUME 1\n1 ")
+  expect write(connection, 1, text) == "OK {text.size}"
+}
+
+test "a file that only grows is stored once, however late its descriptions are" (
+  attempts: Attempts,
+) {
+  set_time_limit(120s)
+  with_server(() => {
+    var text = "row;", held = List<(Int, Text, Text)>()
+    for step, attempt in attempts {
+      connection = "attempt {step}"
+      connect_sender(connection)
+      if attempt.syncs_first { sync(connection, text) }
+      held.push((step + attempt.delay, connection, text))
+      text.add("row;")
+      for (due, abandoned, described) in held {
+        if due == step { _ = describe(abandoned, [open("app", described)]) }
+      }
+    }
+
+    connect_sender("last")
+    sync("last", text)
+    expect read("READ web app")
+      == "GENERATION 1 growing {text.size} {text.size} app\nDATA 0 {text.size}\n{text}END\n"
+  })
+}
+
 // This runs many times, each with a different fault inside `simulate`: a crash, a power loss, a
 // full disk or a failed sync, at each write and sync in turn.
 test "whatever fails in a rotation, confirmed bytes are kept and a retry ends with exact copies" {
