@@ -68,6 +68,8 @@ If a file looks like any stored copies, the server replies **`ASK count`**, and 
 
 Then it replies **`RESUME count`**, and for each file `generation offset new|same|renamed`.
 
+It replies `ERR stale` instead if another connection has described the log since this one was opened or last sent FILES. That keeps a description that was held up on an abandoned connection from undoing a newer one. Look at the files afresh, and send FILES again.
+
 **`WRITE log generation offset size seam`** is followed by `size` bytes, up to 1 MiB, with no newline after them. `seam` is the checksum of the file's 1,024 bytes before `offset`, or as many as there are. Get them in the same read as the data, so the server notices if the file was emptied and refilled. A write may overlap what's stored, and an open file may grow past its described length. The reply, `OK stored`, is the copy's size, and comes once that's on disk.
 
 ### Readers
@@ -98,7 +100,7 @@ A rejected request gets `ERR word`. The first three also close the connection.
 | `denied` | The client didn't begin with a valid token for its role |
 | `down` | Try again later. A change may or may not have been saved, and it's safe to repeat |
 | `changed` | The file isn't the one that was described. Send FILES again |
-| `stale` | This connection hasn't described the log, or another has since |
+| `stale` | This connection hasn't described the log, or another has since. Send FILES again |
 | `ahead` | The offset is past the end of the copy |
 | `ended` | The generation's file is gone or was cut short, or the write passes a closed file's end |
 | `missing` | There's no such log or generation |

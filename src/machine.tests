@@ -124,7 +124,7 @@ fn Machine.describe(edit self, visit: Visit) -> List<Resumption> {
 }
 
 fn Machine.visit(edit self, effort: Effort) {
-  visit = @server.begin_visit("web", "app")
+  visit = @server.begin_visit("web", "app", @server.visit_count)
   resumptions = @describe(visit)
   blanks = @files.map(file => @is_blank(file))
   for index, resumption in resumptions {

@@ -536,6 +536,28 @@ test "a description that's held up on an abandoned connection doesn't undo a new
   })
 }
 
+test "a connection that's still there can describe again, and minds only the log that it describes" {
+  with_server(() => {
+    store_first(open("app", "one"))
+    connect_sender("other")
+    expect send("other", "FILES more 0\n") == "RESUME 0\n"
+    files = [open("app", "one")]
+    expect resume("web", files) == lines(["RESUME 1", "1 3 same"])
+
+    expect resume("other", files) == "ERR stale\n"
+    expect resume("other", files) == lines(["RESUME 1", "1 3 same"])
+    expect write("other", 1, "one two", start: 3) == "OK 7"
+  })
+}
+
+test "a description is late even if the greeting was held up with it" {
+  with_server(() => {
+    expect send("slow", "SENDER ") == ""
+    store_first(open("app", "one"))
+    expect send("slow", "token-of-the-web-host\nFILES app 0\n") == "OK web\nERR stale\n"
+  })
+}
+
 // A sender's file only grows. In each step it connects, and may describe the file and send it. Then
 // it describes it again, or for the first time, but the network holds that up. It's delivered once
 // `delay` more steps have passed.

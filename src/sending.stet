@@ -4,7 +4,7 @@ import ./evidence { File, Piece }
 import ./matching { Answers, Lookalike, Question }
 import ./protocol { max_line_size }
 import ./rejection { Rejection }
-import ./state { State, Visit, change, query }
+import ./state { State, Visit, change, database, query }
 import ./values { Name, Number, Offset }
 
 // A sender has time to work out its answers at this pace, which is 10 MB a second.
@@ -13,16 +13,18 @@ const hashed_bytes_per_ms = 10_000
 pub type Session {
   pub readonly sender: Name,
   visits: Map<Name, Visit> = Map(),  // the logs that this connection has described
+  // The State's visit_count when this connection opened, or its latest visit began or went stale.
+  visits_known: Int,
 }
   claim every _, visit in @visits { visit.sender == @sender }
 
-pub fn Session.new(sender: Name) -> Session { Session { sender } }
+pub fn Session.new(sender: Name, visits_known: Int) -> Session { Session { sender, visits_known } }
 
 pub fn Session.respond(edit self, edit connection: Connection, line: [u8]) {
   claim @sender == old @sender
 
   // Each of these is proved to change only the logs of the sender that it's given.
-  claim before State.begin_visit(_, sender, _) { sender == old @sender }
+  claim before State.begin_visit(_, sender, _, _) { sender == old @sender }
   claim before State.record_files(_, visit, _, _) { visit.sender == old @sender }
   claim before State.write(_, visit, _, _) { visit.sender == old @sender }
 
@@ -33,7 +35,11 @@ pub fn Session.respond(edit self, edit connection: Connection, line: [u8]) {
         files.push(protocol.parse_file(connection.read_line(max_line_size)))
       }
 
-      @describe(edit connection, log, files)
+      @describe(edit connection, log, files) catch Rejection.stale {
+        // If it tries again, it's still there, and has looked at its files since those visits.
+        @visits_known = database.state().visit_count
+        fail Rejection.stale
+      }
     }
     :write(log, number, start, size, seam) => {
       piece = Piece { start, bytes: connection.read_exact(size), seam }
@@ -58,7 +64,9 @@ fn Session.describe(edit self, edit connection: Connection, log: Name, files: [F
   }
 
   sender = @sender
-  visit = change(state => state.begin_visit(sender, log))
+  since = @visits_known
+  visit = change(state => state.begin_visit(sender, log, since))
+  @visits_known = database.state().visit_count
   matches = find_matches(edit connection, query(state => state.lookalikes(visit, files)))
   resumptions = change(state => state.record_files(visit, files, matches))
   @visits[log] = visit

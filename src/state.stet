@@ -20,7 +20,8 @@ const max_logs_per_sender = 10_000
 // A log is a series of files on one sender's machine.
 pub data StoredLog {
   id: Int,
-  visits: Int = 0,  // how many times its sender has begun to describe it
+  visits: Int = 0,      // how many times its sender has begun to describe it
+  visited_at: Int = 0,  // the State's visit_count at the latest of those
   generation_count: Size = 0,
   present: List<Number> = [],  // the generations in its latest description, oldest first
 }
@@ -34,6 +35,7 @@ pub type State {
   // For a generation that was described only after a newer one, the one that it goes in front of.
   comes_before: store.Table<(Int, Number), Number> = store.Table(),
   pub readonly content: Content = Content(),
+  pub readonly visit_count: Int = 0,  // how many visits have begun, to all logs
 }
 
 pub State is store.Tables
@@ -104,21 +106,35 @@ pub fn query<T: Copy + Owned>(
 
 // ## Senders
 
-// Creates the log if it's new, and ends any earlier visit to it.
-pub fn State.begin_visit(edit self, sender: Name, name: Name) -> Visit {
+// Creates the log if it's new, and ends any earlier visit to it. `since` is the visit_count from
+// before the sender looked at its files. If the log has had a visit after that, this description
+// may be the older of the two, and its shorter files would be taken for new ones.
+pub fn State.begin_visit(edit self, sender: Name, name: Name, since: Int) -> Visit {
   claim if succeeds {
     result.sender == sender and result.log == name and @log_of(result) is not none
   }
 
   claim if (old self).is_valid() { @is_valid() and @differs_only_for(sender, old self) }
-  claim identical(self, State { ..old self, logs: @logs })
+  claim identical(self, State { ..old self, logs: @logs, visit_count: @visit_count })
   claim every key: (Name, Name) {
     key == (sender, name) or identical(@logs.row(key), (old @logs).row(key))
   }
 
   // Every earlier visit to it ends.
   claim if succeeds and (old @logs).row((sender, name)) is some(earlier) {
-    identical(@logs.row((sender, name)), some(StoredLog { ..earlier, visits: earlier.visits + 1 }))
+    identical(
+      @logs.row((sender, name)),
+      some(StoredLog { ..earlier, visits: earlier.visits + 1, visited_at: @visit_count }),
+    )
+  }
+
+  // It's refused just when the log has had a later visit, and it counts as later than all so far.
+  claim if (old @logs).row((sender, name)) is some(earlier) {
+    if earlier.visited_at > since { fails :stale } else { succeeds }
+  }
+
+  claim if succeeds {
+    @visit_count > old @visit_count and @logs.row((sender, name))?.visited_at == some(@visit_count)
   }
 
   var log = @logs.get((sender, name)) else {
@@ -126,7 +142,10 @@ pub fn State.begin_visit(edit self, sender: Name, name: Name) -> Visit {
     StoredLog { id: @logs.size() + 1 }
   }
 
+  if log.visited_at > since { fail Rejection.stale }
+  @visit_count += 1
   log.visits += 1
+  log.visited_at = @visit_count
   @logs.put((sender, name), log)
   Visit { sender, log: name, number: log.visits }
 }

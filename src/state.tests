@@ -9,7 +9,7 @@ fn empty_file() -> File {
 // Returns a State whose one log has one generation, which holds "abc".
 fn state_with_copy() -> State {
   var state = State {}
-  visit = state.begin_visit("web", "app")
+  visit = state.begin_visit("web", "app", state.visit_count)
   _ = state.record_files(visit, [empty_file()], [])
   _ = state.write(visit, 1, Piece { start: 0, bytes: copy "abc".bytes, seam: sha256.sha256("") })
   state
@@ -36,7 +36,7 @@ test "the rules refuse a change that loses a log or shrinks a copy" {
 test "the rules refuse to bring back a generation that's gone" {
   var before = state_with_copy()
   alive = before.generation(first_id)
-  _ = before.record_files(before.begin_visit("web", "app"), [], [])
+  _ = before.record_files(before.begin_visit("web", "app", before.visit_count), [], [])
   expect not is_allowed(before, state => state.generations.put((1, 1), alive))
 }
 
@@ -66,10 +66,13 @@ test "the rules refuse to move a generation, but let a new one go in front of it
 
 test "a sender's logs are limited, and are listed in pages" {
   var state = State {}
-  for index in 0..max_logs_per_sender { _ = state.begin_visit("web", "log-{index.zero_pad(4)}") }
-  expect state.begin_visit("web", "one-more") fails :full
-  expect state.begin_visit("web", "log-0000").number == 2
-  expect state.begin_visit("db", "app").number == 1
+  for index in 0..max_logs_per_sender {
+    _ = state.begin_visit("web", "log-{index.zero_pad(4)}", state.visit_count)
+  }
+
+  expect state.begin_visit("web", "one-more", state.visit_count) fails :full
+  expect state.begin_visit("web", "log-0000", state.visit_count).number == 2
+  expect state.begin_visit("db", "app", state.visit_count).number == 1
 
   first_page = state.logs_after(none, 2)
   expect first_page == [("db", "app"), ("web", "log-0000")]

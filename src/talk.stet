@@ -7,6 +7,7 @@ import ./protocol { max_line_size }
 import ./reading
 import ./rejection { Rejection }
 import ./sending
+import ./state { database }
 import ./values { Name }
 
 pub const options: listener.Options = listener.Options {
@@ -37,10 +38,12 @@ fn serve(edit connection: Connection, clients: Clients) {
     }
   }
 
+  visits_known = database.state().visit_count  // The greeting may be held up too.
   greeting = protocol.parse_greeting(next_request(edit connection))
   match greeting.role {
     :sender => {
-      var session = sending.Session(sign_in(edit connection, greeting.token, clients.senders))
+      sender = sign_in(edit connection, greeting.token, clients.senders)
+      var session = sending.Session(sender, visits_known)
       serve_requests(edit connection, (client, line) => session.respond(edit client, line))
     }
     :reader => {
