@@ -487,6 +487,16 @@ test "a sender may take minutes over its answers" {
   })
 }
 
+test "it may even if its buffer has sent only part of one" {
+  with_server(() => {
+    store_first(open("app", "abc"))
+    _ = describe("web", [open("app", "abc")])
+    expect send("web", checksum("abc")[..10]) == ""
+    scenarios.wait(4m)
+    expect send("web", checksum("abc")[10..] + "\n") == lines(["RESUME 1", "1 3 same"])
+  })
+}
+
 // ## Races and faults
 
 test "when two connections come back at once, a new file still gets one generation" {
