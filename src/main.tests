@@ -497,6 +497,26 @@ test "it may even if its buffer has sent only part of one" {
   })
 }
 
+test "it has 5 minutes wherever its answers pause, and then requests have 30 seconds again" {
+  with_server(() => {
+    connect_sender("web")
+    files = [closed("app.1", "ab"), open("app", "xyz")]
+    _ = describe("web", files)
+    expect write("web", 1, "ab") == "OK 2" and write("web", 2, "xyz") == "OK 3"
+    expect describe("web", files) == lines(["ASK 2", "1 0+2", "2 0+3"])
+
+    answers = lines([checksum("ab"), checksum("xyz")])
+    pause = each(0..answers.size)
+    expect send("web", answers[..pause]) == ""
+    scenarios.wait(4m)
+    expect send("web", answers[pause..]) == lines(["RESUME 2", "1 2 same", "2 3 same"])
+
+    expect send("web", "FILES") == ""
+    scenarios.wait(30s)
+    expect_hang_up("web", "", "")
+  })
+}
+
 // ## Races and faults
 
 test "when two connections come back at once, a new file still gets one generation" {
