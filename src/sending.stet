@@ -88,16 +88,19 @@ fn ask(edit connection: Connection, questions: [Question], edit answers: Answers
   lines = questions.map(each => "{each.file + 1} {each.stretch.start}+{each.stretch.size()}\n")
   connection.send("ASK {lines.size}\n{lines.join("")}")
 
-  usual_timeout = connection.idle_timeout
+  usual_idle_timeout = connection.idle_timeout
+  usual_read_timeout = connection.read_timeout
   hashing_ms = questions.sum(question => question.stretch.size() / hashed_bytes_per_ms)
   connection.idle_timeout += Duration.from_ms(hashing_ms)
+  connection.read_timeout = connection.idle_timeout  // A sender's buffer may end in mid-line.
   for question in questions {
     connection.mark_idle()
     answer = protocol.parse_answer(connection.read_line(max_line_size))
     if answer is some(checksum) { answers[question] = checksum }
   }
 
-  connection.idle_timeout = usual_timeout
+  connection.idle_timeout = usual_idle_timeout
+  connection.read_timeout = usual_read_timeout
   if not questions.all(question => answers.has(question)) { fail Rejection.changed }
 }
 
