@@ -52,6 +52,22 @@ def match_files_that_all_look_alike():
         assert sender.reply() == [str(index + 1), str(len(file)), "renamed"]
 
 
+def ask_the_most_questions():
+    """Each of 100 unsent copies awaits eight samples of its own, and every file has them all."""
+    sender = Client("SENDER")
+    data = rng.randbytes(5_000)
+    sums = [checksum(data[at:at + 4096]) for at in range(800)]
+    samples = [f"{at}+4096={sums[at]}" for at in range(800)]
+    lines = [f"file {len(data)} open {' '.join(samples[at:at + 8])}" for at in range(0, 800, 8)]
+    assert sender.request("FILES unsent 100", *lines) == ["RESUME", "100"]
+    assert [sender.reply()[2] for _ in lines] == ["new"] * 100
+
+    assert sender.request("FILES unsent 100", *lines) == ["ASK", "80000"]
+    stretches = [sender.reply()[1] for _ in range(80_000)]
+    assert sender.request(*[sums[int(each.split("+")[0])] for each in stretches]) == ["RESUME", "100"]
+    assert [sender.reply() for _ in lines] == [[str(number), "0", "same"] for number in range(1, 101)]
+
+
 def fill_a_log_with_generations():
     sender = Client("SENDER")
     for batch in range(1_000):
@@ -71,6 +87,7 @@ try:
         copy_a_large_file,
         send_many_logs_at_once,
         match_files_that_all_look_alike,
+        ask_the_most_questions,
         fill_a_log_with_generations,
     ]:
         began = time.monotonic()
