@@ -88,6 +88,8 @@ pub State is saved_state.Stored {
 pub fn change<T: Copy + Owned>(
   apply: pure fn(edit State) -> T fails Rejection uses nothing allowing marks.Rows,
 ) -> T fails Rejection {
+  claim if succeeds { saved_state.Database.change returned _ }
+
   database.change(rules.no_caller(), (state, _) => apply(edit state)) catch error.Error(e) {
     Log.line("can't save a change: {e}")
     fail if e.status == 507 and e.had_no_effect() { Rejection.full } else { Rejection.down }
