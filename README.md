@@ -58,11 +58,11 @@ A *log* is a series of files on one machine. A *generation* is the life of one o
 Lines are words with single spaces between them. Names are 1 to 255 visible ASCII characters, and checksums are SHA-256 in hex. A client begins with `SENDER token` or `READER token`, and gets `OK name`.
 
 ### Senders
-**`FILES log count`** describes all of a log's files, up to 100, **oldest first**. Send it on connecting, and whenever the log rotates. A line follows for each file:
+**`FILES log count`** describes all of a log's files, up to 100, **oldest first**. That's the order in which they began, and not that of their last writes. Send it on connecting, and whenever the log rotates. A line follows for each file:
 
     name length open|closed start+size=checksum …
 
-A file is `closed` if nothing will write to it again. So keep a renamed file `open` until its writer has let go, and call a finished copy `closed` at once. A file that isn't empty has 1 to 8 samples of up to 4,096 bytes. Its first and last bytes are a good choice.
+A file is `closed` if nothing will write to it again. So keep a renamed file `open` until its writer has let go, and call a finished copy `closed` at once. Leave out a copy until its original has been emptied, and a compressed form of a file that was sent, or their rows are stored twice. A file that isn't empty has 1 to 8 samples of up to 4,096 bytes. Its first and last bytes are a good choice.
 
 If a file looks like any stored copies, the server replies **`ASK count`**, and that many lines of `file start+size`, where the first file is 1. Some may be about the other files, to learn whether they share a header. Read them all, and then send a line for each with that stretch's checksum, or `-` if the file has changed meanwhile.
 
@@ -90,6 +90,8 @@ Each of these replies ends with a line `END`.
 | `GAP start ?` | The sender never saw this file's end. Anything from here to the next generation is lost, which may be nothing, or whole files |
 
 Progress is `growing` (the file is open), `arriving` (it's closed, and has bytes left to send), `complete`, or `cut` (it has gaps). A generation that's complete or cut gets no more bytes.
+
+Reading from a position skips everything before it, where an older generation may still be getting bytes, or a late one may have been put. So to follow a log, use LIST to see which generations have grown.
 
 ### Errors
 A rejected request gets `ERR word`. The first three also close the connection.
@@ -122,7 +124,7 @@ The first two are also checked on every change as the server runs. The third isn
 - No two files go into one copy, no file goes into two, and matched files keep their order. Of all such pairings of confirmed files, none has better evidence than the one chosen.
 - What's recorded is what was decided. Every other file begins a new generation, and every generation that's left out is gone.
 
-These cover a log that doesn't change while its sender is being asked. That another connection can't change it then is only tested. So are the choice of which files to ask about a header, and whether the best evidence is what really happened.
+These cover a log that doesn't change while its sender is being asked. That another connection can't change it then is only tested. So are refusing a description that arrives late, the choice of which files to ask about a header, and whether the best evidence is what really happened.
 
 **Proved of a write** (`State.write`):
 - It passes just when its connection's description is the latest, the generation has room, it leaves no hole, and its seam, its overlap and the awaited samples that it completes all agree with the copy. Otherwise it gets the error for its case. Saving it may still fail.
@@ -139,4 +141,4 @@ These cover a log that doesn't change while its sender is being asked. That anot
 
 **Only tested:** the order of a listing, parsing requests and formatting replies, matching each answer to its question, races between connections, surviving crashes and a full disk, and that the reply to a description doesn't depend on another sender's logs.
 
-Two tests compare the server with a model of a machine that rotates its log. In src/main.tests, every file can be told apart, and the real server runs through crashes. In src/machine.tests, files may be empty or hold only one of two headers, stay open after a rename, or be deleted from the middle. That model excuses the two cases of order that NOTES.md lists as open.
+Two tests compare the server with a model of a machine that rotates its log. In src/main.tests, every file can be told apart, and the real server runs through crashes. In src/machine.tests, files may be empty or hold only one of two headers, stay open after a rename, or be deleted from the middle. That model excuses two cases that NOTES.md lists as open: a new file that continues a copy with no rows, and the order of the files before a header that only one file has.

@@ -48,7 +48,10 @@ class Client:
         return self.reply()
 
     def describe(self, log, paths):
-        """Takes a log's files, oldest first, and returns (generation, offset, finding) for each."""
+        """Takes a log's files, oldest first, and returns (generation, offset, finding) for each.
+
+        It calls all but the last one closed, so their writers have to have let go.
+        """
         lines = [f"FILES {log} {len(paths)}"]
         for path in paths:
             length = os.path.getsize(path)
