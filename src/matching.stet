@@ -205,9 +205,7 @@ fn open_questions(lookalikes: [Lookalike], answers: Answers) -> List<Question> {
   claim result.is_empty() == every pair in lookalikes { is_answered(pair, answers) }
 
   var questions = Set<Question>()
-  for at, pair in lookalikes {
-    invariant questions.is_empty() == every done in 0..at { is_answered(lookalikes[done], answers) }
-
+  for pair in lookalikes {
     add_unanswered(edit questions, pair.file, pair.checks, answers)
     spec was_empty = questions.is_empty()
     for index, witness in pair.witnesses {
