@@ -637,7 +637,11 @@ test "whatever fails in a rotation, confirmed bytes are kept and a retry ends wi
 
     expect read("READ web app 1 {confirmed}").starts_with("GENERATION 1 ")
     connect_sender("back")
-    expect resume("back", files).starts_with("RESUME 2\n1 ")
+
+    // The lost connection's description may still have been on its way to the disk.
+    var reply = resume("back", files)
+    if reply == "ERR stale\n" { reply = resume("back", files) }
+    expect reply.starts_with("RESUME 2\n1 ")
     expect write("back", 1, "one!", start: 2) == "OK 4" and write("back", 2, "two") == "OK 3"
 
     power_loss()
