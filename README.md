@@ -60,9 +60,11 @@ Lines are words with single spaces between them. Names are 1 to 255 visible ASCI
 ### Senders
 **`FILES log count`** describes all of a log's files, up to 100, **oldest first**. That's the order in which they began, and not that of their last writes. Send it on connecting, and whenever the log rotates. A line follows for each file:
 
-    name length open|closed start+size=checksum …
+    name length open|closed id=word start+size=checksum …
 
 A file is `closed` if nothing will write to it again. So keep a renamed file `open` until its writer has let go, and call a finished copy `closed` at once. Leave out a copy until its original has been emptied, and a compressed form of a file that was sent, or their rows are stored twice. A file that isn't empty has 1 to 8 samples of up to 4,096 bytes. Its first and last bytes are a good choice.
+
+The id is optional, file by file. Its word is 1 to 64 visible ASCII characters.
 
 If a file looks like any stored copies, the server replies **`ASK count`**, and that many lines of `file start+size`, where the first file is 1. Some may be about the other files, to learn whether they share a header. Read them all, and then send a line for each with that stretch's checksum, or `-` if the file has changed meanwhile.
 

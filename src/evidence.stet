@@ -1,5 +1,5 @@
 // What a sender says about its files.
-import ./values { Name, Offset }
+import ./values { FileId, Name, Offset }
 
 // The SHA-256 of some bytes.
 pub type Checksum = [u8; 32]
@@ -15,7 +15,13 @@ pub fn Stretch.contains(self, other: Stretch) -> Bool {
 pub data Sample { stretch: Stretch, checksum: Checksum }
 
 // One file as its sender sees it now. It's closed if nothing will write to it again.
-pub data File { name: Name, length: Offset, is_closed: Bool, samples: List<Sample> }
+pub data File {
+  name: Name,
+  length: Offset,
+  is_closed: Bool,
+  id: FileId? = none,
+  samples: List<Sample>,
+}
 
 // Some of a file's bytes. `seam` is the checksum of those just before them, which shows that the
 // file hasn't been emptied and refilled since its sender described it.

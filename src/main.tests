@@ -517,6 +517,27 @@ test "it has 5 minutes wherever its answers pause, and then requests have 30 sec
   })
 }
 
+// ## Files with ids
+
+test "a file's line may have one id, just after its state, and the longest such line fits" {
+  with_server(() => {
+    connect_sender("web")
+    line = each(
+      "a 0 open id=",
+      "a 0 open id=1 id=2",
+      "a 0 id=1 open",
+      "a 0 open id={"i".repeat(65)}",
+      "a 1 open 0+1={checksum("x")} id=1",
+    )
+    expect_hang_up("web", "FILES app 1\n{line}\n", "ERR bad\n")
+
+    connect_sender("again")
+    longest = "{"n".repeat(255)} 1125899906842624 closed id={"i".repeat(64)}"
+      + " 1125899906838528+4096={checksum("x".repeat(4_096))}".repeat(8)
+    expect send("again", "FILES app 1\n{longest}\n") == lines(["RESUME 1", "1 0 new"])
+  })
+}
+
 // ## Races and faults
 
 test "when two connections come back at once, a new file still gets one generation" {

@@ -2,7 +2,7 @@
 import codec
 import ./evidence { Checksum, File, Sample, Stretch }
 import ./rejection { Rejection }
-import ./values { Name, Number, Offset }
+import ./values { FileId, Name, Number, Offset }
 
 pub const max_line_size = 2_048
 const max_write_size = 1 << 20
@@ -51,7 +51,9 @@ pub fn parse_file(line: [u8]) -> File {
   fields = words(line)
   [name, length_word, state_word, ..] = fields else fail Rejection.bad
   length = parse_offset(length_word)
-  samples = fields[3..].map(word => parse_sample(word, length))
+  id = parse_id(fields[3..])
+  first_sample = if id is none { 3 } else { 4 }
+  samples = fields[first_sample..].map(word => parse_sample(word, length))
   if samples.size > max_samples or (length > 0 and samples.is_empty()) { fail Rejection.bad }
   is_closed = match state_word {
     "open" => false
@@ -59,7 +61,13 @@ pub fn parse_file(line: [u8]) -> File {
     else => fail Rejection.bad
   }
 
-  File { name: parse_name(name), length, is_closed, samples }
+  File { name: parse_name(name), length, is_closed, id, samples }
+}
+
+// An id is written id=WORD, and may only be the first of the fields after a file's state.
+fn parse_id(fields: [Str]) -> FileId? {
+  word = try (try fields.first()).strip_prefix("id=")
+  some(FileId.of(word) else fail Rejection.bad)
 }
 
 // A sample is written START+SIZE=CHECKSUM.

@@ -8,6 +8,37 @@ test "a file's line has its name, length, state and samples" {
   expect parse_file("app.log 0 open").samples.is_empty()
 }
 
+test "it may have an id after its state, even one that looks like another field" {
+  id = each("1", "Aa", "!~", "id=1", "0+5=00", "open", "i".repeat(64))
+  (head, samples) = each(("app.log 0 open", ""), ("app.log 5 closed", " 0+5={zeros}"))
+  plain = parse_file("{head}{samples}")
+  expect plain.id is none
+  expect parse_file("{head} id={id}{samples}") == File { ..plain, id }
+}
+
+test "a name that looks like an id is still a name" {
+  file = parse_file("id=1 0 open")
+  expect file.name == "id=1" and file.id is none
+}
+
+test "a malformed or misplaced id is rejected" {
+  line = each(
+    "a 0 open id=",
+    "a 0 open id={"i".repeat(65)}",
+    "a 0 open id=café",
+    "a 0 open id=a\tb",
+    "a 0 open ID=1",
+    "a 0 open id=1 id=2",
+    "a 5 open id=1 id=0+5={zeros}",
+    "a 0 id=1 open",
+    "a id=1 0 open",
+    "a 5 open 0+5={zeros} id=1",
+    "a 5 open id=1",
+    "a 5 open id=1" + " 0+5={zeros}".repeat(9),
+  )
+  expect parse_file(line) fails :bad
+}
+
 test "a malformed file is rejected" {
   line = each(
     "",
@@ -28,7 +59,8 @@ test "a malformed file is rejected" {
 }
 
 test "the longest valid line fits" {
-  line = "{"n".repeat(255)} 1125899906842624 closed" + " 1125899906838528+4096={zeros}".repeat(8)
+  line = "{"n".repeat(255)} 1125899906842624 closed{each("", " id={"i".repeat(64)}")}"
+    + " 1125899906838528+4096={zeros}".repeat(8)
   expect parse_file(line).samples.size == 8 and line.size <= max_line_size
 }
 

@@ -8,6 +8,9 @@ fn is_name(text: Str) -> Bool {
   1 <= text.size <= 255 and text.bytes.all(c => c is '!'..='~')
 }
 
+// What a sender may call a file to tell it from others, such as its inode and birth time.
+pub type FileId = Text where is_name(it) and it.size <= 64
+
 // A position in a file, or a number of its bytes.
 pub type Offset = Int where 0 <= it <= max_length
 
