@@ -3,7 +3,7 @@
 import server/store
 import ./evidence { Checksum, File, Sample, Stretch }
 import ./rejection { Rejection }
-import ./values { Name, Offset, max_length }
+import ./values { FileId, Name, Offset, max_length }
 
 // What the sender has of a generation.
 pub type Source =
@@ -13,7 +13,8 @@ pub type Source =
   | gone                       // It no longer has the file.
 
 pub type Generation {
-  pub readonly name: Name,  // the file's latest name
+  pub readonly name: Name,               // the file's latest name
+  pub readonly file_id: FileId? = none,  // its id in the latest description that had the file
   pub readonly source: Source,
   pub readonly stored: Offset = 0,
   pub readonly length: Offset,         // the most that the file is known to have held
@@ -33,9 +34,11 @@ pub Generation is store.Row, Equal
 pub fn Generation.new(file: File) -> Generation {
   claim result.stored == 0 and result.length == file.length and result.could_be(file)
   claim result.has_known_end == file.is_closed and result.awaited == file.samples
+  claim result.file_id == file.id
 
   Generation {
     name: file.name,
+    file_id: file.id,
     source: if file.is_closed { :closed } else { :open },
     length: file.length,
     has_known_end: file.is_closed,
@@ -115,6 +118,7 @@ pub fn Generation.checks(self, file: File, shared_checksum: Checksum) -> List<Sa
 // Whether it has taken in all that a description says of its file.
 pub spec fn Generation.is_up_to_date(self, file: File) -> Bool {
   @name == file.name
+    and @file_id == file.id
     and @could_be(file)
     and @length >= file.length
     and (@source is :open) == not file.is_closed
@@ -143,6 +147,7 @@ pub fn Generation.resume(edit self, file: File) {
   require @could_be(file)
   claim @stored == old @stored and @length == max(old @length, file.length)
   claim if old @is_over() { @is_over() }
+  claim @file_id == file.id
 
   // Its end is known only from a closed file that has everything that it ever held.
   claim @has_known_end == (file.is_closed and file.length >= old @length)
@@ -155,6 +160,7 @@ pub fn Generation.resume(edit self, file: File) {
 
   if @is_cut_short_in(file) {
     @name = file.name
+    @file_id = file.id
     @source = :shortened(file.length)
     return
   }

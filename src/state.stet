@@ -444,6 +444,7 @@ pub fn State.write(edit self, visit: Visit, number: Number, piece: Piece) -> Off
       and @row(target) is some(later)
       and earlier.may_become(later)
       and later.source == earlier.source
+      and later.file_id == earlier.file_id
   }
 
   // Nothing else changes.

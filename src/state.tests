@@ -64,6 +64,17 @@ test "the rules refuse to move a generation, but let a new one go in front of it
   })
 }
 
+test "a generation has the id that its file had last, or none, even if the file was cut short" {
+  var state = state_with_copy()
+  (length, is_closed) = each((3, false), (5, false), (3, true), (2, true))
+  for id in [some("1"), none, some("2")] {
+    visit = state.begin_visit("web", "app", state.visit_count)
+    file = File { ..empty_file(), length, is_closed, id }
+    _ = state.record_files(visit, [file], state.lookalikes(visit, [file]))
+    expect state.generation(first_id).file_id == id
+  }
+}
+
 test "a sender's logs are limited, and are listed in pages" {
   var state = State {}
   for index in 0..max_logs_per_sender {
