@@ -39,16 +39,24 @@ fn expect_hang_up(connection: Str, text: Str, expected: Str) {
 }
 
 // A file on a sender's machine.
-data LocalFile { name: Text, text: Text, is_closed: Bool }
+data LocalFile { name: Text, text: Text, is_closed: Bool, id: Text? = none }
 
 fn open(name: Str, text: Str) -> LocalFile { LocalFile { name, text, is_closed: false } }
 fn closed(name: Str, text: Str) -> LocalFile { LocalFile { name, text, is_closed: true } }
+
+fn LocalFile.with_id(self, id: Str) -> LocalFile { LocalFile { ..self, id } }
+
+// The fields of its line that come before the samples.
+fn LocalFile.heading(self) -> Text {
+  state = if @is_closed { "closed" } else { "open" }
+  "{@name} {@text.size} {state}{@id.map(id => " id={id}") else ""}"
+}
 
 fn checksum(text: Str) -> Text { codec.hex(sha256.sha256(text)) }
 
 // The samples are a file's first and last two bytes, so it's easy to make files that look alike.
 fn file_line(file: LocalFile) -> Text {
-  var line = "{file.name} {file.text.size} {if file.is_closed { "closed" } else { "open" }}"
+  var line = file.heading()
   size = min(2, file.text.size)
   if size > 0 {
     for start in [0, file.text.size - size] {
@@ -535,6 +543,77 @@ test "a file's line may have one id, just after its state, and the longest such 
     longest = "{"n".repeat(255)} 1125899906842624 closed id={"i".repeat(64)}"
       + " 1125899906838528+4096={checksum("x".repeat(4_096))}".repeat(8)
     expect send("again", "FILES app 1\n{longest}\n") == lines(["RESUME 1", "1 0 new"])
+  })
+}
+
+// Describes the files, each with one sample of all its bytes, and sends all that's missing. Returns
+// RESUME's rows.
+fn catch_up(files: [LocalFile], connection: Str = "web") -> List<Text> {
+  var request = "FILES app {files.size}\n"
+  for file in files {
+    sample = if file.text.is_empty() { "" } else { " 0+{file.text.size}={checksum(file.text)}" }
+    request.add("{file.heading()}{sample}\n")
+  }
+
+  var reply = send(connection, request)
+  if reply.starts_with("ASK") { reply = answer(connection, reply, files) }
+  expect reply.starts_with("RESUME {files.size}\n")
+
+  rows = reply.lines()[1..].map(row => copy row)
+  for index, file in files {
+    numbers = rows[index].words().filter_map(word => word.to_int())
+    [number, offset] = numbers else panic("a row has two numbers")
+    if offset < file.text.size {
+      expect write(connection, number, file.text, offset) == "OK {file.text.size}"
+    }
+  }
+
+  rows
+}
+
+// Monday's file is finished, and Tuesday's is still empty.
+fn leave_on_tuesday() {
+  connect_sender("web")
+  expect catch_up([closed("a.1", "mon\n").with_id("1"), open("a", "").with_id("2")])
+    == ["1 0 new", "2 0 new"]
+}
+
+test "an empty file that's filled and deleted while its sender is away leaves a gap" {
+  with_server(() => {
+    leave_on_tuesday()
+    match each(0..3) {
+      0 => {}
+      1 => {
+        scenarios.kill()
+        start([])
+      }
+      else => {
+        power_loss()
+        start([])
+      }
+    }
+
+    connect_sender("back")
+    expect catch_up([closed("a.1", "fri\n").with_id("6"), open("a", "sat\n").with_id("7")], "back")
+      == ["3 0 new", "4 0 new"]
+    expect read("LIST web app") == lines([
+      "GENERATION 1 complete 4 4 a.1",
+      "GENERATION 2 cut 0 0 a",
+      "GAP 0 ?",
+      "GENERATION 3 complete 4 4 a.1",
+      "GENERATION 4 growing 4 4 a",
+      "END",
+    ])
+  })
+}
+
+test "so does a file that held only a header" {
+  with_server(() => {
+    connect_sender("web")
+    _ = catch_up([open("a", "#h\n").with_id("1")])
+    expect catch_up([open("a", "#h\nsat\n").with_id("5")]) == ["2 0 new"]
+    expect read("LIST web app")
+      == lines(["GENERATION 1 cut 3 3 a", "GAP 3 ?", "GENERATION 2 growing 7 7 a", "END"])
   })
 }
 
