@@ -1,7 +1,7 @@
 // A machine whose files can't always be told apart. Each one begins empty or with one of two
 // headers, a renamed one may stay open, and any of them may be deleted. No row is written twice, so
 // a file is known for certain once the server has been told of a row in it, and is *blank* until
-// then.
+// then. If its sender gives each file an id of its own, it's known for certain from the start.
 //
 // This drives the State directly, since the hard cases take thousands of runs to turn up.
 import random
@@ -9,7 +9,7 @@ import sha256
 import ./evidence { File, Piece, Sample, Stretch }
 import ./matching { Answers }
 import ./state { Resumption, State, Visit }
-import ./values { Number }
+import ./values { FileId, Number }
 
 // A number picks one of the files that the event could happen to.
 type Event =
@@ -24,17 +24,21 @@ type Event =
 
 type Effort = all | half | nothing
 
+// The ids that the sender gives. A patchy one leaves out a different third of them each time.
+type Ids = absent | own | patchy
+
 // `id` counts the files in the order that they began.
 data TrueFile { id: Int, text: Text, is_closed: Bool = false, number: Number? = none }
 
 // What the server should have of a generation. `told` is the longest that its file was described
 // as.
-data TrueCopy { owner: Int, told: Text, sent: Size, is_open: Bool }
+data TrueCopy { owner: Int, told: Text, sent: Size, is_open: Bool, file_id: FileId? = none }
 
 data Machine {
   has_header_at_once: Bool,  // Otherwise a new file is empty.
   header: Text,
   other_header: Text,  // It's the same size.
+  ids: Ids,
   files: List<TrueFile> = [],
   row_count: Int = 0,
   has_lost_file: Bool = false,  // whether a described file has vanished since the last visit
@@ -96,8 +100,16 @@ fn Machine.drop_last_row(edit self, index: Size) {
   }
 }
 
+fn Machine.given_id(self, file: TrueFile) -> FileId? {
+  match @ids {
+    :absent => none
+    :own => "{file.id}"
+    :patchy => if (file.id + @server.visit_count) % 3 == 0 { none } else { "{file.id}" }
+  }
+}
+
 // The samples are the first and last two bytes, and a row's last two are its own.
-fn described(file: TrueFile) -> File {
+fn described(file: TrueFile, id: FileId?) -> File {
   size = file.text.size
   starts: List<Size> = if size == 0 { [] } else { [0, size - 2] }
   samples = starts.map(start => Sample {
@@ -105,11 +117,11 @@ fn described(file: TrueFile) -> File {
     checksum: sha256.sha256(file.text[start..start + 2]),
   })
 
-  File { name: "app", length: size, is_closed: file.is_closed, samples }
+  File { name: "app", length: size, is_closed: file.is_closed, id, samples }
 }
 
 fn Machine.describe(edit self, visit: Visit) -> List<Resumption> {
-  files = @files.map(file => described(file))
+  files = @files.map(file => described(file, @given_id(file)))
   lookalikes = @server.lookalikes(visit, files)
   var answers = Answers()
   loop {
@@ -126,6 +138,7 @@ fn Machine.describe(edit self, visit: Visit) -> List<Resumption> {
 fn Machine.visit(edit self, effort: Effort) {
   visit = @server.begin_visit("web", "app", @server.visit_count)
   resumptions = @describe(visit)
+  if @ids is :own { @check_vanished_files() }
   blanks = @files.map(file => @is_blank(file))
   for index, resumption in resumptions {
     @check_match(index, resumption, blanks[index])
@@ -147,7 +160,7 @@ fn Machine.visit(edit self, effort: Effort) {
   // file that vanished. The new files in front of it then go in front of that one.
   for header in [@header, @other_header] {
     holders = @files.filter(file => file.text.starts_with(header))
-    if @has_lost_file and not header.is_empty() and holders is [only] {
+    if @ids is not :own and @has_lost_file and not header.is_empty() and holders is [only] {
       for index, file in @files {
         if file.id < only.id { @unplaced.add(resumptions[index].number) }
       }
@@ -158,12 +171,24 @@ fn Machine.visit(edit self, effort: Effort) {
   @check_listing(resumptions.map(resumption => resumption.number))
 }
 
+// A reader is warned of each file that was last seen open, and that the machine no longer has.
+fn Machine.check_vanished_files(self) {
+  for id in @server.generation_order("web", "app") {
+    held = @copies.get(id.number) else continue
+    if held.is_open and not @files.any(file => file.id == held.owner) {
+      expect @server.generation(id).gaps().has(:unknown(held.told.size))
+    }
+  }
+}
+
 fn Machine.is_blank(self, file: TrueFile) -> Bool {
+  if @ids is :own { return false }
   number = file.number else return true
   min(file.text.size, @copies[number].told.size) <= @header.size
 }
 
 fn Machine.check_match(edit self, index: Size, resumption: Resumption, is_blank: Bool) {
+  file_id = @given_id(@files[index])
   edit file = @files[index]
   number = resumption.number
 
@@ -174,6 +199,10 @@ fn Machine.check_match(edit self, index: Size, resumption: Resumption, is_blank:
   expect (resumption.finding is :new) == not @copies.has(number)
   edit held =
     @copies.get_or_insert(number, TrueCopy { owner: file.id, told: "", sent: 0, is_open: true })
+
+  // A file is never taken for another that had a different id.
+  expect held.file_id is none or file_id is none or held.file_id == file_id
+  held.file_id = file_id
 
   // A file is taken for another only if that's blank, or if it's blank for good itself.
   if held.owner != file.id and not (file.is_closed and file.text.size <= @header.size) {
@@ -219,11 +248,12 @@ table Style      | has_header_at_once: Bool | header: Str   | other_header: Str 
   unlike_headers | true                     | "# a header;" | "% a header;"
 }
 
-fn run(style: Style, events: [Event]) {
+fn run(style: Style, ids: Ids, events: [Event]) {
   var machine = Machine {
     has_header_at_once: style.has_header_at_once,
     header: style.header,
     other_header: style.other_header,
+    ids,
   }
 
   machine.begin_file()
@@ -234,7 +264,11 @@ fn run(style: Style, events: [Event]) {
 type Events = List<Event> where it.size <= 40
 
 test "files that begin alike keep their own rows, in order" (style: Style, events: Events) {
-  run(style, events)
+  run(style, :absent, events)
+}
+
+test "with ids, none takes another's place or hides its gap" (style: Style, events: Events) {
+  run(style, each(:own, :patchy), events)
 }
 
 fn draw_event(edit rng: random.Rng) -> Event {
@@ -250,10 +284,9 @@ fn draw_event(edit rng: random.Rng) -> Event {
   }
 }
 
-test "they do in thousands of runs with long absences" {
-  set_time_limit(120s)
+fn run_with_long_absences(ids: Ids, runs: Int) {
   var rng = random.new(1)
-  for count in 0..16_000 {
+  for count in 0..runs {
     // Half of each style's runs keep to one header.
     switches_header = count % 8 >= 4
     var events = List<Event>()
@@ -262,6 +295,16 @@ test "they do in thousands of runs with long absences" {
       events.push(draw_event(edit rng))
     }
 
-    run(Style.all[count % 4], events)
+    run(Style.all[count % 4], ids, events)
   }
+}
+
+test "files keep their rows in thousands of runs with long absences" {
+  set_time_limit(120s)
+  run_with_long_absences(:absent, 16_000)
+}
+
+test "they do if their sender gives ids" {
+  set_time_limit(120s)
+  run_with_long_absences(each(:own, :patchy), 4_000)
 }

@@ -47,6 +47,36 @@ pub fn resumes_only_what_was_confirmed(
   )
 }
 
+// Takes a description through the same steps, and looks at each generation that had an id, where
+// every file has another.
+pub fn marks_what_vanished(
+  edit state: State,
+  visit: Visit,
+  files: [File],
+  answers: Answers,
+  number: Number,
+) -> ProofOnly<Bool> {
+  claim if succeeds and (old state).is_valid() { result }
+
+  spec was = state
+  lookalikes = state.lookalikes(visit, files)
+  :matched(matches) = matching.decide(lookalikes, answers) else return proof_only(true)
+  _ = state.record_files(visit, files, matches)
+
+  id = GenerationId { log: state.visited_log(visit).id, number }
+  gaps = state.generation(id).gaps()
+  proof_only(
+    if was.row(id) is some(earlier) and earlier.source is :open and has_vanished(earlier, files) {
+      gaps.has(:unknown(earlier.length))
+    }
+  )
+}
+
+spec fn has_vanished(generation: Generation, files: [File]) -> Bool {
+  generation.file_id is not none
+    and every file in files { file.id is not none and file.id != generation.file_id }
+}
+
 // Makes the same write in two States that differ in another sender's logs, and compares the
 // replies.
 pub fn write_ignores_other_senders(
@@ -98,8 +128,9 @@ spec fn State.has_asked_about_all(
   }
 }
 
-// Whether a file's generation is new, or its sender gave the checksum of that very copy, up to
-// where it's told to go on. That's the whole copy, unless the generation will take no more bytes.
+// Whether a file's generation is new, or else had no other id, and its sender gave the checksum of
+// that very copy, up to where it's told to go on. That's the whole copy, unless the generation will
+// take no more bytes.
 spec fn State.may_go_on(
   self,
   was: State,
@@ -113,7 +144,9 @@ spec fn State.may_go_on(
   text = was.content.text(id)
   end = resumption.offset
   if resumption.finding is :new { return was.row(id) is none and end == 0 }
-  end <= min(text.size, file.length)
+  earlier = was.row(id) else return false
+  (earlier.file_id is none or file.id is none or earlier.file_id == file.id)
+    and end <= min(text.size, file.length)
     and (end == text.size or (@row(id) is some(generation) and generation.is_over()))
     and (end == 0
       or (answers.get(Question { file: index, stretch: Stretch { start: 0, end } }) is some(answer)
