@@ -48,22 +48,31 @@ pub fn Generation.new(file: File) -> Generation {
 
 // ## Recognizing its file
 
-// Returns false if a file's length or state shows that it's another generation.
+// Returns false if a file's id, length or state shows that it's another generation.
 pub fn Generation.could_be(self, file: File) -> Bool {
+  spec ids_fit = @file_id is none or file.id is none or @file_id == file.id
+  claim if result { ids_fit }
+
   // A file that was emptied isn't taken for the longer one that it used to be.
   claim if result and not file.is_closed { @source is :open and file.length >= @length }
 
   // A file that has only grown is never ruled out.
-  claim if @source is :open and file.length >= @length { result }
+  claim if ids_fit and @source is :open and file.length >= @length { result }
 
   // A file that's said to be finished is never taken for one of another length, nor one that's
   // gone.
-  claim if @source is :closed { result == (file.is_closed and file.length == @length) }
+  claim if @source is :closed {
+    result == (ids_fit and file.is_closed and file.length == @length)
+  }
+
   claim if @source is :gone { not result }
 
   // A shorter file could be it, but only if it's closed and the copy has all of it already.
-  claim if @source is :open and file.is_closed and 0 < file.length <= @stored { result }
+  claim if ids_fit and @source is :open and file.is_closed and 0 < file.length <= @stored { result }
   claim if result and file.length < @length { file.is_closed and file.length <= @stored }
+
+  // An equal id is no evidence, since inodes are reused and a file can be emptied in place.
+  if @file_id is some(known) and file.id is some(given) and known != given { return false }
 
   match @source {
     :open => file.length >= @length or (file.is_closed and 0 < file.length <= @stored)

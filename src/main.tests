@@ -617,6 +617,62 @@ test "so does a file that held only a header" {
   })
 }
 
+test "an empty file that's filled and kept goes on in its generation, with no gap" {
+  with_server(() => {
+    leave_on_tuesday()
+    expect catch_up([closed("a.1", "tue\n").with_id("2"), open("a", "wed\n").with_id("3")])
+      == ["2 0 renamed", "3 0 new"]
+    expect read("LIST web app") == lines([
+      "GENERATION 1 complete 4 4 a.1",
+      "GENERATION 2 complete 4 4 a.1",
+      "GENERATION 3 growing 4 4 a",
+      "END",
+    ])
+  })
+}
+
+test "a file that's written again exactly is stored again if it has another id" {
+  with_server(() => {
+    connect_sender("web")
+    (first, second) = each(("1", "2"), ("1", "01"), ("a", "A"))
+    _ = catch_up([closed("a", "ok\n").with_id(first)])
+    expect catch_up([closed("a", "ok\n").with_id(second)]) == ["2 0 new"]
+    expect read("LIST web app")
+      == lines(["GENERATION 1 complete 3 3 a", "GENERATION 2 complete 3 3 a", "END"])
+  })
+}
+
+test "only the id in the latest description counts" {
+  with_server(() => {
+    connect_sender("web")
+    file = open("a", "one\n")
+    expect catch_up([file]) == ["1 0 new"]
+    expect catch_up([file.with_id("1")]) == ["1 4 same"]
+    expect catch_up([file]) == ["1 4 same"]
+    expect catch_up([file.with_id("2")]) == ["1 4 same"]
+    expect catch_up([file.with_id("3")]) == ["2 0 new"]
+  })
+}
+
+test "a description that isn't recorded doesn't clear an id" {
+  with_server(() => {
+    store_first(open("a", "one").with_id("1"))
+    expect describe("web", [open("a", "one")]) == lines(["ASK 1", "1 0+3"])
+    expect send("web", "-\n") == "ERR changed\n"
+    expect describe("web", [open("a", "one").with_id("2")]) == lines(["RESUME 1", "2 0 new"])
+  })
+}
+
+test "of two empty copies, a file continues the one that has no other id" {
+  with_server(() => {
+    connect_sender("web")
+    _ = catch_up([open("x", "").with_id("1"), open("y", "").with_id("2")])
+    expect catch_up([open("x", "one\n").with_id("1")]) == ["1 0 same"]
+    expect read("LIST web app")
+      == lines(["GENERATION 1 growing 4 4 x", "GENERATION 2 cut 0 0 y", "GAP 0 ?", "END"])
+  })
+}
+
 // ## Races and faults
 
 test "when two connections come back at once, a new file still gets one generation" {
