@@ -82,6 +82,16 @@ pub fn Generation.could_be(self, file: File) -> Bool {
   }
 }
 
+// An id can only rule a file out. Unless it does, the file has to pass what it would with no ids.
+pub proof fn an_id_is_no_evidence(generation: Generation, file: File, shared_checksum: Checksum) {
+  require generation.file_id is none or file.id is none or generation.file_id == file.id
+
+  spec plain = Generation { ..generation, file_id: none }
+  spec plain_file = File { ..file, id: none }
+  claim generation.could_be(file) == plain.could_be(plain_file)
+  claim generation.checks(file, shared_checksum) == plain.checks(plain_file, shared_checksum)
+}
+
 // A log that's rotated by copying and then emptying it loses what was written in between. If those
 // bytes were sent, the rotated file is shorter than the server's copy, and has nothing to add to
 // it.

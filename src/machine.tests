@@ -7,7 +7,7 @@
 import random
 import sha256
 import ./evidence { File, Piece, Sample, Stretch }
-import ./matching { Answers }
+import ./matching { Answers, Question }
 import ./state { Resumption, State, Visit }
 import ./values { FileId, Number }
 
@@ -24,8 +24,12 @@ type Event =
 
 type Effort = all | half | nothing
 
-// The ids that the sender gives. A patchy one leaves out a different third of them each time.
-type Ids = absent | own | patchy
+// The ids that the sender gives.
+type Ids =
+  | absent
+  | own     // Each file has its own.
+  | patchy  // So it does, but a different third of them are left out each time.
+  | reused  // They're patchy, and all the same.
 
 // `id` counts the files in the order that they began.
 data TrueFile { id: Int, text: Text, is_closed: Bool = false, number: Number? = none }
@@ -45,7 +49,10 @@ data Machine {
   copies: Map<Number, TrueCopy> = Map(),
   unplaced: Set<Number> = Set(),  // generations whose place in the order no evidence could show
   server: State = State(),
+  replies: List<Reply> = [],  // to all of its descriptions
 }
+
+type Reply = ask(List<Question>) | resume(List<Resumption>)
 
 const row_size = 3
 
@@ -101,10 +108,12 @@ fn Machine.drop_last_row(edit self, index: Size) {
 }
 
 fn Machine.given_id(self, file: TrueFile) -> FileId? {
+  is_left_out = (file.id + @server.visit_count) % 3 == 0
   match @ids {
     :absent => none
     :own => "{file.id}"
-    :patchy => if (file.id + @server.visit_count) % 3 == 0 { none } else { "{file.id}" }
+    :patchy => if is_left_out { none } else { "{file.id}" }
+    :reused => if is_left_out { none } else { "7" }
   }
 }
 
@@ -126,9 +135,12 @@ fn Machine.describe(edit self, visit: Visit) -> List<Resumption> {
   var answers = Answers()
   loop {
     match matching.decide(lookalikes, answers) {
-      :ask(questions) => for question in questions {
-        Stretch { start, end } = question.stretch
-        answers[question] = sha256.sha256(@files[question.file].text[start..end])
+      :ask(questions) => {
+        @replies.push(:ask(questions))
+        for question in questions {
+          Stretch { start, end } = question.stretch
+          answers[question] = sha256.sha256(@files[question.file].text[start..end])
+        }
       }
       :matched(matches) => return @server.record_files(visit, files, matches)
     }
@@ -138,6 +150,7 @@ fn Machine.describe(edit self, visit: Visit) -> List<Resumption> {
 fn Machine.visit(edit self, effort: Effort) {
   visit = @server.begin_visit("web", "app", @server.visit_count)
   resumptions = @describe(visit)
+  @replies.push(:resume(resumptions))
   if @ids is :own { @check_vanished_files() }
   blanks = @files.map(file => @is_blank(file))
   for index, resumption in resumptions {
@@ -248,7 +261,7 @@ table Style      | has_header_at_once: Bool | header: Str   | other_header: Str 
   unlike_headers | true                     | "# a header;" | "% a header;"
 }
 
-fn run(style: Style, ids: Ids, events: [Event]) {
+fn run(style: Style, ids: Ids, events: [Event]) -> List<Reply> {
   var machine = Machine {
     has_header_at_once: style.has_header_at_once,
     header: style.header,
@@ -259,16 +272,21 @@ fn run(style: Style, ids: Ids, events: [Event]) {
   machine.begin_file()
   for event in events { machine.apply(event) }
   machine.visit(:all)
+  machine.replies
 }
 
 type Events = List<Event> where it.size <= 40
 
 test "files that begin alike keep their own rows, in order" (style: Style, events: Events) {
-  run(style, :absent, events)
+  _ = run(style, :absent, events)
 }
 
 test "with ids, none takes another's place or hides its gap" (style: Style, events: Events) {
-  run(style, each(:own, :patchy), events)
+  _ = run(style, each(:own, :patchy), events)
+}
+
+test "ids that never differ change no question and no decision" (style: Style, events: Events) {
+  expect run(style, :reused, events) == run(style, :absent, events)
 }
 
 fn draw_event(edit rng: random.Rng) -> Event {
@@ -295,7 +313,7 @@ fn run_with_long_absences(ids: Ids, runs: Int) {
       events.push(draw_event(edit rng))
     }
 
-    run(Style.all[count % 4], ids, events)
+    _ = run(Style.all[count % 4], ids, events)
   }
 }
 

@@ -642,6 +642,26 @@ test "a file that's written again exactly is stored again if it has another id" 
   })
 }
 
+test "a file that's emptied and refilled begins a new generation, though it has the same id" {
+  with_server(() => {
+    connect_sender("web")
+    _ = catch_up([open("a", "one\n").with_id("1")])
+    expect catch_up([open("a", "two\nsix\n").with_id("1")]) == ["2 0 new"]
+    expect read("READ web app")
+      .starts_with("GENERATION 1 cut 4 4 a\nDATA 0 4\none\nGAP 4 ?\nGENERATION 2 ")
+  })
+}
+
+test "a file with another id is still asked whether it shares a header" {
+  with_server(() => {
+    store_first(open("a", "header").with_id("1"))
+    files = [closed("a", "header 1").with_id("1"), open("b", "header").with_id("2")]
+    asked = describe("web", files)
+    expect asked == lines(["ASK 2", "1 0+6", "2 0+6"])
+    expect answer("web", asked, files) == lines(["RESUME 2", "1 6 same", "2 0 new"])
+  })
+}
+
 test "only the id in the latest description counts" {
   with_server(() => {
     connect_sender("web")
