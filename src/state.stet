@@ -286,6 +286,13 @@ pub fn State.record_files(
       and log.present == result.map(each => each.number)
   }
 
+  // One that's left out learns nothing about its end, so its gaps cover all that wasn't seen.
+  claim every number: Number {
+    if succeeds and not any each in result { each.number == number } {
+      @has_same_end(was, GenerationId { log: visited.id, number })
+    }
+  }
+
   claim if succeeds and was.is_valid() { @is_valid() and @differs_only_for(visit.sender, was) }
 
   // No copy gains or loses a byte, and no other log changes.
@@ -332,6 +339,11 @@ pub fn State.record_files(
       }
     }
 
+    invariant every number: Number {
+      @has_same_end(was, GenerationId { log: log.id, number })
+        or any each in resumptions { each.number == number }
+    }
+
     if matches.first_where(pair => pair.file == index) is some(pair) {
       resumptions.push(
         @resume(GenerationId { log: log.id, number: log.present[pair.generation] }, file)
@@ -353,6 +365,7 @@ pub fn State.record_files(
   for at, number in log.present {
     invariant identical(@content, old @content) and identical(@logs, old @logs)
     invariant every id: GenerationId { @is_kept(was, visited.id, id) }
+    invariant every id: GenerationId { @has_same_end(resumed, id) }
     invariant every each: Number {
       id = GenerationId { log: log.id, number: each }
       if log.present[..at].has(each) and not present.has(each) and resumed.row(id) is not none {

@@ -159,6 +159,11 @@ spec fn State.is_kept(self, was: State, log: Int, id: GenerationId) -> Bool {
   earlier.may_become(later) and later.stored == earlier.stored and has_same_place
 }
 
+// Whether as much is known of where a generation ends as before.
+spec fn State.has_same_end(self, was: State, id: GenerationId) -> Bool {
+  @row(id)?.length == was.row(id)?.length and @row(id)?.has_known_end == was.row(id)?.has_known_end
+}
+
 // ## Writing
 
 // Whether a piece could be from a file that begins with the text: it leaves no hole, its seam is

@@ -61,9 +61,22 @@ pub fn marks_what_vanished(
   spec was = state
   lookalikes = state.lookalikes(visit, files)
   :matched(matches) = matching.decide(lookalikes, answers) else return proof_only(true)
-  _ = state.record_files(visit, files, matches)
+  spec log = was.log_of(visit) else StoredLog { id: 0 }
+  prove if was.is_valid() { was.tracks(log) and was.has_whole_copies() }
+  resumptions = state.record_files(visit, files, matches)
 
   id = GenerationId { log: state.visited_log(visit).id, number }
+  prove every index in 0..files.size {
+    if was.is_valid() and was.row(id) is some(earlier) and has_vanished(earlier, files) {
+      resumptions[index].number != number
+    }
+  } by {
+    prove state.is_recorded(log, files[index], index, matches, resumptions[index])
+    if matches.first_where(pair => pair.file == index) is some(pair) {
+      prove lookalikes.has(pair) and was.is_lookalike(pair, log, files)
+    }
+  }
+
   gaps = state.generation(id).gaps()
   proof_only(
     if was.row(id) is some(earlier) and earlier.source is :open and has_vanished(earlier, files) {
