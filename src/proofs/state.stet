@@ -71,7 +71,6 @@ pub fn marks_what_vanished(
       resumptions[index].number != number
     }
   } by {
-    prove state.is_recorded(log, files[index], index, matches, resumptions[index])
     if matches.first_where(pair => pair.file == index) is some(pair) {
       prove lookalikes.has(pair) and was.is_lookalike(pair, log, files)
     }
