@@ -31,8 +31,14 @@ def read_at(path, start, size):
         return file.read(size)
 
 
+def file_id(path):
+    """Its inode and birth time. Python has no call for the second on Linux."""
+    return subprocess.check_output(["stat", "--printf=%i-%.9W", path], text=True)
+
+
 class Client:
-    def __init__(self, role):
+    def __init__(self, role, gives_ids=False):
+        self.gives_ids = gives_ids
         self.socket = socket.create_connection(("127.0.0.1", int(os.environ["PORT"])), timeout=60)
         self.input = self.socket.makefile("rb")
         self.request(f"{role} {TOKENS[role]}")
@@ -58,7 +64,8 @@ class Client:
             size = min(length, 256)
             samples = [f"{at}+{size}={checksum(read_at(path, at, size))}" for at in (0, length - size)]
             state = "open" if path == paths[-1] else "closed"
-            lines.append(" ".join([path, str(length), state] + (samples if length else [])))
+            ids = [f"id={file_id(path)}"] if self.gives_ids else []
+            lines.append(" ".join([path, str(length), state] + ids + (samples if length else [])))
 
         word, count = self.request(*lines)
         while word == "ASK":

@@ -68,6 +68,23 @@ def ask_the_most_questions():
     assert [sender.reply() for _ in lines] == [[str(number), "0", "same"] for number in range(1, 101)]
 
 
+def tell_the_longest_lines_apart_by_id():
+    """Each of 100 files has the longest of everything, and they differ only in their ids."""
+    sender = Client("SENDER")
+    length, zeros = 1 << 50, checksum(bytes(4096))
+    samples = " ".join(f"{length - 4096 - at}+4096={zeros}" for at in range(8))
+    lines = [f"{'n' * 255} {length} closed id={index:064} {samples}" for index in range(150)]
+    assert sender.request("FILES longest 100", *lines[:100]) == ["RESUME", "100"]
+    assert [sender.reply()[2] for _ in range(100)] == ["new"] * 100
+
+    # Half of them have vanished. Each of the others is asked about its own copy's samples.
+    assert sender.request("FILES longest 100", *lines[50:]) == ["ASK", "400"]
+    assert {sender.reply()[0] for _ in range(400)} == {str(index) for index in range(1, 51)}
+    assert sender.request(*[zeros] * 400) == ["RESUME", "100"]
+    for number in range(51, 151):
+        assert sender.reply() == [str(number), "0", "same" if number <= 100 else "new"]
+
+
 def fill_a_log_with_generations():
     sender = Client("SENDER")
     for batch in range(1_000):
@@ -88,6 +105,7 @@ try:
         send_many_logs_at_once,
         match_files_that_all_look_alike,
         ask_the_most_questions,
+        tell_the_longest_lines_apart_by_id,
         fill_a_log_with_generations,
     ]:
         began = time.monotonic()

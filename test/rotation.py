@@ -1,5 +1,8 @@
 #!/usr/bin/env python3
-"""Copies real files through a rename, a copy-and-truncate, a truncation in mid-send and a kill."""
+"""Copies real files through a rename, a copy-and-truncate, a truncation in mid-send and a kill.
+
+Then a sender that gives ids stays away while whole files come and go.
+"""
 import os
 import random
 import shutil
@@ -54,6 +57,29 @@ try:
         ("cut", second, ["50010 ?"]),
         ("cut", third[:4_000], ["4000 9000", "9000 ?"]),
         ("growing", fourth, []),
+    ]
+
+    paths = ["quiet.1", "quiet"]
+    monday = grow("quiet.1", 100)
+    grow("quiet", 0)
+    assert Client("SENDER", gives_ids=True).sync("quiet", paths) == [(1, 0, "new"), (2, 0, "new")]
+
+    server.kill()
+    server.wait()
+    with open("quiet"):  # No other file gets its inode, in case this disk keeps no birth times.
+        for _ in ["tuesday", "wednesday", "thursday", "friday"]:
+            friday = grow("quiet", 100)
+            os.rename("quiet", "quiet.1")
+        saturday = grow("quiet", 100)
+    server = start_server()
+    sender = Client("SENDER", gives_ids=True)
+    assert sender.sync("quiet", paths) == [(3, 0, "new"), (4, 0, "new")]
+    assert sender.sync("quiet", paths) == [(3, 100, "same"), (4, 100, "same")]
+    assert Client("READER").read("quiet") == [
+        ("complete", monday, []),
+        ("cut", b"", ["0 ?"]),
+        ("complete", friday, []),
+        ("growing", saturday, []),
     ]
 
     server.terminate()
