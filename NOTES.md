@@ -1,40 +1,9 @@
 # Notes
 
 ## Open questions
-- **Are samples enough to resume on?** Two files can agree at every sample and differ between them,
-  and the spec says that generations are *never* mixed. So samples only rule copies out. Before the
-  server resumes a copy it asks for a checksum of all that it holds, even if there's only one
-  candidate. That costs the sender one read of the file each time that it describes it.
-- **What if no evidence can break a tie?** Two copies may be identical, or one may be the start of
-  the other. After asking, the server takes the pairing with the most evidence that keeps the files
-  in order, and then the newer copy and the older file. An empty file leaves nothing to ask about.
-  Evidence is measured by how far into the file it reaches. If it's all within the first 64 KiB,
-  every other file that might have it is asked too. Bytes that two files have are a header, and so
-  are those that fit another of the same file's confirmed copies. Headers only break a tie.
-- **Should a sender also identify a file, as by its inode?** The spec gives only lengths and
-  checksums. These cases of rules 1 and 5 are beyond those, and an inode would settle most of them:
-  - *Loss with no gap.* Growth looks like a new file that begins with all that's known of an open
-    one. So if a sender leaves while its file is empty or holds only a header, and that file is
-    filled and deleted, a later file takes its generation and its place, and no gap is marked. The
-    alternative is never to resume such a copy, which leaves a `GAP n ?` after most rotations.
-  - *A file that's written again exactly* is taken for the old one, and isn't stored.
-  - *A refill between descriptions* is caught only if it differs in a write's seam, its overlap or a
-    sample that it completes. If the copy had no rows yet, the new file's first bytes go into it.
-  - *A header that's taken for a file's own bytes.* That's one that's over 64 KiB or that no other
-    file has yet, unless it fits two copies. If it matches a file that has vanished, the new files
-    before it are listed too early. If it's longer than the copy of such a file, it can outweigh
-    that, and the file is then stored again or continues an older copy of its header.
-- **Should a file that's described inconsistently be stored again?** Today it is, in full and as a
-  new generation, so a reader gets its bytes twice, often after a gap where nothing was lost. The
-  alternative is to refuse the description, or to let a generation reopen or move. It happens to:
-  - a file that's left out of a description, and turns up again
-  - a closed file that grows, or is called open again
-  - one of two files that change places in the list
-  - a file that's described beside its own copy, before it's emptied, or after being compressed
-  - a rotated copy that's shorter than its file was described as, but has bytes that weren't sent.
 - **How long are logs kept?** The spec doesn't say, so nothing is ever deleted, and senders share
   the disk with no quota of bytes. Each generation also keeps up to about 600 bytes of memory for
-  good, so one sender that makes them without pause can get `ERR full` for all.
+  good, or 700 with an id, so one sender that makes them without pause can get `ERR full` for all.
 
 ## Rules that must always hold
 1. Bytes from a new generation are never appended to an old one.
@@ -43,10 +12,32 @@
 4. A byte that the server has confirmed is never lost or changed, even by a crash.
 5. A reader gets a log's generations in order, and every byte known to be lost is marked as a gap.
 6. A sender can change only its own logs, and only a reader can read them.
+7. A file never continues a generation that has a different id. So where each file has an id of its
+   own, an open file that vanishes while its sender is away always leaves a `GAP n ?`.
+8. An id never stands in for a checksum.
+9. A sender that gives no ids gets the answers that it would if the protocol had none.
 
 ## Other rules
 - A file's name is never evidence, and files are matched only within their own log.
+- Samples only rule copies out, since two files can agree at every sample. Before the server resumes
+  a copy it asks for the checksum of all that it holds, even if there's only one candidate. That
+  costs the sender one read of the file each time that it describes it.
+- Two copies may be identical, or one may be the start of the other. After asking, the server takes
+  the pairing with the most evidence that keeps the files in order, and then the newer copy and the
+  older file. An empty file leaves nothing to ask about. Evidence is measured by how far into the
+  file it reaches. If it's all within the first 64 KiB, every other file that might have it is asked
+  too, whatever its id. Bytes that two files have are a header, and so are those that fit another of
+  the same file's confirmed copies. Headers only break a tie.
+- A generation that was stored before there were ids has none, until its file is described with one.
 - A file that's left out of a description is gone for good.
+- A file that's described inconsistently is stored again, in full and as a new generation, even if
+  its id is the same. So a reader gets its bytes twice, often after a gap where nothing was lost.
+  That's better than losing any, and `complete` and `cut` stay final. It happens to:
+  - a file that's left out of a description, and turns up again
+  - a closed file that grows, or is called open again
+  - one of two files that change places in the list
+  - a file that's described beside its own copy, before it's emptied, or after being compressed
+  - a rotated copy that's shorter than its file was described as, but has bytes that weren't sent.
 - A closed file that's shorter than an open copy, and is exactly its start, is taken for that
   generation, as after rotating by copy and truncate. The server keeps its longer copy, marked `cut`.
   If that file has bytes that the copy lacks, it might have been refilled, so it's stored anew.
@@ -59,3 +50,20 @@
 - A connection is closed after 5 minutes of silence, or 30 seconds in the middle of a request, or a
   minute of not reading a reply. After ASK, a sender may pause for 5 minutes, and a second more for
   each 10 MB that it has to read.
+- Rules 1 and 5 go only as far as the evidence. These are their limits where no id rules a copy out:
+  - *Loss with no gap.* Growth looks like a new file that begins with all that's known of an open
+    one. So if a sender leaves while its file is empty or holds only a header, and that file is
+    filled and then deleted or emptied, a later file takes its generation and its place, and no gap
+    is marked.
+  - *A file that's written again exactly* is taken for the old one, and isn't stored.
+  - *A header that's taken for a file's own bytes.* That's one that's over 64 KiB or that no other
+    file has yet, unless it fits two copies. If it matches a file that has vanished, the new files
+    before it are listed too early. If it's longer than the copy of such a file, it can outweigh
+    that, and the file is then stored again or continues an older copy of its header.
+- These are their limits with or without ids:
+  - *A refill between descriptions* is caught only if it differs in a write's seam, its overlap or a
+    sample that it completes. If the copy had no rows yet, the new file's first bytes can go into
+    it. README.md's advice prevents that, unless the refill is as long as the file was described as,
+    and agrees with every sample that the write completes, as it may if they cover only a header.
+  - *A file that's never described* is marked only by a `GAP n ?` in front of it. There's none if
+    the file before it was seen closed, as when files are deleted from the middle of a log.

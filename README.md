@@ -62,9 +62,14 @@ Lines are words with single spaces between them. Names are 1 to 255 visible ASCI
 
     name length open|closed id=word start+size=checksum …
 
-A file is `closed` if nothing will write to it again. So keep a renamed file `open` until its writer has let go, and call a finished copy `closed` at once. Leave out a copy until its original has been emptied, and a compressed form of a file that was sent, or their rows are stored twice. A file that isn't empty has 1 to 8 samples of up to 4,096 bytes. Its first and last bytes are a good choice.
+A file is `closed` if nothing will write to it again. So keep a renamed file `open` until its writer has let go, and call a finished copy `closed` at once. Leave out a copy until its original has been emptied, and a compressed form of a file that was sent, or their rows are stored twice. A file that isn't empty has 1 to 8 samples of up to 4,096 bytes. Always sample its first bytes, and its last are a good choice too.
 
-The id is optional, file by file. Its word is 1 to 64 visible ASCII characters.
+The id is optional, file by file. Its word is 1 to 64 visible ASCII characters, compared exactly. A generation remembers the id that its file had in the latest description that got RESUME, or that it had none. If a file and a generation both have an id, and they differ, the file never continues that generation. Otherwise ids decide nothing: two files may have the same one, and an equal id saves no checksum. Readers don't see ids.
+
+- **A good id is the inode together with the birth time,** as from `stat -c %i-%.9W`. It stays the same through a rename, and a later file that reuses the inode gets another.
+- **Without ids, whole files can be lost with no gap.** If you go away while the open file is empty or holds only a header, and it's filled and deleted meanwhile, a later file is taken for it. So is a file that has exactly the bytes of the one that it replaced. A file that's emptied in place keeps its id, so ids don't help there.
+- **Give none where a log is rotated by copy and truncate.** The copy has another id, so it would be stored again.
+- **After moving the files to another disk, describe them once without ids,** and wait for RESUME. Their ids have changed, so otherwise they'd all be stored again.
 
 If a file looks like any stored copies, the server replies **`ASK count`**, and that many lines of `file start+size`, where the first file is 1. Some may be about the other files, to learn whether they share a header. Read them all, and then send a line for each with that stretch's checksum, or `-` if the file has changed meanwhile.
 
@@ -73,6 +78,8 @@ Then it replies **`RESUME count`**, and for each file `generation offset new|sam
 It replies `ERR stale` instead if another connection has described the log since this one was opened or last sent FILES. That keeps a description that was held up on an abandoned connection from undoing a newer one. Look at the files afresh, and send FILES again.
 
 **`WRITE log generation offset size seam`** is followed by `size` bytes, up to 1 MiB, with no newline after them. `seam` is the checksum of the file's 1,024 bytes before `offset`, or as many as there are. Get them in the same read as the data, so the server notices if the file was emptied and refilled. A write may overlap what's stored, and an open file may grow past its described length. The reply, `OK stored`, is the copy's size, and comes once that's on disk.
+
+If a file is shorter than you described it, send FILES again and don't write. It has been emptied, and while the copy is empty too, no seam can show that. If it has already grown as long again, the sample of its first bytes shows it, so have the first write cover that sample.
 
 ### Readers
 Each of these replies ends with a line `END`.
@@ -120,11 +127,13 @@ The proofs are about calls that return. They take the store library's word for i
 
 The first two are also checked on every change as the server runs. The third isn't: it's proved of a new store and kept by every change, and the proofs below rely on it.
 
-**Proved of a description** (src/matching.stet, src/state.stet and src/proofs/state.stet):
-- Nothing is chosen until each file has been asked about every copy of its log that its length, state and samples fit, unless they'd share no bytes.
-- A file resumes a copy only if its sender gave that very copy's checksum, up to the offset that it's told. That's the whole copy, unless the generation will take no more bytes. An open file that's shorter than before never continues its old copy.
+**Proved of a description** (src/generations.stet, src/matching.stet, src/state.stet and src/proofs/state.stet):
+- Nothing is chosen until each file has been asked about every copy of its log that its id, length, state and samples fit, unless they'd share no bytes.
+- A file never resumes a generation that has a different id. If an open generation has an id, and every file has a different one, it's left with a `GAP n ?`.
+- Whatever its id, a file resumes a copy only if its sender gave that very copy's checksum, up to the offset that it's told. That's the whole copy, unless the generation will take no more bytes. An open file that's shorter than before never continues its old copy.
+- Unless their ids differ, a file fits a copy just when it would with no ids, and has the same checks to pass.
 - No two files go into one copy, no file goes into two, and matched files keep their order. Of all such pairings of confirmed files, none has better evidence than the one chosen.
-- What's recorded is what was decided. Every other file begins a new generation, and every generation that's left out is gone.
+- What's recorded is what was decided. Every other file begins a new generation, every generation that's left out is gone, and each of the rest has its file's id, or none. No write changes an id.
 
 These cover a log that doesn't change while its sender is being asked. That another connection can't change it then is only tested. So are refusing a description that arrives late, the choice of which files to ask about a header, and whether the best evidence is what really happened.
 
@@ -141,6 +150,6 @@ These cover a log that doesn't change while its sender is being asked. That anot
 - A connection describes and writes only as the sender whose token it gave. Those requests leave every other sender's logs, generations and bytes as they were.
 - Whether a write passes, and its size or error, doesn't depend on another sender's logs. All senders share the disk and memory, so one can still cause another's `full`, or slow it down.
 
-**Only tested:** the order of a listing, parsing requests and formatting replies, matching each answer to its question, races between connections, surviving crashes and a full disk, and that the reply to a description doesn't depend on another sender's logs.
+**Only tested:** the order of a listing, parsing requests and formatting replies, matching each answer to its question, races between connections, surviving crashes and a full disk, that ids which never differ change no reply, and that the reply to a description doesn't depend on another sender's logs.
 
-Two tests compare the server with a model of a machine that rotates its log. In src/main.tests, every file can be told apart, and the real server runs through crashes. In src/machine.tests, files may be empty or hold only one of two headers, stay open after a rename, or be deleted from the middle. That model excuses two cases that NOTES.md lists as open: a new file that continues a copy with no rows, and the order of the files before a header that only one file has.
+Two tests compare the server with a model of a machine that rotates its log. In src/main.tests, every file can be told apart, and the real server runs through crashes. In src/machine.tests, files may be empty or hold only one of two headers, stay open after a rename, or be deleted from the middle. Unless each file has an id of its own, that model excuses the limits that NOTES.md lists for files with no rows: one may be taken for another that vanished, and the files before a header that only one file has may be out of order.

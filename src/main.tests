@@ -239,6 +239,15 @@ test "bytes that contradict the file's own samples are refused" {
   })
 }
 
+test "a refill of an unsent file is refused by a write that covers only its first sample" {
+  with_server(() => {
+    connect_sender("web")
+    _ = describe("web", [open("app", "abcdef")])
+    expect write("web", 1, "xy") == "ERR changed"
+    expect resume("web", [open("app", "xyzdef")]) == lines(["RESUME 1", "2 0 new"])
+  })
+}
+
 test "a closed file can't grow, and one that's gone takes no more" {
   with_server(() => {
     store_first(closed("app.1", "abc"))
@@ -671,6 +680,16 @@ test "only the id in the latest description counts" {
     expect catch_up([file]) == ["1 4 same"]
     expect catch_up([file.with_id("2")]) == ["1 4 same"]
     expect catch_up([file.with_id("3")]) == ["2 0 new"]
+  })
+}
+
+test "a rotated copy is stored again if it has an id, and isn't if it has none" {
+  with_server(() => {
+    connect_sender("web")
+    _ = catch_up([open("a", "one\n").with_id("1")])
+    rotated = closed("a.1", "one\n")
+    (file, expected) = each((rotated.with_id("2"), "2 0 new"), (rotated, "1 4 renamed"))
+    expect catch_up([file, open("a", "").with_id("1")])[0] == expected
   })
 }
 
