@@ -1,21 +1,25 @@
 # Notes
 
 ## Open questions
-- **How long are logs kept?** The spec doesn't say, so nothing is ever deleted, and senders share
-  the disk with no quota of bytes. Each generation also keeps up to about 600 bytes of memory for
-  good, or 700 with an id, so one sender that makes them without pause can get `ERR full` for all.
+- **Should a generation ever stop counting?** The ticket counts dropped ones too, so a sender that
+  keeps rotating reaches its quota of generations in the end. It then gets `ERR full` for every
+  description with a new file, until that quota is raised.
 
 ## Rules that must always hold
 1. Bytes from a new generation are never appended to an old one.
 2. Resending an overlapping stretch never duplicates a byte.
 3. When the evidence fits two stored files equally well, the server asks again before choosing.
-4. A byte that the server has confirmed is never lost or changed, even by a crash.
+4. A byte that the server has confirmed is never changed, or lost in a crash. It goes only to make
+   needed room for its own sender's accepted write, and never from a growing or arriving generation.
 5. A reader gets a log's generations in order, and every byte known to be lost is marked as a gap.
 6. A sender can change only its own logs, and only a reader can read them.
 7. A file never continues a generation that has a different id. So where each file has an id of its
    own, an open file that vanishes while its sender is away always leaves a `GAP n ?`.
 8. An id never stands in for a checksum.
 9. A sender that gives no ids gets the answers that it would if the protocol had none.
+10. No request takes a sender past its quota.
+11. Dropping a copy never changes the RESUME that a truthful sender gets.
+12. A reader gets every confirmed byte that it asks for, unchanged, or a gap that covers it.
 
 ## Other rules
 - A file's name is never evidence, and files are matched only within their own log.
@@ -32,7 +36,7 @@
 - A file that's left out of a description is gone for good.
 - A file that's described inconsistently is stored again, in full and as a new generation, even if
   its id is the same. So a reader gets its bytes twice, often after a gap where nothing was lost.
-  That's better than losing any, and `complete` and `cut` stay final. It happens to:
+  That's better than losing any, and a finished copy takes no more. It happens to:
   - a file that's left out of a description, and turns up again
   - a closed file that grows, or is called open again
   - one of two files that change places in the list
@@ -46,6 +50,12 @@
   Otherwise it and the files after it are all taken to be new.
 - Once the server takes up a description, every earlier right to write to that log ends, even if its
   questions go unanswered. One that's malformed, cut off or stale on arrival ends nothing.
+- Samples can't rule out a dropped copy, so each closed file of the right length is asked about it,
+  unless their ids differ.
+- A description that's refused for its generations has still been taken up. So it ends earlier
+  rights to write, and if its log is new, that's listed with no generations.
+- If a generation grows and is then dropped while it's being read, the reader's gap runs to its
+  latest length, which is past the one in its heading.
 - A sender may have 10,000 logs, a log 100,000 generations, and a file 2^50 bytes.
 - A connection is closed after 5 minutes of silence, or 30 seconds in the middle of a request, or a
   minute of not reading a reply. After ASK, a sender may pause for 5 minutes, and a second more for
