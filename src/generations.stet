@@ -237,6 +237,11 @@ pub fn Generation.receive(edit self, start: Offset, bytes: [u8]) -> [u8] fails R
 // Once a reader has been told either of these, it needn't look at the generation again.
 pub spec fn Generation.is_over(self) -> Bool { @progress() is :complete | :cut }
 
+// How many bytes dropping its copy would free. Only a finished one may be dropped.
+pub fn Generation.droppable(self) -> Offset {
+  if @progress() is :complete | :cut { @stored } else { 0 }
+}
+
 // ## What a reader is told
 
 pub type Progress = growing | arriving | complete | cut

@@ -1,7 +1,8 @@
 // log-receiver --listen HOST:PORT [--data DIR]
 //
 // Keeps exact copies of growing log files. SENDERS and READERS hold the clients' tokens, as
-// comma-separated name:token pairs. README.md describes the protocol.
+// comma-separated name:token pairs, and QUOTAS limits what senders keep. README.md describes that,
+// and the protocol.
 import cli
 import net
 import system
@@ -10,15 +11,17 @@ import server/config
 import server/listener
 import server/saved_state
 import server/saved_state_disk
+import ./quotas
 import ./reading
 import ./sending
 import ./state { database }
 import ./talk { Clients }
+import ./upkeep
 import ./values { Name }
 
 // Every change and every request goes through these functions, and so is covered by their claims.
 claim never uses saved_state.Database.change except [state.change]
-claim never uses state.change except [sending.Session.respond]
+claim never uses state.change except [sending.Session.respond, upkeep.count_old_logs]
 claim never uses sending.Session.respond except [talk.serve]
 claim never uses reading.respond except [talk.serve]
 
@@ -34,7 +37,7 @@ fn read_clients() -> Clients {
     fail config.exit_error(2, "a token's name has to be 1 to 255 visible ASCII characters")
   }
 
-  Clients { senders, readers }
+  Clients { senders, readers, quotas: quotas.from_env(senders) }
 }
 
 fn run_listener(address: net.Address, clients: Clients) {
@@ -57,6 +60,9 @@ fn main() {
   clients = read_clients()
   data: Path = options.data?.path() else "data"
   with saved_state.Store = saved_state_disk.open_in(database, data) {
-    database.upkeep().run(() => run_listener(options.listen, clients))
+    database.upkeep().run(() => {
+      upkeep.count_old_logs()
+      run_listener(options.listen, clients)
+    })
   }
 }

@@ -6,15 +6,14 @@ import server/scenarios { checkpoint, power_loss, send_sigterm, start, write_byt
 
 with scenarios
 
-fn with_server(scene: fn()) {
-  settings = [
-    "--listen",
-    "127.0.0.1:8090",
-    "SENDERS=web:token-of-the-web-host,db:token-of-the-db-host",
-    "READERS=ann:token-of-ann-the-reader",
-  ]
-  scenarios.run(main, settings: settings, scene)
-}
+const settings: List<Str> = [
+  "--listen",
+  "127.0.0.1:8090",
+  "SENDERS=web:token-of-the-web-host,db:token-of-the-db-host",
+  "READERS=ann:token-of-ann-the-reader",
+]
+
+fn with_server(scene: fn()) { scenarios.run(main, settings: settings, scene) }
 
 // Sends text on the named connection, which stays open, and returns the reply.
 fn send(connection: Str, text: Str) -> Text {
@@ -709,6 +708,65 @@ test "of two empty copies, a file continues the one that has no other id" {
     expect catch_up([open("x", "one\n").with_id("1")]) == ["1 0 same"]
     expect read("LIST web app")
       == lines(["GENERATION 1 growing 4 4 x", "GENERATION 2 cut 0 0 y", "GAP 0 ?", "END"])
+  })
+}
+
+// ## Quotas
+
+// Starts the server with these QUOTAS, and signs in as "web".
+fn with_quotas(setting: Str, scene: fn()) {
+  variable = "QUOTAS={setting}"
+  scenarios.run(main, settings: settings + [variable[..]], () => {
+    connect_sender("web")
+    scene()
+  })
+}
+
+fn restart_with_quotas(setting: Str) {
+  scenarios.kill()
+  scenarios.close("web")
+  start(["QUOTAS={setting}"])
+  connect_sender("web")
+}
+
+fn three_files() -> List<LocalFile> {
+  [closed("a.2", "mon\n"), closed("a.1", "tue\n"), open("a", "wed\n")]
+}
+
+test "a bad QUOTAS stops the start" {
+  with_server(() => {
+    setting = each(
+      "web:10",
+      "web:0:9",
+      "web:10:0",
+      "web:10:x",
+      "web:+10:9",
+      "web:10:9:9",
+      "web:10:9,",
+      ":10:9",
+      "web:1125899906842625:9",
+      "web:10:1125899906842625",
+      "web:10:9,web:20:9",
+      "nobody:10:9",
+      "ann:10:9",
+    )
+    scenarios.kill()
+    since = checkpoint()
+    start(["QUOTAS={setting}"])
+    expect since.exit_codes() == [2]
+  })
+}
+
+test "only a reader sees usage, and only of a sender or of a name that has logs" {
+  with_quotas("web:10:9,db:1125899906842624:1", () => {
+    expect read("USAGE web") == lines(["BYTES 0 10", "GENERATIONS 0 9", "END"])
+    expect read("USAGE db") == lines(["BYTES 0 1125899906842624", "GENERATIONS 0 1", "END"])
+    expect read("USAGE nobody") == "ERR missing\n" and read("USAGE ann") == "ERR missing\n"
+    _ = catch_up([closed("a.1", ""), open("a", "mon\n")])
+    expect_hang_up("web", "USAGE web\n", "ERR bad\n")
+
+    start(["SENDERS=db:token-of-the-db-host", "QUOTAS="])
+    expect read("USAGE web") == lines(["BYTES 4 -", "GENERATIONS 2 -", "END"])
   })
 }
 

@@ -19,6 +19,7 @@ pub type SenderRequest =
 
 pub type ReaderRequest =
   | logs
+  | usage(sender: Name)
   | list(sender: Name, log: Name)
   | read(sender: Name, log: Name, from: Position?)
 
@@ -92,6 +93,7 @@ pub fn parse_answer(line: [u8]) -> Checksum? {
 pub fn parse_reader_request(line: [u8]) -> ReaderRequest {
   match words(line) {
     ["LOGS"] => :logs
+    ["USAGE", sender] => :usage(parse_name(sender))
     ["LIST", sender, log] => :list(parse_name(sender), parse_name(log))
     ["READ", sender, log] => :read(parse_name(sender), parse_name(log), none)
     ["READ", sender, log, number, offset] => {

@@ -1,7 +1,9 @@
 // Serves a reader's requests. A reader sees only what's on disk.
+import server/config
 import server/listener { Connection }
 import ./generations { Generation }
 import ./protocol { Position }
+import ./quotas { Quotas }
 import ./rejection { Rejection }
 import ./state { database, query }
 import ./values { GenerationId, Name, Number, Offset }
@@ -9,11 +11,21 @@ import ./values { GenerationId, Name, Number, Offset }
 const logs_per_send = 100
 const max_data_size = 64 << 10
 
-pub fn respond(edit connection: Connection, line: [u8]) {
+pub fn respond(edit connection: Connection, line: [u8], senders: config.Tokens, quotas: Quotas) {
   claim never uses state.change
 
   match protocol.parse_reader_request(line) {
     :logs => send_logs(edit connection)
+    :usage(sender) => {
+      if not senders.has(sender) and not database.state().has_logs(sender) {
+        fail Rejection.missing
+      }
+
+      usage = database.state().ledger.usage(sender)
+      quota = quotas.get(sender)
+      connection.send(usage_line("BYTES", usage.held, quota?.bytes))
+      connection.send(usage_line("GENERATIONS", usage.generations, quota?.generations))
+    }
     :list(sender, log) => for id in database.state().generation_order(sender, log) {
       generation = database.state().generation(id)
       connection.send(heading(id.number, generation) + gap_lines(generation))
@@ -22,6 +34,10 @@ pub fn respond(edit connection: Connection, line: [u8]) {
   }
 
   connection.send("END\n")
+}
+
+fn usage_line(label: Str, used: Int, allowed: Int?) -> Text {
+  if allowed is some(limit) { "{label} {used} {limit}\n" } else { "{label} {used} -\n" }
 }
 
 fn send_logs(edit connection: Connection) {

@@ -10,6 +10,7 @@ import server/store
 import ./content { Content }
 import ./evidence { File, Piece, Sample, Stretch }
 import ./generations { Generation }
+import ./ledger { Ledger, Usage }
 import ./matching { Answers, Lookalike, Question }
 import ./order
 import ./rejection { Rejection }
@@ -35,6 +36,7 @@ pub type State {
   // For a generation that was described only after a newer one, the one that it goes in front of.
   comes_before: store.Table<(Int, Number), Number> = store.Table(),
   pub readonly content: Content = Content(),
+  pub readonly ledger: Ledger = Ledger(),
   pub readonly visit_count: Int = 0,  // how many visits have begun, to all logs
 }
 
@@ -310,6 +312,8 @@ pub fn State.record_files(
   }
 
   var log = @visited_log(visit), resumptions = List<Resumption>()
+  earlier_count = log.generation_count
+  earlier_droppable = @droppable_in_present(log)
   for index, file in files {
     invariant identical(@content, old @content) and identical(@logs, old @logs)
     invariant identical(log, StoredLog { ..visited, generation_count: log.generation_count })
@@ -379,9 +383,19 @@ pub fn State.record_files(
     _ = @generations.update((log.id, number), generation => generation.mark_gone())
   }
 
+  @ledger.add(visit.sender, visit.log, Usage {
+    droppable: @droppable_in_present(log) - earlier_droppable,
+    generations: log.generation_count - earlier_count,
+  })
+
   log.present = present
   @logs.put((visit.sender, visit.log), log)
   resumptions
+}
+
+// A description can finish only the generations that the one before it had.
+fn State.droppable_in_present(self, log: StoredLog) -> Int {
+  log.present.sum(number => @generation(GenerationId { log: log.id, number }).droppable())
 }
 
 fn State.resume(edit self, id: GenerationId, file: File) -> Resumption {
@@ -489,7 +503,43 @@ pub fn State.write(edit self, visit: Visit, number: Number, piece: Piece) -> Off
     content.same_copy_has_same_text(old @content, @content, other)
   }
 
+  if not fresh.is_empty() {
+    @ledger.add(visit.sender, visit.log, Usage {
+      held: fresh.size,
+      droppable: generation.droppable(),
+    })
+  }
+
   generation.stored
+}
+
+// ## Data from before there were quotas
+
+pub fn State.uncounted_logs(self) -> List<(Name, Name)> {
+  var keys = List<(Name, Name)>()
+  for row in @logs.all() {
+    (sender, name) = row.key()
+    if row.value().generation_count > 0 and not @ledger.has_counted(sender, name) {
+      keys.push((sender, name))
+    }
+  }
+
+  keys
+}
+
+pub fn State.count_log(edit self, sender: Name, name: Name) {
+  require not @ledger.has_counted(sender, name)
+  claim identical(self, State { ..old self, ledger: @ledger })
+
+  log = @logs.get((sender, name)) else panic("a log is never removed")
+  var usage = Usage { generations: log.generation_count }
+  for row in @generations.all().under(log.id) {
+    generation = row.value()
+    usage.held += generation.stored
+    usage.droppable += generation.droppable()
+  }
+
+  @ledger.add(sender, name, usage)
 }
 
 // ## Readers
@@ -505,6 +555,8 @@ pub fn State.generation_order(self, sender: Name, name: Name) -> List<Generation
 pub fn State.generation(self, id: GenerationId) -> Generation {
   @generations.get((id.log, id.number)) else panic("a generation is never removed")
 }
+
+pub fn State.has_logs(self, sender: Name) -> Bool { @logs.count_under(sender) > 0 }
 
 // Returns up to `limit` logs, each as its sender and name, in the order of those.
 pub fn State.logs_after(self, last: (Name, Name)?, limit: Int) -> List<(Name, Name)> {

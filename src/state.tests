@@ -89,3 +89,16 @@ test "a sender's logs are limited, and are listed in pages" {
   expect first_page == [("db", "app"), ("web", "log-0000")]
   expect state.logs_after(first_page.last(), 1) == [("web", "log-0001")]
 }
+
+test "logs from before there was a ledger are counted, once" {
+  var state = state_with_copy()
+  _ = state.record_files(state.begin_visit("web", "app", state.visit_count), [empty_file()], [])
+  _ = state.begin_visit("web", "undescribed", state.visit_count)
+  expect state.uncounted_logs().is_empty()
+
+  state.ledger = Ledger()
+  expect state.uncounted_logs() == [("web", "app")]
+  state.count_log("web", "app")
+  expect state.ledger.usage("web") == Usage { held: 3, droppable: 3, generations: 2 }
+  expect state.uncounted_logs().is_empty()
+}

@@ -4,6 +4,7 @@ import server/auth_throttle
 import server/config
 import server/listener { Connection }
 import ./protocol { max_line_size }
+import ./quotas { Quotas }
 import ./reading
 import ./rejection { Rejection }
 import ./sending
@@ -18,7 +19,7 @@ pub const options: listener.Options = listener.Options {
   memory_per_connection: 256 << 10,  // A reader holds a frame of data a few times over.
 }
 
-pub data Clients { senders: config.Tokens, readers: config.Tokens }
+pub data Clients { senders: config.Tokens, readers: config.Tokens, quotas: Quotas }
 
 pub fn handle_connection(edit connection: Connection, clients: Clients) {
   serve(edit connection, clients) catch Rejection(reason) { connection.send("ERR {reason.name}\n") }
@@ -26,7 +27,7 @@ pub fn handle_connection(edit connection: Connection, clients: Clients) {
 
 fn serve(edit connection: Connection, clients: Clients) {
   // Logs are only read with a reader's token, and only changed as the sender whose token was given.
-  claim before reading.respond(_, _) {
+  claim before reading.respond(_, _, _, _) {
     any auth_throttle.verify_token_text(_, _, tokens) returned :valid(_) {
       identical(tokens, clients.readers)
     }
@@ -48,7 +49,10 @@ fn serve(edit connection: Connection, clients: Clients) {
     }
     :reader => {
       _ = sign_in(edit connection, greeting.token, clients.readers)
-      serve_requests(edit connection, (client, line) => reading.respond(edit client, line))
+      serve_requests(
+        edit connection,
+        (client, line) => reading.respond(edit client, line, clients.senders, clients.quotas),
+      )
     }
   }
 }

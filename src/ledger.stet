@@ -1,0 +1,40 @@
+// Running totals for each log and each sender, so that no request has to add up their generations.
+import server/store
+import ./values { Name }
+
+// What some generations take up, or a change in that.
+pub data Usage {
+  held: Int = 0,       // bytes
+  droppable: Int = 0,  // those of them that are in finished copies
+  generations: Int = 0,
+}
+
+pub fn Usage.plus(self, other: Usage) -> Usage {
+  Usage {
+    held: @held + other.held,
+    droppable: @droppable + other.droppable,
+    generations: @generations + other.generations,
+  }
+}
+
+pub type Ledger {
+  logs: store.Table<(Name, Name), Usage> = store.Table(),  // by sender and name
+  senders: store.Table<Name, Usage> = store.Table(),
+}
+
+pub Ledger is store.Tables
+
+pub fn Ledger.new() -> Ledger { Ledger {} }
+
+pub fn Ledger.usage(self, sender: Name) -> Usage { @senders.get(sender) else Usage {} }
+
+pub fn Ledger.has_counted(self, sender: Name, log: Name) -> Bool { @logs.has((sender, log)) }
+
+pub fn Ledger.add(edit self, sender: Name, log: Name, change: Usage) {
+  claim @usage(sender) == (old self).usage(sender).plus(change)
+  claim every other: Name { other == sender or @usage(other) == (old self).usage(other) }
+
+  if change == Usage {} { return }
+  @logs.put((sender, log), (@logs.get((sender, log)) else Usage {}).plus(change))
+  @senders.put(sender, @usage(sender).plus(change))
+}
