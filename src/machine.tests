@@ -142,7 +142,7 @@ fn Machine.describe(edit self, visit: Visit) -> List<Resumption> {
           answers[question] = sha256.sha256(@files[question.file].text[start..end])
         }
       }
-      :matched(matches) => return @server.record_files(visit, files, matches)
+      :matched(matches) => return @server.record_files(visit, files, matches, none)
     }
   }
 }

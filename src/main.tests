@@ -753,7 +753,7 @@ test "a bad QUOTAS stops the start" {
     scenarios.kill()
     since = checkpoint()
     start(["QUOTAS={setting}"])
-    expect since.exit_codes() == [2]
+    expect since.exit_codes() == [2] and since.was_logged("QUOTAS")
   })
 }
 
@@ -767,6 +767,23 @@ test "only a reader sees usage, and only of a sender or of a name that has logs"
 
     start(["SENDERS=db:token-of-the-db-host", "QUOTAS="])
     expect read("USAGE web") == lines(["BYTES 4 -", "GENERATIONS 2 -", "END"])
+  })
+}
+
+test "every generation counts, in all of a sender's logs, even if it's empty or gone" {
+  with_quotas("web:100:3", () => {
+    expect send("web", "FILES audit 1\nx 0 closed\n") == "RESUME 1\n1 0 new\n"
+    _ = catch_up([open("a", "mon\n")])
+    expect catch_up([open("a", "tue\n")]) == ["2 0 new"]
+
+    listing = read("LIST web app")
+    expect resume("web", [closed("a.1", "tue\n"), open("a", "")]) == "ERR full\n"
+    expect read("LIST web app") == listing
+    expect read("USAGE web") == lines(["BYTES 8 100", "GENERATIONS 3 3", "END"])
+
+    // A description that begins none passes, even over the quota.
+    restart_with_quotas("web:100:1")
+    expect catch_up([closed("a.1", "tue\n")]) == ["2 4 renamed"]
   })
 }
 

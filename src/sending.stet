@@ -3,6 +3,7 @@ import server/listener { Connection }
 import ./evidence { File, Piece }
 import ./matching { Answers, Lookalike, Question }
 import ./protocol { max_line_size }
+import ./quotas { Quota }
 import ./rejection { Rejection }
 import ./state { State, Visit, change, database, query }
 import ./values { Name, Number, Offset }
@@ -12,20 +13,23 @@ const hashed_bytes_per_ms = 10_000
 
 pub type Session {
   pub readonly sender: Name,
+  quota: Quota?,
   visits: Map<Name, Visit> = Map(),  // the logs that this connection has described
   // The State's visit_count when this connection opened, or its latest visit began or went stale.
   visits_known: Int,
 }
   claim every _, visit in @visits { visit.sender == @sender }
 
-pub fn Session.new(sender: Name, visits_known: Int) -> Session { Session { sender, visits_known } }
+pub fn Session.new(sender: Name, quota: Quota?, visits_known: Int) -> Session {
+  Session { sender, quota, visits_known }
+}
 
 pub fn Session.respond(edit self, edit connection: Connection, line: [u8]) {
   claim @sender == old @sender
 
   // Each of these is proved to change only the logs of the sender that it's given.
   claim before State.begin_visit(_, sender, _, _) { sender == old @sender }
-  claim before State.record_files(_, visit, _, _) { visit.sender == old @sender }
+  claim before State.record_files(_, visit, _, _, _) { visit.sender == old @sender }
   claim before State.write(_, visit, _, _) { visit.sender == old @sender }
 
   match protocol.parse_sender_request(line) {
@@ -49,10 +53,12 @@ pub fn Session.respond(edit self, edit connection: Connection, line: [u8]) {
 }
 
 fn Session.describe(edit self, edit connection: Connection, log: Name, files: [File]) {
-  claim before State.record_files(_, recorded_visit, _, _) { recorded_visit.sender == old @sender }
+  claim before State.record_files(_, recorded_visit, _, _, _) {
+    recorded_visit.sender == old @sender
+  }
 
   // What's recorded is what was decided, about the lookalikes of these files in this visit.
-  claim before State.record_files(_, recorded_visit, recorded_files, recorded_matches) {
+  claim before State.record_files(_, recorded_visit, recorded_files, recorded_matches, _) {
     recorded_files == files
       and (any State.lookalikes(_, asked_visit, asked_files) returned pairs {
         asked_visit == recorded_visit
@@ -64,11 +70,12 @@ fn Session.describe(edit self, edit connection: Connection, log: Name, files: [F
   }
 
   sender = @sender
+  quota = @quota
   since = @visits_known
   visit = change(state => state.begin_visit(sender, log, since))
   @visits_known = database.state().visit_count
   matches = find_matches(edit connection, query(state => state.lookalikes(visit, files)))
-  resumptions = change(state => state.record_files(visit, files, matches))
+  resumptions = change(state => state.record_files(visit, files, matches, quota))
   @visits[log] = visit
   lines = resumptions.map(each => "{each.number} {each.offset} {each.finding.name}\n")
   connection.send("RESUME {lines.size}\n{lines.join("")}")

@@ -13,6 +13,7 @@ import ./generations { Generation }
 import ./ledger { Ledger, Usage }
 import ./matching { Answers, Lookalike, Question }
 import ./order
+import ./quotas { Quota }
 import ./rejection { Rejection }
 import ./values { GenerationId, Name, Number, Offset, max_generations, max_length }
 
@@ -257,21 +258,32 @@ pub type Finding = new | same | renamed
 pub data Resumption { number: Number, offset: Offset, finding: Finding }
 
 // Records the files that a log has now. A file with no match begins a generation, and a generation
-// with no match is gone for good.
+// with no match is gone for good. If this fails, the draft has to be discarded.
 pub fn State.record_files(
   edit self,
   visit: Visit,
   files: [File],
   matches: [Lookalike],
+  quota: Quota?,
 ) -> List<Resumption> {
   require matching.keeps_order(matches)
 
   spec was = old self
   spec visited = was.log_of(visit) else StoredLog { id: 0 }
+  spec earlier_total = was.ledger.usage(visit.sender).generations
   claim if succeeds { was.log_of(visit) is not none and result.size == files.size }
   claim if was.log_of(visit) is not none
-      and visited.generation_count + files.size <= max_generations {
+      and visited.generation_count + files.size <= max_generations
+      and (quota is not some(limit) or earlier_total + files.size <= limit.generations) {
     succeeds
+  }
+
+  // Its new generations are counted, and any that it begins leave the sender within its quota.
+  claim if succeeds and @log_of(visit) is some(log) {
+    total = @ledger.usage(visit.sender).generations
+    total == earlier_total + log.generation_count - visited.generation_count
+      and (total == earlier_total or quota is not some(limit) or total <= limit.generations)
+      and @ledger.usage(visit.sender).held == was.ledger.usage(visit.sender).held
   }
 
   // A file goes on with the copy that it was matched to, from where that ends. Any other begins a
@@ -387,6 +399,12 @@ pub fn State.record_files(
     droppable: @droppable_in_present(log) - earlier_droppable,
     generations: log.generation_count - earlier_count,
   })
+
+  if log.generation_count > earlier_count
+      and quota is some(limit)
+      and @ledger.usage(visit.sender).generations > limit.generations {
+    fail Rejection.full
+  }
 
   log.present = present
   @logs.put((visit.sender, visit.log), log)

@@ -10,7 +10,7 @@ fn empty_file() -> File {
 fn state_with_copy() -> State {
   var state = State {}
   visit = state.begin_visit("web", "app", state.visit_count)
-  _ = state.record_files(visit, [empty_file()], [])
+  _ = state.record_files(visit, [empty_file()], [], none)
   _ = state.write(visit, 1, Piece { start: 0, bytes: copy "abc".bytes, seam: sha256.sha256("") })
   state
 }
@@ -36,7 +36,7 @@ test "the rules refuse a change that loses a log or shrinks a copy" {
 test "the rules refuse to bring back a generation that's gone" {
   var before = state_with_copy()
   alive = before.generation(first_id)
-  _ = before.record_files(before.begin_visit("web", "app", before.visit_count), [], [])
+  _ = before.record_files(before.begin_visit("web", "app", before.visit_count), [], [], none)
   expect not is_allowed(before, state => state.generations.put((1, 1), alive))
 }
 
@@ -70,7 +70,7 @@ test "a generation has the id that its file had last, or none, even if the file 
   for id in [some("1"), none, some("2")] {
     visit = state.begin_visit("web", "app", state.visit_count)
     file = File { ..empty_file(), length, is_closed, id }
-    _ = state.record_files(visit, [file], state.lookalikes(visit, [file]))
+    _ = state.record_files(visit, [file], state.lookalikes(visit, [file]), none)
     expect state.generation(first_id).file_id == id
   }
 }
@@ -92,7 +92,12 @@ test "a sender's logs are limited, and are listed in pages" {
 
 test "logs from before there was a ledger are counted, once" {
   var state = state_with_copy()
-  _ = state.record_files(state.begin_visit("web", "app", state.visit_count), [empty_file()], [])
+  _ = state.record_files(
+    state.begin_visit("web", "app", state.visit_count),
+    [empty_file()],
+    [],
+    none,
+  )
   _ = state.begin_visit("web", "undescribed", state.visit_count)
   expect state.uncounted_logs().is_empty()
 

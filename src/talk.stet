@@ -44,7 +44,7 @@ fn serve(edit connection: Connection, clients: Clients) {
   match greeting.role {
     :sender => {
       sender = sign_in(edit connection, greeting.token, clients.senders)
-      var session = sending.Session(sender, visits_known)
+      var session = sending.Session(sender, clients.quotas.get(sender), visits_known)
       serve_requests(edit connection, (client, line) => session.respond(edit client, line))
     }
     :reader => {

@@ -8,6 +8,7 @@ pub fn resumes_only_what_was_confirmed(
   visit: Visit,
   files: [File],
   answers: Answers,
+  quota: Quota?,
 ) -> ProofOnly<Bool> {
   claim if succeeds and (old state).is_valid() { result }
 
@@ -22,7 +23,7 @@ pub fn resumes_only_what_was_confirmed(
     all_are_asked_about(was, log, files, lookalikes, answers, index)
   }
 
-  resumptions = state.record_files(visit, files, matches)
+  resumptions = state.record_files(visit, files, matches, quota)
   prove every index in 0..files.size {
     if was.is_valid() {
       state.may_go_on(was, log, index, files[index], answers, resumptions[index])
@@ -55,6 +56,7 @@ pub fn marks_what_vanished(
   files: [File],
   answers: Answers,
   number: Number,
+  quota: Quota?,
 ) -> ProofOnly<Bool> {
   claim if succeeds and (old state).is_valid() { result }
 
@@ -63,7 +65,7 @@ pub fn marks_what_vanished(
   :matched(matches) = matching.decide(lookalikes, answers) else return proof_only(true)
   spec log = was.log_of(visit) else StoredLog { id: 0 }
   prove if was.is_valid() { was.tracks(log) and was.has_whole_copies() }
-  resumptions = state.record_files(visit, files, matches)
+  resumptions = state.record_files(visit, files, matches, quota)
 
   id = GenerationId { log: state.visited_log(visit).id, number }
   prove every index in 0..files.size {
