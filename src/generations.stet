@@ -1,5 +1,5 @@
 // One generation of a log: the life of one file, from its first byte until it's emptied or deleted.
-// The server's copy of it is always the file's first `stored` bytes.
+// The server's copy of it is always the file's first `stored` bytes, until that's dropped.
 import server/store
 import ./evidence { Checksum, File, Sample, Stretch }
 import ./rejection { Rejection }
@@ -20,8 +20,11 @@ pub type Generation {
   pub readonly length: Offset,         // the most that the file is known to have held
   pub readonly has_known_end: Bool,    // whether it's known never to have held more
   pub readonly awaited: List<Sample>,  // the sender's samples that go past the copy's end
+  // All that's left of a copy that has been dropped: the checksum of what its sender still had.
+  pub readonly remnant: Checksum? = none,
 }
   where stored <= length,
+    remnant is none or source is :gone | :shortened(_) or (has_known_end and stored == length),
     match source {
       :open => not has_known_end
       :closed => has_known_end
@@ -34,7 +37,7 @@ pub Generation is store.Row, Equal
 pub fn Generation.new(file: File) -> Generation {
   claim result.stored == 0 and result.length == file.length and result.could_be(file)
   claim result.has_known_end == file.is_closed and result.awaited == file.samples
-  claim result.file_id == file.id
+  claim result.file_id == file.id and not result.is_dropped()
 
   Generation {
     name: file.name,
@@ -150,15 +153,17 @@ pub spec fn Generation.is_up_to_date(self, file: File) -> Bool {
 
 // Whether a generation may go from this to `later`, by any number of changes.
 pub fn Generation.may_become(self, later: Generation) -> Bool {
-  is_over = @progress() is :complete | :cut
+  is_over = @progress() is :complete | :cut | :dropped
+  kept = Generation { ..later, remnant: none }
   later.stored >= @stored
     and later.length >= @length
-    and (@source is not :gone or later == self)
+    and (@source is not :gone or later == self or kept == self)
+    and (not @is_dropped() or later.remnant == @remnant)
     and (not is_over
       or (later.stored == @stored
         and later.length == @length
         and later.has_known_end == @has_known_end
-        and later.progress() == @progress()))
+        and (later.is_dropped() or later.progress() == @progress())))
 }
 
 // Takes in a new description of its file, which has passed the checks.
@@ -166,7 +171,7 @@ pub fn Generation.resume(edit self, file: File) {
   require @could_be(file)
   claim @stored == old @stored and @length == max(old @length, file.length)
   claim if old @is_over() { @is_over() }
-  claim @file_id == file.id
+  claim @file_id == file.id and @remnant == old @remnant
 
   // Its end is known only from a closed file that has everything that it ever held.
   claim @has_known_end == (file.is_closed and file.length >= old @length)
@@ -185,11 +190,11 @@ pub fn Generation.resume(edit self, file: File) {
   }
 
   awaited = file.samples.filter(sample => sample.stretch.end > @stored)
-  self = Generation { ..Generation(file), stored: @stored, awaited }
+  self = Generation { ..Generation(file), stored: @stored, awaited, remnant: @remnant }
 }
 
 pub fn Generation.mark_gone(edit self) {
-  claim @source is :gone and @stored == old @stored
+  claim @source is :gone and @stored == old @stored and @remnant == old @remnant
   claim @length == old @length and @has_known_end == old @has_known_end
 
   @source = :gone
@@ -216,12 +221,16 @@ pub fn Generation.receive(edit self, start: Offset, bytes: [u8]) -> [u8] fails R
     succeeds
   }
 
-  claim if old @source is :closed and start <= old @stored and start + bytes.size <= old @length {
+  claim @remnant == old @remnant
+  claim if old @source is :closed
+      and not @is_dropped()
+      and start <= old @stored
+      and start + bytes.size <= old @length {
     succeeds
   }
 
   end = Offset.of(start + bytes.size) else fail Rejection.bad
-  if @source is :gone | :shortened(_) or (@source is :closed and end > @length) {
+  if @is_dropped() or @source is :gone | :shortened(_) or (@source is :closed and end > @length) {
     fail Rejection.ended
   }
 
@@ -234,17 +243,50 @@ pub fn Generation.receive(edit self, start: Offset, bytes: [u8]) -> [u8] fails R
   bytes[known..]
 }
 
-// Once a reader has been told either of these, it needn't look at the generation again.
-pub spec fn Generation.is_over(self) -> Bool { @progress() is :complete | :cut }
+// Once a reader has been told any of these, it needn't look at the generation again.
+pub spec fn Generation.is_over(self) -> Bool { @progress() is :complete | :cut | :dropped }
+
+// ## Dropping its copy
+
+pub fn Generation.is_dropped(self) -> Bool { @remnant is not none }
+
+// How many bytes the server has now.
+pub fn Generation.held(self) -> Offset {
+  if @is_dropped() { 0 } else { @stored }
+}
 
 // How many bytes dropping its copy would free. Only a finished one may be dropped.
 pub fn Generation.droppable(self) -> Offset {
   if @progress() is :complete | :cut { @stored } else { 0 }
 }
 
+// How long a file has to be to continue this generation, once that's finished.
+pub fn Generation.remaining_length(self) -> Offset {
+  claim if @is_over() {
+    result <= @stored and every file: File {
+      if @could_be(file) { file.length == result }
+    }
+  }
+
+  match @source {
+    :open | :closed => @length
+    :shortened(length) => length
+    :gone => 0
+  }
+}
+
+// `remnant` is the checksum of the copy's first `remaining_length` bytes.
+pub fn Generation.drop(edit self, remnant: Checksum) {
+  require @droppable() > 0
+  claim @remnant == some(remnant) and Generation { ..self, remnant: none } == old self
+  claim (old self).may_become(self)
+
+  @remnant = remnant
+}
+
 // ## What a reader is told
 
-pub type Progress = growing | arriving | complete | cut
+pub type Progress = growing | arriving | complete | cut | dropped
 
 pub type Gap =
   | exact(start: Offset, end: Offset)  // These bytes were written, and will never arrive.
@@ -259,14 +301,14 @@ spec fn Gap.covers(self, offset: Int) -> Bool {
 
 // Bytes that may still arrive aren't a gap.
 pub fn Generation.gaps(self) -> List<Gap> {
-  // Every byte that was written and won't arrive is marked, and no stored byte is.
-  claim every offset in @stored..@length {
+  // Every byte that was written and won't arrive is marked, and no byte that's held is.
+  claim every offset in @held()..@length {
     if @is_over() {
       any gap in result { gap.covers(offset) }
     }
   }
 
-  claim every offset in 0..@stored {
+  claim every offset in 0..@held() {
     every gap in result { not gap.covers(offset) }
   }
 
@@ -276,28 +318,30 @@ pub fn Generation.gaps(self) -> List<Gap> {
   // No gap says that more was lost than may have been.
   claim every gap in result {
     match gap {
-      :exact(start, end) => start == @stored and end == @length
+      :exact(start, end) => start == @held() and end == @length
       :unknown(start) => start == @length and not @has_known_end
     }
   }
 
-  claim result.is_empty() == (@progress() is not :cut)
+  claim if not @is_dropped() { result.is_empty() == (@progress() is not :cut) }
 
   var gaps = List<Gap>()
-  if @source is :open | :closed { return gaps }
-  if @stored < @length { gaps.push(:exact(@stored, @length)) }
+  if @progress() is :growing | :arriving { return gaps }
+  if @held() < @length { gaps.push(:exact(@held(), @length)) }
   if not @has_known_end { gaps.push(:unknown(@length)) }
   gaps
 }
 
 pub fn Generation.progress(self) -> Progress {
-  claim (result is :complete) == (@stored == @length and @has_known_end)
+  claim (result is :complete) == (@stored == @length and @has_known_end and not @is_dropped())
+  claim (result is :dropped) == @is_dropped()
   claim if @source is :open { result is :growing }
-  claim if @source is :closed { result is :arriving | :complete }
+  claim if @source is :closed { result is :arriving | :complete | :dropped }
 
   // Nobody is left waiting for bytes that the sender no longer has.
-  claim if @source is :gone | :shortened(_) { result is :complete | :cut }
+  claim if @source is :gone | :shortened(_) { result is :complete | :cut | :dropped }
 
+  if @is_dropped() { return :dropped }
   if @has_known_end and @stored == @length { return :complete }
   match @source {
     :open => :growing

@@ -17,8 +17,18 @@ pub fn Usage.plus(self, other: Usage) -> Usage {
   }
 }
 
+// `fullest` has the logs with something to drop, by sender and then from the most bytes held down.
+data LogIndexes { fullest: store.Index<(Name, Int)> }
+
+LogIndexes is store.Indexes<(Name, Name), Usage> {
+  fn add_keys(edit self, key: (Name, Name), usage: Usage) {
+    if usage.droppable > 0 { @fullest.add((key.0, -usage.held)) }
+  }
+}
+
 pub type Ledger {
-  logs: store.Table<(Name, Name), Usage> = store.Table(),  // by sender and name
+  // by sender and name
+  logs: store.Table<(Name, Name), Usage, store.InMemory, LogIndexes> = store.Table(),
   senders: store.Table<Name, Usage> = store.Table(),
 }
 
@@ -29,6 +39,13 @@ pub fn Ledger.new() -> Ledger { Ledger {} }
 pub fn Ledger.usage(self, sender: Name) -> Usage { @senders.get(sender) else Usage {} }
 
 pub fn Ledger.has_counted(self, sender: Name, log: Name) -> Bool { @logs.has((sender, log)) }
+
+// Of a sender's logs that have something to drop, returns the one that holds the most bytes. A tie
+// goes to the first name.
+pub fn Ledger.fullest_log(self, sender: Name) -> Name? {
+  [(_, log)] = @logs.all_by(it => it.fullest).under(sender).limit(1).keys() else return none
+  log
+}
 
 pub fn Ledger.add(edit self, sender: Name, log: Name, change: Usage) {
   claim @usage(sender) == (old self).usage(sender).plus(change)

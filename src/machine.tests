@@ -165,7 +165,7 @@ fn Machine.visit(edit self, effort: Effort) {
 
     if end == start { continue }
     piece = Piece { start, bytes: text.bytes[start..end], seam: sha256.sha256(text[..start]) }
-    expect @server.write(visit, resumption.number, piece) == end
+    expect @server.write(visit, resumption.number, piece, none) == end
     @copies[resumption.number].sent = end
   }
 

@@ -90,13 +90,13 @@ fn resume(connection: Str, files: [LocalFile]) -> Text {
 }
 
 // A request to write text[start..] to a generation, where `text` is the file from its beginning.
-fn write_request(number: Int, text: Str, start: Int = 0) -> Text {
+fn write_request(number: Int, text: Str, start: Int = 0, log: Str = "app") -> Text {
   seam = checksum(text[max(start - 1024, 0)..start])
-  "WRITE app {number} {start} {text.size - start} {seam}\n{text[start..]}"
+  "WRITE {log} {number} {start} {text.size - start} {seam}\n{text[start..]}"
 }
 
-fn write(connection: Str, number: Int, text: Str, start: Int = 0) -> Text {
-  send(connection, write_request(number, text, start)).trim_end()
+fn write(connection: Str, number: Int, text: Str, start: Int = 0, log: Str = "app") -> Text {
+  send(connection, write_request(number, text, start, log)).trim_end()
 }
 
 fn lines(texts: [Str]) -> Text { texts.join("\n") + "\n" }
@@ -556,8 +556,8 @@ test "a file's line may have one id, just after its state, and the longest such 
 
 // Describes the files, each with one sample of all its bytes, and sends all that's missing. Returns
 // RESUME's rows.
-fn catch_up(files: [LocalFile], connection: Str = "web") -> List<Text> {
-  var request = "FILES app {files.size}\n"
+fn catch_up(files: [LocalFile], connection: Str = "web", log: Str = "app") -> List<Text> {
+  var request = "FILES {log} {files.size}\n"
   for file in files {
     sample = if file.text.is_empty() { "" } else { " 0+{file.text.size}={checksum(file.text)}" }
     request.add("{file.heading()}{sample}\n")
@@ -572,7 +572,7 @@ fn catch_up(files: [LocalFile], connection: Str = "web") -> List<Text> {
     numbers = rows[index].words().filter_map(word => word.to_int())
     [number, offset] = numbers else panic("a row has two numbers")
     if offset < file.text.size {
-      expect write(connection, number, file.text, offset) == "OK {file.text.size}"
+      expect write(connection, number, file.text, offset, log) == "OK {file.text.size}"
     }
   }
 
@@ -784,6 +784,146 @@ test "every generation counts, in all of a sender's logs, even if it's empty or 
     // A description that begins none passes, even over the quota.
     restart_with_quotas("web:100:1")
     expect catch_up([closed("a.1", "tue\n")]) == ["2 4 renamed"]
+  })
+}
+
+fn held_line(sender: Str = "web") -> Text { read("USAGE {sender}").lines()[0] }
+
+// Returns the numbers of a log's dropped generations.
+fn dropped(log: Str = "app") -> List<Int> {
+  read("LIST web {log}").lines().filter_map(line => match line.words().list() {
+    ["GENERATION", number, "dropped", ..] => number.to_int()
+    else => none
+  })
+}
+
+test "the oldest finished copy makes room, and readers get a gap for it" {
+  with_quotas("web:10:9", () => {
+    _ = catch_up(three_files())
+    if each(false, true) { restart_with_quotas("web:10:9") }
+
+    first = "GENERATION 1 dropped 0 4 a.2\nGAP 0 4"
+    (second, third) = ("GENERATION 2 complete 4 4 a.1", "GENERATION 3 growing 4 4 a")
+    expect read("LIST web app") == lines([first, second, third, "END"])
+    for position in ["", " 1 0", " 1 2", " 1 4"] {
+      expect read("READ web app{position}")
+        == lines([first, second, "DATA 0 4", "tue", third, "DATA 0 4", "wed", "END"])
+    }
+
+    expect read("READ web app 1 5") == "ERR ahead\n"
+    expect read("USAGE web") == lines(["BYTES 8 10", "GENERATIONS 3 9", "END"])
+  })
+}
+
+test "a dropped copy's file is still recognized by its checksum, and isn't sent again" {
+  with_quotas("web:10:9", () => {
+    var files = three_files()
+    _ = catch_up(files)
+    restart_with_quotas("")
+
+    files[0].name = "old"
+    asked = describe("web", files)
+    expect asked.lines().has("1 0+4")
+    expect answer("web", asked, files) == lines(["RESUME 3", "1 4 renamed", "2 4 same", "3 4 same"])
+    expect read("LIST web app").starts_with("GENERATION 1 dropped 0 4 old\n")
+    expect write("web", 1, "mon\n") == "ERR ended" and write("web", 1, "") == "ERR ended"
+
+    files[0].text = "sun\n"
+    expect catch_up(files) == ["4 0 new", "2 4 same", "3 4 same"]
+  })
+}
+
+test "copies go from the log that holds the most, and no other sender is held back" {
+  with_quotas("web:20:9", () => {
+    _ = catch_up([closed("x", "one\n")], log: "audit")
+    _ = catch_up([closed("a.2", "monday\n"), closed("a.1", "tuesday\n"), open("a", "wed\n")])
+    expect dropped() == [1] and dropped("audit").is_empty() and held_line() == "BYTES 16 20"
+    expect write("web", 3, "wed\nthu\nfri\n", start: 4) == "OK 12"
+    expect dropped() == [1, 2] and held_line() == "BYTES 16 20"
+    expect write("web", 3, "wed\nthu\nfri\nsat\nsun\n", start: 12) == "OK 20"
+    expect dropped("audit") == [1] and held_line() == "BYTES 20 20"
+    expect write("web", 3, "wed\nthu\nfri\nsat\nsun\nx", start: 20) == "ERR full"
+
+    connect_sender("db", "db")
+    _ = catch_up(three_files(), "db")
+    expect read("USAGE db") == lines(["BYTES 12 -", "GENERATIONS 3 -", "END"])
+  })
+}
+
+test "a refused write drops nothing, and only new bytes need room" {
+  with_quotas("web:10:9", () => {
+    files = [closed("a.1", "mon\n"), open("a", "tue\n")]
+    _ = catch_up(files)
+    expect write("web", 2, "tue\n1234567", start: 4) == "ERR full"
+    expect write("web", 2, "tue\n12345678", start: 5) == "ERR ahead"
+    expect write("web", 2, each("TUE\n123456", "TUE\n1234567"), start: 4) == "ERR changed"
+    _ = catch_up(files)
+    expect write("web", 2, "tue\nx\n") == "OK 6"
+    expect dropped().is_empty() and held_line() == "BYTES 10 10"
+  })
+}
+
+test "a write can't make room by dropping the copy that it finishes" {
+  with_quotas("web:6:9", () => {
+    _ = describe("web", [closed("a.1", "monday\n")])
+    expect write("web", 1, "mon") == "OK 3"
+    expect write("web", 1, "monday\n", start: 3) == "ERR full"
+    expect write("web", 1, "monkeys", start: 3) == "ERR changed"
+  })
+}
+
+test "a copy that was cut short keeps its unknown end when it's dropped, and its shorter file" {
+  with_quotas("web:8:9", () => {
+    _ = catch_up([open("a", "mon\ntue\n")])
+    files = [closed("a.1", "mon\n"), open("a", "wed\n")]
+    expect catch_up(files) == ["1 4 renamed", "2 0 new"]
+    expect read("LIST web app") == lines([
+      "GENERATION 1 dropped 0 8 a.1",
+      "GAP 0 8",
+      "GAP 8 ?",
+      "GENERATION 2 growing 4 4 a",
+      "END",
+    ])
+    expect catch_up(files) == ["1 4 same", "2 4 same"]
+  })
+}
+
+test "a lower quota drops nothing until a write adds bytes" {
+  with_quotas("", () => {
+    _ = catch_up(three_files())
+    listing = read("LIST web app")
+    restart_with_quotas("web:6:2")
+    expect read("USAGE web") == lines(["BYTES 12 6", "GENERATIONS 3 2", "END"])
+    expect resume("web", three_files() + [open("b", "")]) == "ERR full\n"
+    expect catch_up(three_files()) == ["1 4 same", "2 4 same", "3 4 same"]
+    expect write("web", 3, "wed\n") == "OK 4"
+    expect read("LIST web app") == listing
+    expect write("web", 3, "wed\nx", start: 4) == "OK 5" and dropped() == [1, 2]
+  })
+}
+
+test "a copy that's dropped under a slow reader ends in a gap, even for what it gained meanwhile" {
+  with_quotas("web:600000:9", () => {
+    frame = "abcdefg\n".repeat(8_192)
+    text = frame.repeat(8)
+    _ = describe("web", [open("a", text), open("a", "")])
+    expect write("web", 1, text) == "OK 524288"
+    request = "READER token-of-ann-the-reader\nREAD web app\n"
+    begun = write_bytes("slow", request, 0s)
+    scenarios.wait(1s)
+
+    expect write("web", 1, text + "more", start: text.size) == "OK 524292"
+    expect resume("web", [open("a", "")]) == "RESUME 1\n2 0 same\n"
+    expect write("web", 2, frame + frame) == "OK 131072" and dropped() == [1]
+
+    reply = (begun.bytes().utf8_lossy() + send("slow", "")).replace(frame, "*")
+    count = reply.count("*") - 2
+    expect 0 < count < 8
+    expect reply
+      == "OK ann\nGENERATION 1 growing 524288 524288 a\n"
+        + List.filled_by(count, i => "DATA {i * frame.size} 65536\n*").join("")
+        + "GAP {count * frame.size} 524292\nGAP 524292 ?\n"
+        + "GENERATION 2 growing 131072 131072 a\nDATA 0 65536\n*DATA 65536 65536\n*END\n"
   })
 }
 

@@ -65,14 +65,19 @@ fn send_log(edit connection: Connection, sender: Name, log: Name, from: Position
 }
 
 // Sends a generation as it is now. Stored bytes never change, so there's no need to hold a snapshot
-// while a slow reader takes them.
+// while a slow reader takes them. If they're dropped meanwhile, the rest of them are a gap.
 fn send_generation(edit connection: Connection, id: GenerationId, start: Offset) {
   generation = database.state().generation(id)
-  if start > generation.stored { fail Rejection.ahead }
+  last_start = if generation.is_dropped() { generation.length } else { generation.stored }
+  if start > last_start { fail Rejection.ahead }
   connection.send(heading(id.number, generation))
-  for offset in start..generation.stored by max_data_size {
-    end = min(offset + max_data_size, generation.stored)
-    bytes = query(state => state.content.bytes(id, offset, end))
+  for offset in start..generation.held() by max_data_size {
+    end = min(offset + max_data_size, generation.held())
+    bytes = query(state => state.bytes(id, offset, end)) else {
+      connection.send(gap_lines(database.state().generation(id), sent_up_to: offset))
+      return
+    }
+
     connection.send(concat(["DATA {offset} {bytes.size}\n", bytes]))
   }
 
@@ -81,12 +86,12 @@ fn send_generation(edit connection: Connection, id: GenerationId, start: Offset)
 
 fn heading(number: Number, generation: Generation) -> Text {
   progress = generation.progress().name
-  "GENERATION {number} {progress} {generation.stored} {generation.length} {generation.name}\n"
+  "GENERATION {number} {progress} {generation.held()} {generation.length} {generation.name}\n"
 }
 
-fn gap_lines(generation: Generation) -> Text {
+fn gap_lines(generation: Generation, sent_up_to: Offset = 0) -> Text {
   lines = generation.gaps().map(gap => match gap {
-    :exact(start, end) => "GAP {start} {end}\n"
+    :exact(start, end) => "GAP {max(start, sent_up_to)} {end}\n"
     :unknown(start) => "GAP {start} ?\n"
   })
 

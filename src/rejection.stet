@@ -8,6 +8,6 @@ pub table Rejection | closes_connection: Bool {
   missing           | false  // There's no such log or generation.
   stale             | false  // This connection hasn't described the log, or another has done so since.
   ahead             | false  // The write or read begins past the end of the copy.
-  ended             | false  // The generation was cut, or the write goes past the end of a closed file.
+  ended             | false  // The generation was cut or dropped, or the write passes a closed file's end.
   changed           | false  // The file isn't the one that was described, so describe the log again.
 }

@@ -30,7 +30,7 @@ pub fn Session.respond(edit self, edit connection: Connection, line: [u8]) {
   // Each of these is proved to change only the logs of the sender that it's given.
   claim before State.begin_visit(_, sender, _, _) { sender == old @sender }
   claim before State.record_files(_, visit, _, _, _) { visit.sender == old @sender }
-  claim before State.write(_, visit, _, _) { visit.sender == old @sender }
+  claim before State.write(_, visit, _, _, _) { visit.sender == old @sender }
 
   match protocol.parse_sender_request(line) {
     :files(log, count) => {
@@ -115,13 +115,14 @@ fn Session.write(edit self, log: Name, number: Number, piece: Piece) -> Offset {
   // The size that's confirmed is from a saved write of this piece to this generation.
   claim if succeeds {
     change returned _
-      and any State.write(_, _, written_number, written_piece) returned stored {
+      and any State.write(_, _, written_number, written_piece, _) returned stored {
         written_number == number and written_piece == piece and stored == result
       }
   }
 
   visit = @visits.get(log) else fail Rejection.stale
-  change(state => state.write(visit, number, piece)) catch :changed {
+  quota = @quota
+  change(state => state.write(visit, number, piece, quota)) catch :changed {
     // Any writes that are on their way come from the wrong file too, even if they seem to fit.
     @visits.swap_remove(log)
     fail Rejection.changed

@@ -1,5 +1,5 @@
 // The stored data, and the rules that every change to it has to follow.
-part state_terms, proofs/state
+part dropping, state_terms, proofs/state
 
 import error
 import sha256 { sha256_of }
@@ -58,13 +58,14 @@ pub State is saved_state.Stored {
     copies_only_grow = after.generations.all_changes(before.generations, (_, was, now) => {
       match (was, now) {
         (some(earlier), some(later)) => earlier.may_become(later)
+          and (later.remnant == earlier.remnant or earlier.droppable() > 0)
         (some(_), none) => false
         (none, _) => true
       }
     })
 
     kept_copies = tx.keeps_rule(
-      "a copy never shrinks, and takes no more once it's complete or cut",
+      "a copy only grows until it's complete or cut, and then can only be dropped",
       copies_only_grow,
     )
     proved require kept_copies
@@ -222,8 +223,10 @@ pub fn State.lookalikes(self, visit: Visit, files: [File]) -> List<Lookalike> {
         }
       }
 
-      if generation.could_be(file) and @agrees_with_copy(id, generation.stored, file.samples) {
-        checks = generation.checks(file, @content.checksum(id, 0, generation.shared_size(file)))
+      if generation.could_be(file)
+          and (generation.is_dropped() or @agrees_with_copy(id, generation.stored, file.samples)) {
+        shared = generation.remnant else @content.checksum(id, 0, generation.shared_size(file))
+        checks = generation.checks(file, shared)
         pairs.push(Lookalike {
           file: index,
           generation: position,
@@ -435,9 +438,9 @@ fn State.resume(edit self, id: GenerationId, file: File) -> Resumption {
   Resumption { number: id.number, offset: generation.shared_size(file), finding }
 }
 
-// Adds whatever a piece has beyond the end of a copy, and returns the copy's new size. If this
-// fails, the draft has to be discarded.
-pub fn State.write(edit self, visit: Visit, number: Number, piece: Piece) -> Offset {
+// Adds whatever a piece has beyond the end of a copy, and returns the copy's new size. It drops
+// other copies if the quota calls for that. If this fails, the draft has to be discarded.
+pub fn State.write(edit self, visit: Visit, number: Number, piece: Piece, quota: Quota?) -> Offset {
   spec log = (old self).log_of(visit)
   spec target = GenerationId { log: log?.id else 0, number }
   spec text = (old self).content.text(target)
@@ -522,6 +525,7 @@ pub fn State.write(edit self, visit: Visit, number: Number, piece: Piece) -> Off
   }
 
   if not fresh.is_empty() {
+    if quota is some(limit) { @make_room(visit.sender, limit.bytes - fresh.size, id) }
     @ledger.add(visit.sender, visit.log, Usage {
       held: fresh.size,
       droppable: generation.droppable(),
@@ -553,7 +557,7 @@ pub fn State.count_log(edit self, sender: Name, name: Name) {
   var usage = Usage { generations: log.generation_count }
   for row in @generations.all().under(log.id) {
     generation = row.value()
-    usage.held += generation.stored
+    usage.held += generation.held()
     usage.droppable += generation.droppable()
   }
 
@@ -564,7 +568,10 @@ pub fn State.count_log(edit self, sender: Name, name: Name) {
 
 // Returns a log's generations, oldest first.
 pub fn State.generation_order(self, sender: Name, name: Name) -> List<GenerationId> {
-  log = @logs.get((sender, name)) else fail Rejection.missing
+  @listing(@logs.get((sender, name)) else fail Rejection.missing)
+}
+
+fn State.listing(self, log: StoredLog) -> List<GenerationId> {
   late =
     Map.of(@comes_before.all().under(log.id).to_list(), (((_, number), next)) => (number, next))
   order.oldest_first(log.generation_count, late).map(number => GenerationId { log: log.id, number })
@@ -572,6 +579,11 @@ pub fn State.generation_order(self, sender: Name, name: Name) -> List<Generation
 
 pub fn State.generation(self, id: GenerationId) -> Generation {
   @generations.get((id.log, id.number)) else panic("a generation is never removed")
+}
+
+// Returns a stretch of a copy, or none if that has been dropped.
+pub fn State.bytes(self, id: GenerationId, start: Offset, end: Offset) -> List<u8>? {
+  if @generation(id).is_dropped() { none } else { @content.bytes(id, start, end) }
 }
 
 pub fn State.has_logs(self, sender: Name) -> Bool { @logs.count_under(sender) > 0 }

@@ -11,7 +11,12 @@ fn state_with_copy() -> State {
   var state = State {}
   visit = state.begin_visit("web", "app", state.visit_count)
   _ = state.record_files(visit, [empty_file()], [], none)
-  _ = state.write(visit, 1, Piece { start: 0, bytes: copy "abc".bytes, seam: sha256.sha256("") })
+  _ = state.write(
+    visit,
+    1,
+    Piece { start: 0, bytes: copy "abc".bytes, seam: sha256.sha256("") },
+    none,
+  )
   state
 }
 

@@ -100,6 +100,7 @@ pub fn write_ignores_other_senders(
   visit: Visit,
   number: Number,
   piece: Piece,
+  quota: Quota?,
 ) -> Bool fails nothing {
   claim if (old one).is_valid()
       and (old other).is_valid()
@@ -115,13 +116,20 @@ pub fn write_ignores_other_senders(
     }
   }
 
-  reply_to_write(edit one, visit, number, piece) == reply_to_write(edit other, visit, number, piece)
+  reply_to_write(edit one, visit, number, piece, quota)
+    == reply_to_write(edit other, visit, number, piece, quota)
 }
 
 type Reply = stored(Offset) | refused(Rejection)
 
-fn reply_to_write(edit state: State, visit: Visit, number: Number, piece: Piece) -> Reply {
-  :stored(state.write(visit, number, piece) catch reason { return :refused(reason) })
+fn reply_to_write(
+  edit state: State,
+  visit: Visit,
+  number: Number,
+  piece: Piece,
+  quota: Quota?,
+) -> Reply {
+  :stored(state.write(visit, number, piece, quota) catch reason { return :refused(reason) })
 }
 
 // Whether a file was asked for all that it would share with each copy that it looks like, out of
