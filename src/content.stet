@@ -1,5 +1,5 @@
 // The bytes of every copy, in a table on disk. A copy is a run of chunks, which are only ever
-// added at its end.
+// added at its end, until it's dropped.
 part proofs/content
 
 import sha256 { Sha256 }
@@ -8,7 +8,7 @@ import ./evidence { Checksum }
 import ./values { GenerationId, Number, Offset, max_length }
 
 // A sample's check reads whole chunks, so they're kept small.
-const max_chunk_size = 16 << 10
+pub const max_chunk_size = 16 << 10
 
 // With `hash_before`, the checksum of a copy's first n bytes takes one chunk to work out.
 data Chunk {
@@ -51,9 +51,30 @@ pub spec fn Content.has_same_copy(self, was: Content, id: GenerationId) -> Bool 
   every offset: Offset { identical(@chunk(id, offset), was.chunk(id, offset)) }
 }
 
-// Returns whether no chunk has been changed or removed since `before`.
-pub fn Content.has_only_grown(self, before: Content) -> Bool {
-  @chunks.all_old_rows(before.chunks, _ => false)
+// Returns whether no chunk has been changed since `before`, or removed unless its copy is dropped.
+pub inline fn Content.has_kept_chunks(
+  self,
+  before: Content,
+  is_dropped: fn(GenerationId) -> Bool,
+) -> Bool {
+  @chunks.all_changes(before.chunks, (key, was, now) => {
+    was is none or (now is none and is_dropped(GenerationId { log: key.0, number: key.1 }))
+  })
+}
+
+// Removes up to `limit` of a copy's chunks, from `start` on, and returns where each of them began.
+pub fn Content.remove_chunks(
+  edit self,
+  id: GenerationId,
+  start: Offset,
+  limit: Int,
+) -> List<Offset> {
+  claim every other: GenerationId { other == id or @has_same_copy(old self, other) }
+
+  rows = @chunks.all().under((id.log, id.number)).from((id.log, id.number, start))
+  offsets = rows.limit(limit).keys().map(key => key.2)
+  for offset in offsets { @chunks.remove((id.log, id.number, offset)) }
+  offsets
 }
 
 // `end` has to be the copy's size.

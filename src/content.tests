@@ -22,14 +22,17 @@ test "any stretch reads back, and has the right checksum, however the copy was s
   }
 }
 
-test "only adding a chunk counts as growth" {
+test "a chunk may be added, never changed, and removed only if its copy is dropped" {
   id = GenerationId { log: 1, number: 1 }
   var before = Content()
   before.append(id, 0, "abc")
 
   var after = copy before
   after.append(id, 3, "def")
-  expect after.has_only_grown(before)
+  expect after.has_kept_chunks(before, _ => false)
   _ = after.chunks.update((1, 1, 0), chunk => { chunk.bytes[0] = 'x' })
-  expect not after.has_only_grown(before)
+  is_dropped = each(false, true)
+  expect not after.has_kept_chunks(before, _ => is_dropped)
+  expect after.remove_chunks(id, 0, 9) == [0, 3]
+  expect after.has_kept_chunks(before, _ => is_dropped) == is_dropped
 }

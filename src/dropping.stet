@@ -1,12 +1,18 @@
 // How a sender is kept inside its quota of bytes.
 part of state
 
-// Gives up a finished copy in one of a sender's logs.
+fn State.is_dropped(self, id: GenerationId) -> Bool {
+  @generations.get((id.log, id.number)) is some(generation) and generation.is_dropped()
+}
+
+// Gives up a finished copy in one of a sender's logs. It may have too many chunks to remove in one
+// change, so they're left for `sweep`.
 fn State.drop_copy(edit self, sender: Name, log: Name, id: GenerationId) {
   var generation = @generation(id)
   size = generation.droppable()
   generation.drop(@content.checksum(id, 0, generation.remaining_length()))
   @generations.put((id.log, id.number), generation)
+  @leftovers.insert(@leftovers.size(), Leftover { id, start: 0 })
   @ledger.add(sender, log, Usage { held: -size, droppable: -size })
 }
 
@@ -35,4 +41,29 @@ fn State.droppable_copies(self, sender: Name, name: Name) -> List<GenerationId> 
   sizes =
     @generations.all().under(log.id).map(row => row.read(generation => generation.droppable()))
   @listing(log).filter(id => sizes[id.number - 1] > 0)
+}
+
+// ## Getting the disk space back
+
+// A dropped copy that may still have chunks, from `start` on.
+data Leftover { id: GenerationId, start: Offset }
+
+pub fn State.has_leftovers(self) -> Bool { @leftovers.has(0) }
+
+// Removes up to `limit` chunks of dropped copies.
+pub fn State.sweep(edit self, limit: Int) {
+  var allowed = limit
+  while allowed > 0 and @has_leftovers() {
+    top = @leftovers.size() - 1
+    Leftover { id, start } = @leftovers.get(top) else panic("the stack has no holes")
+    if not @is_dropped(id) { panic("only a dropped copy is left over") }
+    removed = @content.remove_chunks(id, start, allowed)
+    if removed.size == allowed {
+      @leftovers.put(top, Leftover { id, start: removed[allowed - 1] })
+    } else {
+      @leftovers.remove(top)
+    }
+
+    allowed -= removed.size
+  }
 }

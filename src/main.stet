@@ -21,7 +21,7 @@ import ./values { Name }
 
 // Every change and every request goes through these functions, and so is covered by their claims.
 claim never uses saved_state.Database.change except [state.change]
-claim never uses state.change except [sending.Session.respond, upkeep.count_old_logs]
+claim never uses state.change except [sending.Session.respond, upkeep.count_old_logs, upkeep.sweep]
 claim never uses sending.Session.respond except [talk.serve]
 claim never uses reading.respond except [talk.serve]
 
@@ -48,6 +48,7 @@ fn run_listener(address: net.Address, clients: Clients) {
     port => Console.line("listening on {address.line_with_port(port)}"),
     connection => talk.handle_connection(edit connection, clients),
     talk.send_goodbye,
+    background: upkeep.sweep,
   )
   if not has_listened { tasks.quit(1) }
 }

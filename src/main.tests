@@ -1061,6 +1061,40 @@ test "whatever fails in a rotation, confirmed bytes are kept and a retry ends wi
   })
 }
 
+test "whatever fails, a write and its drops both happen, or neither does" {
+  with_quotas("web:12:9", () => {
+    _ = catch_up(three_files())
+    neither = read("READ web app\nUSAGE web")
+    both = lines([
+      "GENERATION 1 dropped 0 4 a.2\nGAP 0 4",
+      "GENERATION 2 dropped 0 4 a.1\nGAP 0 4",
+      "GENERATION 3 growing 10 10 a\nDATA 0 10\nwed\nthurs\nEND",
+      "BYTES 10 12\nGENERATIONS 3 9\nEND",
+    ])
+
+    reply = simulate(() => write("web", 3, "wed\nthurs\n", start: 4))
+    power_loss()
+    start([])
+    found = read("READ web app\nUSAGE web")
+    expect found == both or (found == neither and reply != "OK 10")
+  })
+}
+
+test "writes to two logs at once can't both have the last of the room" {
+  with_quotas("web:10:9", () => {
+    _ = catch_up([closed("a", "mon\n")])
+    for log in ["x", "y"] {
+      connect_sender(log)
+      _ = catch_up([open("a", "")], connection: log, log: log)
+    }
+
+    replies =
+      simulate(only: [], () => tasks.map(["x", "y"], log => write(log, 1, "monday\n", 0, log)))
+    expect replies.sorted() == ["ERR full", "OK 7"]
+    expect dropped() == [1] and held_line() == "BYTES 7 10"
+  })
+}
+
 test "a write is refused while the disk is full, and works afterward" {
   with_server(() => {
     store_first(open("app", "one"))

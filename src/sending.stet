@@ -1,5 +1,6 @@
 // Serves a sender's requests. A reply is sent only once what it confirms is on disk.
 import server/listener { Connection }
+import ./content { max_chunk_size }
 import ./evidence { File, Piece }
 import ./matching { Answers, Lookalike, Question }
 import ./protocol { max_line_size }
@@ -122,7 +123,13 @@ fn Session.write(edit self, log: Name, number: Number, piece: Piece) -> Offset {
 
   visit = @visits.get(log) else fail Rejection.stale
   quota = @quota
-  change(state => state.write(visit, number, piece, quota)) catch :changed {
+  change(state => {
+    size = state.write(visit, number, piece, quota)
+
+    // Many connections could outrun the background sweep, so each removes twice what it may add.
+    if quota is not none { state.sweep(2 * piece.bytes.size.ceil_div(max_chunk_size)) }
+    size
+  }) catch :changed {
     // Any writes that are on their way come from the wrong file too, even if they seem to fit.
     @visits.swap_remove(log)
     fail Rejection.changed

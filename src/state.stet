@@ -37,6 +37,9 @@ pub type State {
   // For a generation that was described only after a newer one, the one that it goes in front of.
   comes_before: store.Table<(Int, Number), Number> = store.Table(),
   pub readonly content: Content = Content(),
+  // A stack, by position from 0. The latest are swept first, so that the many small chunks of a
+  // copy that was written a line at a time don't keep large ones waiting.
+  leftovers: store.Table<Int, Leftover> = store.Table(),
   pub readonly ledger: Ledger = Ledger(),
   pub readonly visit_count: Int = 0,  // how many visits have begun, to all logs
 }
@@ -70,8 +73,9 @@ pub State is saved_state.Stored {
     )
     proved require kept_copies
 
+    bytes_are_kept = after.content.has_kept_chunks(before.content, id => after.is_dropped(id))
     kept_bytes =
-      tx.keeps_rule("a stored byte never changes", after.content.has_only_grown(before.content))
+      tx.keeps_rule("a stored byte never changes, and stays until it's dropped", bytes_are_kept)
     proved require kept_bytes
 
     places_are_fixed = after.comes_before.all_changes(
@@ -583,7 +587,7 @@ pub fn State.generation(self, id: GenerationId) -> Generation {
 
 // Returns a stretch of a copy, or none if that has been dropped.
 pub fn State.bytes(self, id: GenerationId, start: Offset, end: Offset) -> List<u8>? {
-  if @generation(id).is_dropped() { none } else { @content.bytes(id, start, end) }
+  if @is_dropped(id) { none } else { @content.bytes(id, start, end) }
 }
 
 pub fn State.has_logs(self, sender: Name) -> Bool { @logs.count_under(sender) > 0 }

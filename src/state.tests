@@ -112,3 +112,43 @@ test "logs from before there was a ledger are counted, once" {
   expect state.ledger.usage("web") == Usage { held: 3, droppable: 3, generations: 2 }
   expect state.uncounted_logs().is_empty()
 }
+
+test "the rules let only a finished copy be dropped, for good, and its chunks go only after that" {
+  growing = state_with_copy()
+  var cut = copy growing
+  _ = cut.record_files(cut.begin_visit("web", "app", cut.visit_count), [], [], none)
+  var dropped = copy cut
+  dropped.drop_copy("web", "app", first_id)
+
+  expect is_allowed(cut, state => state.drop_copy("web", "app", first_id))
+  expect not is_allowed(
+    growing,
+    state => state.generations.put((1, 1), dropped.generation(first_id)),
+  )
+  expect not is_allowed(dropped, state => state.generations.put((1, 1), cut.generation(first_id)))
+  expect not is_allowed(cut, state => { _ = state.content.remove_chunks(first_id, 0, 1) })
+  expect is_allowed(dropped, state => state.sweep(1))
+}
+
+test "sweeps of any size remove all the chunks of dropped copies, and no others" {
+  var state = State {}
+  for number in 1..=3 {
+    visit = state.begin_visit("web", "app", state.visit_count)
+    _ = state.record_files(visit, [empty_file()], [], none)
+    for start in 0..4 {
+      piece = Piece { start, bytes: ['x'], seam: sha256.sha256("x".repeat(start)) }
+      _ = state.write(visit, number, piece, none)
+    }
+  }
+
+  ids = state.generation_order("web", "app")
+  state.make_room("web", 4, ids[2])
+  limit = each(1..10)
+  for _ in 0..=8 / limit {
+    expect state.has_leftovers()
+    state.sweep(limit)
+  }
+
+  expect not state.has_leftovers()
+  expect ids.map(id => state.content.remove_chunks(id, 0, 9).size) == [0, 0, 4]
+}
