@@ -53,17 +53,17 @@ class Client:
         self.socket.sendall("".join(f"{line}\n" for line in lines).encode() + body)
         return self.reply()
 
-    def describe(self, log, paths):
+    def describe(self, log, paths, all_closed=False):
         """Takes a log's files, oldest first, and returns (generation, offset, finding) for each.
 
-        It calls all but the last one closed, so their writers have to have let go.
+        It calls all but the last one closed, or all of them, so their writers have to have let go.
         """
         lines = [f"FILES {log} {len(paths)}"]
         for path in paths:
             length = os.path.getsize(path)
             size = min(length, 256)
             samples = [f"{at}+{size}={checksum(read_at(path, at, size))}" for at in (0, length - size)]
-            state = "open" if path == paths[-1] else "closed"
+            state = "open" if path == paths[-1] and not all_closed else "closed"
             ids = [f"id={file_id(path)}"] if self.gives_ids else []
             lines.append(" ".join([path, str(length), state] + ids + (samples if length else [])))
 
@@ -88,9 +88,9 @@ class Client:
         line = f"WRITE {log} {number} {offset} {len(body)} {checksum(seam)}"
         return int(self.request(line, body=body)[1])
 
-    def sync(self, log, paths):
+    def sync(self, log, paths, all_closed=False):
         """Brings the server's copies up to date, and returns what it made of the files."""
-        resumptions = self.describe(log, paths)
+        resumptions = self.describe(log, paths, all_closed)
         for path, (number, offset, _) in zip(paths, resumptions):
             while offset < os.path.getsize(path):
                 offset = self.write(log, number, path, offset)
