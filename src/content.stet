@@ -16,10 +16,9 @@ data Chunk {
   hash_before: [u8; 106],  // the saved state of SHA-256 after all the earlier chunks
 }
 
-pub type Content {
-  // by log id, generation number and offset
-  chunks: store.Table<(Int, Number, Offset), Chunk, store.OnDisk> = store.Table(),
-}
+pub type ChunkKey = (Int, Number, Offset)  // a log id, a generation number and an offset
+
+pub type Content { chunks: store.Table<ChunkKey, Chunk, store.OnDisk> = store.Table() }
 
 pub Content is store.Tables
 
@@ -51,6 +50,16 @@ pub spec fn Content.has_same_copy(self, was: Content, id: GenerationId) -> Bool 
   every offset: Offset { identical(@chunk(id, offset), was.chunk(id, offset)) }
 }
 
+pub spec fn Content.has_only_grown(self, was: Content) -> Bool {
+  every key: ChunkKey { was.chunks.row(key) is none or @has_same_chunk(was, key) }
+}
+
+pub spec fn Content.has_same_chunk(self, was: Content, key: ChunkKey) -> Bool {
+  identical(@chunks.row(key), was.chunks.row(key))
+}
+
+pub spec fn Content.lacks_chunk(self, key: ChunkKey) -> Bool { @chunks.row(key) is none }
+
 // Returns whether no chunk has been changed since `before`, or removed unless its copy is dropped.
 pub inline fn Content.has_kept_chunks(
   self,
@@ -70,6 +79,9 @@ pub fn Content.remove_chunks(
   limit: Int,
 ) -> List<Offset> {
   claim every other: GenerationId { other == id or @has_same_copy(old self, other) }
+  claim every key: ChunkKey {
+    @has_same_chunk(old self, key) or (@lacks_chunk(key) and key.0 == id.log and key.1 == id.number)
+  }
 
   rows = @chunks.all().under((id.log, id.number)).from((id.log, id.number, start))
   offsets = rows.limit(limit).keys().map(key => key.2)
@@ -85,12 +97,14 @@ pub fn Content.append(edit self, id: GenerationId, end: Offset, bytes: [u8]) {
   }
 
   claim every other: GenerationId { other == id or @has_same_copy(old self, other) }
+  claim @has_only_grown(old self)
 
   spec text = @text(id)
   spec is_ready = @is_sound(id) and text.size == end
   var hash = @hash_up_to(id, end), offset = end
   for part in bytes.chunks(max_chunk_size) {
     invariant _rest.remaining().flat_map(each => each) == bytes[offset - end..]
+    invariant @has_only_grown(old self)
     invariant if is_ready {
       @holds(id, text + bytes[..offset - end]) and hash.has_input(text + bytes[..offset - end])
     }

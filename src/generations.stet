@@ -278,10 +278,31 @@ pub fn Generation.remaining_length(self) -> Offset {
 // `remnant` is the checksum of the copy's first `remaining_length` bytes.
 pub fn Generation.drop(edit self, remnant: Checksum) {
   require @droppable() > 0
-  claim @remnant == some(remnant) and Generation { ..self, remnant: none } == old self
+  claim @remnant == some(remnant) and @is_drop_of(old self)
   claim (old self).may_become(self)
 
   @remnant = remnant
+}
+
+pub spec fn Generation.is_drop_of(self, earlier: Generation) -> Bool {
+  earlier.progress() is :complete | :cut
+    and earlier.stored > 0
+    and @is_dropped()
+    and Generation { ..self, remnant: none } == earlier
+}
+
+// A file fits a dropped generation just when it would have, with the same checks and offset.
+pub proof fn dropping_changes_no_check(
+  kept: Generation,
+  dropped: Generation,
+  file: File,
+  shared_checksum: Checksum,
+) {
+  require dropped.is_drop_of(kept)
+  claim dropped.could_be(file) == kept.could_be(file)
+  claim dropped.checks(file, shared_checksum) == kept.checks(file, shared_checksum)
+  claim dropped.shared_size(file) == kept.shared_size(file)
+  claim if kept.could_be(file) { kept.shared_size(file) == kept.remaining_length() }
 }
 
 // ## What a reader is told

@@ -47,9 +47,15 @@ pub fn Ledger.fullest_log(self, sender: Name) -> Name? {
   log
 }
 
+pub spec fn Ledger.differs_only_for(self, sender: Name, was: Ledger) -> Bool {
+  every other: Name {
+    other == sender or @senders.row(other) == was.senders.row(other)
+  }
+}
+
 pub fn Ledger.add(edit self, sender: Name, log: Name, change: Usage) {
   claim @usage(sender) == (old self).usage(sender).plus(change)
-  claim every other: Name { other == sender or @usage(other) == (old self).usage(other) }
+  claim @differs_only_for(sender, old self)
 
   if change == Usage {} { return }
   @logs.put((sender, log), (@logs.get((sender, log)) else Usage {}).plus(change))

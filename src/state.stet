@@ -7,8 +7,8 @@ import server/marks
 import server/rules
 import server/saved_state
 import server/store
-import ./content { Content }
-import ./evidence { File, Piece, Sample, Stretch }
+import ./content { ChunkKey, Content }
+import ./evidence { Checksum, File, Piece, Sample, Stretch }
 import ./generations { Generation }
 import ./ledger { Ledger, Usage }
 import ./matching { Answers, Lookalike, Question }
@@ -324,6 +324,7 @@ pub fn State.record_files(
     if (old @generations).row(key) is some(earlier) {
       @generations.row(key) is some(later)
         and earlier.may_become(later)
+        and later.remnant == earlier.remnant
         and @comes_before.row(key) == (old @comes_before).row(key)
     }
   } by {
@@ -335,6 +336,7 @@ pub fn State.record_files(
   earlier_droppable = @droppable_in_present(log)
   for index, file in files {
     invariant identical(@content, old @content) and identical(@logs, old @logs)
+    invariant identical(@ledger, old @ledger)
     invariant identical(log, StoredLog { ..visited, generation_count: log.generation_count })
     invariant 0 <= log.generation_count - visited.generation_count <= index
       and resumptions.size == index
@@ -387,6 +389,7 @@ pub fn State.record_files(
   spec resumed = self
   for at, number in log.present {
     invariant identical(@content, old @content) and identical(@logs, old @logs)
+    invariant identical(@ledger, old @ledger)
     invariant every id: GenerationId { @is_kept(was, visited.id, id) }
     invariant every id: GenerationId { @has_same_end(resumed, id) }
     invariant every each: Number {
@@ -432,6 +435,7 @@ fn State.resume(edit self, id: GenerationId, file: File) -> Resumption {
     and earlier.source is not :gone
     and earlier.may_become(later)
     and later.stored == earlier.stored
+    and later.remnant == earlier.remnant
     and later.is_up_to_date(file)
     and result.offset == min(later.stored, file.length)
 
@@ -449,31 +453,43 @@ pub fn State.write(edit self, visit: Visit, number: Number, piece: Piece, quota:
   spec target = GenerationId { log: log?.id else 0, number }
   spec text = (old self).content.text(target)
   spec was = (old self).row(target)
+  spec usage = (old @ledger).usage(visit.sender)
+  spec added = max(piece.start + piece.bytes.size - (was?.stored else 0), 0)
+  spec excess = if added > 0 and quota is some(limit) {
+    usage.held + added - limit.bytes
+  } else {
+    none
+  }
+
+  spec can_fit = excess is not some(needed) or needed <= usage.droppable
   claim if succeeds { log is not none and was is not none }
 
-  // A piece is accepted just when its generation has room for it, and it agrees with the copy and
-  // with the samples that it completes.
+  // A piece is accepted just when its generation has room for it, it agrees with the copy and with
+  // the samples that it completes, and it can fit in the quota. Any other error comes before that.
   claim if log is not none and was is some(generation) and (old self).is_whole(target) {
     end = piece.start + piece.bytes.size
     has_room = (generation.source is :open and end <= max_length)
-      or (generation.source is :closed and end <= generation.length)
-    succeeds
-      == (has_room and follows(piece, text) and fit(generation.awaited, extended(text, piece)))
+      or (generation.source is :closed and not generation.is_dropped() and end <= generation.length)
+    is_right = has_room and follows(piece, text) and fit(generation.awaited, extended(text, piece))
+    succeeds == (is_right and can_fit) and (fails :full) == (is_right and not can_fit)
   }
 
   // A refusal says why.
   claim if log is none { fails :stale } else if was is none { fails :missing }
+  claim if (old self).is_dropped(target) { fails }
   claim if fails and log is not none and was is some(generation) {
     end = piece.start + piece.bytes.size
     if end > max_length {
       fails :bad
+    } else if generation.is_dropped() {
+      fails :ended
     } else if generation.source is not :open
         and (generation.source is not :closed or end > generation.length) {
       fails :ended
     } else if piece.start > generation.stored {
       fails :ahead
     } else {
-      fails :changed
+      fails :changed or (fails :full and not can_fit)
     }
   }
 
@@ -497,14 +513,35 @@ pub fn State.write(edit self, visit: Visit, number: Number, piece: Piece, quota:
       and earlier.may_become(later)
       and later.source == earlier.source
       and later.file_id == earlier.file_id
+      and later.remnant == earlier.remnant
   }
 
-  // Nothing else changes.
+  // A write that adds bytes leaves its sender within the quota.
+  claim if succeeds and added > 0 and quota is some(limit) {
+    @ledger.usage(visit.sender).held <= limit.bytes
+  }
+
+  // Nothing else changes, except that finished copies are dropped if the write needs room.
   claim identical(@logs, old @logs) and identical(@comes_before, old @comes_before)
   claim every other: GenerationId {
     other == target
-      or (identical(@row(other), (old self).row(other))
+      or ((identical(@row(other), (old self).row(other))
+          or (succeeds and (excess else 0) > 0 and @has_dropped(old self, other)))
         and @content.has_same_copy(old @content, other))
+  }
+
+  claim @content.has_only_grown(old @content)
+  claim every key: (Int, Number) {
+    if succeeds and (old @generations).row(key) is some(earlier) {
+      @generations.row(key) is some(later)
+        and earlier.may_become(later)
+        and (later.remnant == earlier.remnant or earlier.droppable() > 0)
+    }
+  } by {
+    spec each = GenerationId { log: key.0, number: key.1 }
+    prove each == target
+      or identical(@row(each), (old self).row(each))
+      or @has_dropped(old self, each)
   }
 
   id = GenerationId { log: @visited_log(visit).id, number }
@@ -523,7 +560,9 @@ pub fn State.write(edit self, visit: Visit, number: Number, piece: Piece, quota:
 
   // The other copies have the same chunks, and so the same text.
   prove every other: GenerationId {
-    if other != id and (old self).is_whole(other) { @is_whole(other) }
+    if other != id and (old self).is_whole(other) {
+      @is_whole(other) and @content.text(other) == (old @content).text(other)
+    }
   } by {
     content.same_copy_has_same_text(old @content, @content, other)
   }
@@ -587,6 +626,11 @@ pub fn State.generation(self, id: GenerationId) -> Generation {
 
 // Returns a stretch of a copy, or none if that has been dropped.
 pub fn State.bytes(self, id: GenerationId, start: Offset, end: Offset) -> List<u8>? {
+  claim (result is none) == @is_dropped(id)
+  claim if result is some(bytes) and @has_whole_copies() and end <= (@row(id)?.stored else 0) {
+    bytes == @content.text(id)[start..end]
+  }
+
   if @is_dropped(id) { none } else { @content.bytes(id, start, end) }
 }
 

@@ -30,7 +30,7 @@ spec fn State.log_of(self, visit: Visit) -> StoredLog? {
 }
 
 spec fn State.has_whole_copies(self) -> Bool {
-  every id: GenerationId { @is_whole(id) }
+  every id: GenerationId { @is_dropped(id) or @is_whole(id) }
 }
 
 // Whether a copy's chunks hold exactly the bytes that its generation counts as stored.
@@ -51,17 +51,17 @@ spec fn State.tracks(self, log: StoredLog) -> Bool {
     }
 }
 
-// Whether every other sender has the same logs as before, with the same generations, order and
-// bytes.
+// Whether every other sender has the same totals and logs as before, with the same generations,
+// order and bytes.
 spec fn State.differs_only_for(self, sender: Name, before: State) -> Bool {
-  every key: (Name, Name) {
+  @ledger.differs_only_for(sender, before.ledger) and every key: (Name, Name) {
     if key.0 != sender {
       identical(@logs.row(key), before.logs.row(key)) and every id: GenerationId {
         if @logs.row(key)?.id == some(id.log) {
           identical(@row(id), before.row(id))
             and @comes_before.row((id.log, id.number))
               == before.comes_before.row((id.log, id.number))
-            and @content.has_same_copy(before.content, id)
+            and (@is_dropped(id) or @content.has_same_copy(before.content, id))
         }
       }
     }
@@ -92,7 +92,7 @@ spec fn has_pair(pairs: [Lookalike], file: Int, position: Int) -> Bool {
 spec fn State.looks_like(self, id: GenerationId, file: File) -> Bool {
   @row(id) is some(generation)
     and generation.could_be(file)
-    and fit(file.samples, @content.text(id))
+    and (generation.is_dropped() or fit(file.samples, @content.text(id)))
 }
 
 // Whether each of the samples that lies within the text has the text's checksum there.
@@ -107,22 +107,36 @@ spec fn fit(samples: [Sample], text: [u8]) -> Bool {
 // share with that, and the samples that it awaits if the file could add to it.
 spec fn State.has_right_checks(self, pair: Lookalike, id: GenerationId, file: File) -> Bool {
   generation = @row(id) else return false
-  text = @content.text(id)
-  shared = min(text.size, file.length)
-  may_add = not file.is_closed or file.length > text.size
+  shared = min(@copy_size(id), file.length)
+  may_add = not file.is_closed or file.length > @copy_size(id)
   pair.is_cut_short == (file.length < generation.length)
-    and (shared == 0 or any check in pair.checks { is_sum_of_start(check, text, shared) })
+    and (shared == 0 or any check in pair.checks { @checks_start(check, id, shared) })
     and (not may_add or every sample in generation.awaited { pair.checks.has(sample) })
     and every check in pair.checks {
-      is_sum_of_start(check, text, shared) or generation.awaited.has(check)
+      @checks_start(check, id, shared) or generation.awaited.has(check)
     }
 }
 
-spec fn is_sum_of_start(check: Sample, text: [u8], size: Int) -> Bool {
+spec fn State.checks_start(self, check: Sample, id: GenerationId, size: Int) -> Bool {
   check.stretch.start == 0
     and check.stretch.end == size
-    and size <= text.size
-    and check.checksum == sha256_of(text[..size])
+    and @is_sum_of_start(check.checksum, id, size)
+}
+
+// How many bytes a copy has, or had until it was dropped.
+spec fn State.copy_size(self, id: GenerationId) -> Int {
+  if @is_dropped(id) { @row(id)?.stored else 0 } else { @content.text(id).size }
+}
+
+// Whether this is the checksum of a copy's first bytes. A dropped copy has just one such checksum
+// left, which `has_dropped` ties to the bytes that it had.
+spec fn State.is_sum_of_start(self, checksum: Checksum, id: GenerationId, size: Int) -> Bool {
+  if @row(id) is some(generation) and generation.remnant is some(remnant) {
+    return size == generation.remaining_length() and checksum == remnant
+  }
+
+  text = @content.text(id)
+  0 <= size <= text.size and checksum == sha256_of(text[..size])
 }
 
 // ## Recording a description
@@ -154,9 +168,12 @@ spec fn State.is_kept(self, was: State, log: Int, id: GenerationId) -> Bool {
   key = (id.log, id.number)
   has_same_place = @comes_before.row(key) == was.comes_before.row(key)
   if id.log != log { return identical(@row(id), was.row(id)) and has_same_place }
-  earlier = was.row(id) else return (@row(id)?.stored else 0) == 0
+  earlier = was.row(id) else return (@row(id)?.stored else 0) == 0 and not @is_dropped(id)
   later = @row(id) else return false
-  earlier.may_become(later) and later.stored == earlier.stored and has_same_place
+  earlier.may_become(later)
+    and later.stored == earlier.stored
+    and later.remnant == earlier.remnant
+    and has_same_place
 }
 
 // Whether as much is known of where a generation ends as before.
@@ -178,4 +195,41 @@ spec fn follows(piece: Piece, text: [u8]) -> Bool {
 // The text, and then whatever the piece has beyond its end.
 spec fn extended(text: [u8], piece: Piece) -> [u8] {
   text + piece.bytes[(text.size - piece.start).clamp(0, piece.bytes.size)..]
+}
+
+// ## Dropping
+
+// Whether a generation was finished and held bytes, and has only swapped them for their checksum.
+spec fn State.has_dropped(self, was: State, id: GenerationId) -> Bool {
+  earlier = was.row(id) else return false
+  later = @row(id) else return false
+  remnant = later.remnant else return false
+  later.is_drop_of(earlier)
+    and (not was.is_whole(id) or was.is_sum_of_start(remnant, id, earlier.remaining_length()))
+}
+
+// Whether nothing has changed, except that some of a sender's copies other than `written` have been
+// dropped.
+spec fn State.has_only_made_room(self, was: State, sender: Name, written: GenerationId) -> Bool {
+  identical(self, State {
+    ..was,
+    generations: @generations,
+    leftovers: @leftovers,
+    ledger: @ledger,
+  })
+    and @ledger.differs_only_for(sender, was.ledger)
+    and every id: GenerationId {
+      identical(@row(id), was.row(id))
+        or (id != written
+          and @has_dropped(was, id)
+          and any name: Name { was.logs.row((sender, name))?.id == some(id.log) })
+    }
+}
+
+// Whether the chunks are as they were, except that some of dropped copies are gone.
+spec fn State.has_only_swept(self, was: State) -> Bool {
+  every key: ChunkKey {
+    @content.has_same_chunk(was.content, key)
+      or (@content.lacks_chunk(key) and @is_dropped(GenerationId { log: key.0, number: key.1 }))
+  }
 }

@@ -116,6 +116,12 @@ pub fn write_ignores_other_senders(
     }
   }
 
+  prove if stranger != visit.sender and other.differs_only_for(stranger, one) {
+    other.ledger.usage(visit.sender) == one.ledger.usage(visit.sender)
+      and identical(other.log_of(visit), one.log_of(visit))
+      and (one.log_of(visit) is none or identical(other.row(id), one.row(id)))
+  }
+
   reply_to_write(edit one, visit, number, piece, quota)
     == reply_to_write(edit other, visit, number, piece, quota)
 }
@@ -143,7 +149,7 @@ spec fn State.has_asked_about_all(
 ) -> Bool {
   every number: Number {
     id = GenerationId { log: log.id, number }
-    end = min(@content.text(id).size, file.length)
+    end = min(@copy_size(id), file.length)
     if @looks_like(id, file) and end > 0 {
       answers.has(Question { file: index, stretch: Stretch { start: 0, end } })
     }
@@ -163,16 +169,15 @@ spec fn State.may_go_on(
   resumption: Resumption,
 ) -> Bool {
   id = GenerationId { log: log.id, number: resumption.number }
-  text = was.content.text(id)
   end = resumption.offset
   if resumption.finding is :new { return was.row(id) is none and end == 0 }
   earlier = was.row(id) else return false
   (earlier.file_id is none or file.id is none or earlier.file_id == file.id)
-    and end <= min(text.size, file.length)
-    and (end == text.size or (@row(id) is some(generation) and generation.is_over()))
+    and end <= min(was.copy_size(id), file.length)
+    and (end == was.copy_size(id) or (@row(id) is some(generation) and generation.is_over()))
     and (end == 0
       or (answers.get(Question { file: index, stretch: Stretch { start: 0, end } }) is some(answer)
-        and answer == sha256_of(text[..end])))
+        and was.is_sum_of_start(answer, id, end)))
 }
 
 proof fn all_are_asked_about(
