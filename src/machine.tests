@@ -8,6 +8,7 @@ import random
 import sha256
 import ./evidence { File, Piece, Sample, Stretch }
 import ./matching { Answers, Question }
+import ./quotas { Quota }
 import ./state { Resumption, State, Visit }
 import ./values { FileId, Number }
 
@@ -43,6 +44,7 @@ data Machine {
   header: Text,
   other_header: Text,  // It's the same size.
   ids: Ids,
+  drops_copies: Bool,  // whether the server drops one after each visit
   files: List<TrueFile> = [],
   row_count: Int = 0,
   has_lost_file: Bool = false,  // whether a described file has vanished since the last visit
@@ -182,6 +184,19 @@ fn Machine.visit(edit self, effort: Effort) {
 
   @has_lost_file = false
   @check_listing(resumptions.map(resumption => resumption.number))
+  if @drops_copies { @force_a_drop() }
+}
+
+// Writes a byte to another log, under a quota that's already full.
+fn Machine.force_a_drop(edit self) {
+  usage = @server.ledger.usage("web")
+  if usage.droppable == 0 { return }
+  visit = @server.begin_visit("web", "other-{@server.visit_count}", @server.visit_count)
+  _ = @server.record_files(visit, [described(TrueFile { id: 0, text: "" }, none)], [], none)
+  piece = Piece { start: 0, bytes: ['x'], seam: sha256.sha256("") }
+  _ = @server.write(visit, 1, piece, Quota { bytes: usage.held, generations: 1 })
+  expect @server.ledger.usage("web").droppable < usage.droppable
+  @server.sweep(1_000)
 }
 
 // A reader is warned of each file that was last seen open, and that the machine no longer has.
@@ -244,10 +259,11 @@ fn Machine.check_listing(self, present: [Number]) {
   for id in ids {
     held = @copies[id.number]
     generation = @server.generation(id)
-    expect @server.content.bytes(id, 0, generation.stored) == held.told.bytes[..held.sent]
+    kept = if @drops_copies and generation.is_dropped() { 0 } else { held.sent }
+    expect @server.content.bytes(id, 0, generation.held()) == held.told.bytes[..kept]
     if not present.has(id.number) {
       gaps = generation.gaps()
-      expect gaps.has(:exact(held.sent, held.told.size)) == (held.sent < held.told.size)
+      expect gaps.has(:exact(kept, held.told.size)) == (kept < held.told.size)
       expect gaps.has(:unknown(held.told.size)) or not held.is_open
     }
   }
@@ -261,12 +277,13 @@ table Style      | has_header_at_once: Bool | header: Str   | other_header: Str 
   unlike_headers | true                     | "# a header;" | "% a header;"
 }
 
-fn run(style: Style, ids: Ids, events: [Event]) -> List<Reply> {
+fn run(style: Style, ids: Ids, events: [Event], drops_copies: Bool = false) -> List<Reply> {
   var machine = Machine {
     has_header_at_once: style.has_header_at_once,
     header: style.header,
     other_header: style.other_header,
     ids,
+    drops_copies,
   }
 
   machine.begin_file()
@@ -302,17 +319,21 @@ fn draw_event(edit rng: random.Rng) -> Event {
   }
 }
 
+fn draw_events(edit rng: random.Rng, switches_header: Bool) -> List<Event> {
+  var events = List<Event>()
+  for _ in 0..30 {
+    if switches_header and rng.below(8) == 0 { events.push(:switch_header) }
+    events.push(draw_event(edit rng))
+  }
+
+  events
+}
+
 fn run_with_long_absences(ids: Ids, runs: Int) {
   var rng = random.new(1)
   for count in 0..runs {
     // Half of each style's runs keep to one header.
-    switches_header = count % 8 >= 4
-    var events = List<Event>()
-    for _ in 0..30 {
-      if switches_header and rng.below(8) == 0 { events.push(:switch_header) }
-      events.push(draw_event(edit rng))
-    }
-
+    events = draw_events(edit rng, switches_header: count % 8 >= 4)
     _ = run(Style.all[count % 4], ids, events)
   }
 }
@@ -325,4 +346,16 @@ test "files keep their rows in thousands of runs with long absences" {
 test "they do if their sender gives ids" {
   set_time_limit(120s)
   run_with_long_absences(each(:own, :patchy), 4_000)
+}
+
+test "dropping copies changes no RESUME" {
+  set_time_limit(120s)
+  ids: Ids = each(:absent, :own)
+  var rng = random.new(2)
+  for count in 0..2_000 {
+    style = Style.all[count % 4]
+    events = draw_events(edit rng, switches_header: count % 8 >= 4)
+    expect run(style, ids, events, drops_copies: true).filter(reply => reply is :resume(_))
+      == run(style, ids, events).filter(reply => reply is :resume(_))
+  }
 }
