@@ -30,6 +30,9 @@ data Options is cli.Cli {
   data: cli.File?,      // the folder that holds the copies (data by default)
 }
 
+// A write is saved together with its drops, and there may be any number of those.
+const store_options: saved_state.Options = saved_state.Options { max_change_bytes: system.no_limit }
+
 fn read_clients() -> Clients {
   senders = config.tokens_from_env("SENDERS")
   readers = config.tokens_from_env("READERS")
@@ -60,7 +63,7 @@ fn main() {
   options = cli.read<Options>("log-receiver")
   clients = read_clients()
   data: Path = options.data?.path() else "data"
-  with saved_state.Store = saved_state_disk.open_in(database, data) {
+  with saved_state.Store = saved_state_disk.open_in(database, data, store_options) {
     database.upkeep().run(() => {
       upkeep.count_old_logs()
       run_listener(options.listen, clients)

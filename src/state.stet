@@ -92,13 +92,17 @@ pub State is saved_state.Stored {
 }
 
 // Runs `apply` on a draft of the State, and waits until its edits are on disk. If it fails, they're
-// discarded.
+// discarded. A small change that's `essential` may use the store's reserves of disk and memory.
 pub fn change<T: Copy + Owned>(
   apply: pure fn(edit State) -> T fails Rejection uses nothing allowing marks.Rows,
+  essential: Bool = false,
 ) -> T fails Rejection {
   claim if succeeds { saved_state.Database.change returned _ }
 
-  database.change(rules.no_caller(), (state, _) => apply(edit state)) catch error.Error(e) {
+  database.change(rules.no_caller(), (state, tx) => {
+    if essential { tx.allow_when_full() }
+    apply(edit state)
+  }) catch error.Error(e) {
     Log.line("can't save a change: {e}")
     fail if e.status == 507 and e.had_no_effect() { Rejection.full } else { Rejection.down }
   }

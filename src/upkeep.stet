@@ -2,7 +2,7 @@
 import tasks
 import ./state { change, database }
 
-const logs_per_change = 1_000
+const logs_per_change = 50
 const chunks_per_change = 512  // Writers wait for each change, which reads up to 8 MiB.
 
 // Brings data from before there were quotas into the ledger. Later starts find nothing to do.
@@ -10,7 +10,7 @@ pub fn count_old_logs() {
   for batch in database.state().uncounted_logs().chunks(logs_per_change) {
     change(state => {
       for (sender, name) in batch { state.count_log(sender, name) }
-    })
+    }, essential: true)
   }
 }
 
@@ -24,6 +24,6 @@ pub fn sweep() {
 fn sweep_or_wait() {
   news = database.watch(state => state.has_leftovers())
   if news.key.wait_until(forever, () => news.is_due()) {
-    change(state => state.sweep(chunks_per_change))
+    change(state => state.sweep(chunks_per_change), essential: true)
   }
 }
