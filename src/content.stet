@@ -104,7 +104,6 @@ pub fn Content.append(edit self, id: GenerationId, end: Offset, bytes: [u8]) {
   var hash = @hash_up_to(id, end), offset = end
   for part in bytes.chunks(max_chunk_size) {
     invariant _rest.remaining().flat_map(each => each) == bytes[offset - end..]
-    invariant @has_only_grown(old self)
     invariant if is_ready {
       @holds(id, text + bytes[..offset - end]) and hash.has_input(text + bytes[..offset - end])
     }

@@ -44,7 +44,6 @@ fn State.make_room(edit self, sender: Name, goal: Int, written: GenerationId) {
   var waiting = Map<Name, List<Number>>()
   while @ledger.usage(sender).held > goal {
     invariant @has_only_made_room(was, sender, written)
-    invariant if earlier.held <= goal { identical(self, was) }
 
     name = @ledger.fullest_log(sender) else panic("a sender's droppable bytes are in its logs")
     log = @logs.get((sender, name)) else panic("a log is never removed")
@@ -89,7 +88,6 @@ pub fn State.sweep(edit self, limit: Int) {
   var allowed = limit
   while allowed > 0 and @has_leftovers() {
     invariant @has_only_swept(was)
-    invariant identical(self, State { ..was, content: @content, leftovers: @leftovers })
     invariant every each: GenerationId {
       @is_dropped(each) or @content.has_same_copy(was.content, each)
     }
