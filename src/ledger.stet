@@ -38,7 +38,7 @@ pub fn Ledger.new() -> Ledger { Ledger {} }
 
 pub fn Ledger.usage(self, sender: Name) -> Usage { @senders.get(sender) else Usage {} }
 
-pub fn Ledger.has_counted(self, sender: Name, log: Name) -> Bool { @logs.has((sender, log)) }
+pub fn Ledger.has_counted(self, sender: Name) -> Bool { @senders.has(sender) }
 
 // Of a sender's logs that have something to drop, returns the one that holds the most bytes. A tie
 // goes to the first name.
@@ -57,7 +57,7 @@ pub fn Ledger.add(edit self, sender: Name, log: Name, change: Usage) {
   claim @usage(sender) == (old self).usage(sender).plus(change)
   claim @differs_only_for(sender, old self)
 
-  if change == Usage {} { return }
+  if change == Usage {} and @has_counted(sender) { return }
   @logs.put((sender, log), (@logs.get((sender, log)) else Usage {}).plus(change))
   @senders.put(sender, @usage(sender).plus(change))
 }

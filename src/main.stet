@@ -15,13 +15,13 @@ import ./quotas
 import ./reading
 import ./sending
 import ./state { database }
+import ./sweeper
 import ./talk { Clients }
-import ./upkeep
 import ./values { Name }
 
 // Every change and every request goes through these functions, and so is covered by their claims.
 claim never uses saved_state.Database.change except [state.change]
-claim never uses state.change except [sending.Session.respond, upkeep.count_old_logs, upkeep.sweep]
+claim never uses state.change except [sending.Session.respond, sweeper.run]
 claim never uses sending.Session.respond except [talk.serve]
 claim never uses reading.respond except [talk.serve]
 
@@ -51,7 +51,7 @@ fn run_listener(address: net.Address, clients: Clients) {
     port => Console.line("listening on {address.line_with_port(port)}"),
     connection => talk.handle_connection(edit connection, clients),
     talk.send_goodbye,
-    background: upkeep.sweep,
+    background: sweeper.run,
   )
   if not has_listened { tasks.quit(1) }
 }
@@ -64,9 +64,6 @@ fn main() {
   clients = read_clients()
   data: Path = options.data?.path() else "data"
   with saved_state.Store = saved_state_disk.open_in(database, data, store_options) {
-    database.upkeep().run(() => {
-      upkeep.count_old_logs()
-      run_listener(options.listen, clients)
-    })
+    database.upkeep().run(() => run_listener(options.listen, clients))
   }
 }

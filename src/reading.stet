@@ -21,7 +21,7 @@ pub fn respond(edit connection: Connection, line: [u8], senders: config.Tokens, 
         fail Rejection.missing
       }
 
-      usage = database.state().ledger.usage(sender)
+      usage = database.state().usage(sender)
       quota = quotas.get(sender)
       connection.send(usage_line("BYTES", usage.held, quota?.bytes))
       connection.send(usage_line("GENERATIONS", usage.generations, quota?.generations))

@@ -29,6 +29,7 @@ pub fn Session.respond(edit self, edit connection: Connection, line: [u8]) {
   claim @sender == old @sender
 
   // Each of these is proved to change only the logs of the sender that it's given.
+  claim before State.count_old_logs(_, sender) { sender == old @sender }
   claim before State.begin_visit(_, sender, _, _) { sender == old @sender }
   claim before State.record_files(_, visit, _, _, _) { visit.sender == old @sender }
   claim before State.write(_, visit, _, _, _) { visit.sender == old @sender }
@@ -73,7 +74,11 @@ fn Session.describe(edit self, edit connection: Connection, log: Name, files: [F
   sender = @sender
   quota = @quota
   since = @visits_known
-  visit = change(state => state.begin_visit(sender, log, since))
+  visit = change(state => {
+    state.count_old_logs(sender)
+    state.begin_visit(sender, log, since)
+  })
+
   @visits_known = database.state().visit_count
   matches = find_matches(edit connection, query(state => state.lookalikes(visit, files)))
   resumptions = change(state => state.record_files(visit, files, matches, quota))

@@ -584,23 +584,28 @@ pub fn State.write(edit self, visit: Visit, number: Number, piece: Piece, quota:
 
 // ## Data from before there were quotas
 
-pub fn State.uncounted_logs(self) -> List<(Name, Name)> {
-  var keys = List<(Name, Name)>()
-  for row in @logs.all() {
-    (sender, name) = row.key()
-    if row.value().generation_count > 0 and not @ledger.has_counted(sender, name) {
-      keys.push((sender, name))
-    }
-  }
+// Brings a sender into the ledger, unless it's there already. This has to come before its visits.
+// It isn't done at the start, since a store that's full has to open too.
+pub fn State.count_old_logs(edit self, sender: Name) {
+  claim identical(self, State { ..old self, ledger: @ledger })
+  claim @ledger.differs_only_for(sender, old @ledger)
 
-  keys
+  if @ledger.has_counted(sender) { return }
+  for ((_, name), log) in @logs.all().under(sender).to_list() {
+    usage = @add_up(log)
+    @ledger.add(sender, name, usage)
+  }
 }
 
-pub fn State.count_log(edit self, sender: Name, name: Name) {
-  require not @ledger.has_counted(sender, name)
-  claim identical(self, State { ..old self, ledger: @ledger })
+// What a sender takes up, whether or not it's in the ledger yet.
+pub fn State.usage(self, sender: Name) -> Usage {
+  if @ledger.has_counted(sender) { return @ledger.usage(sender) }
+  var total = Usage {}
+  for row in @logs.all().under(sender) { total = total.plus(@add_up(row.value())) }
+  total
+}
 
-  log = @logs.get((sender, name)) else panic("a log is never removed")
+fn State.add_up(self, log: StoredLog) -> Usage {
   var usage = Usage { generations: log.generation_count }
   for row in @generations.all().under(log.id) {
     generation = row.value()
@@ -608,7 +613,7 @@ pub fn State.count_log(edit self, sender: Name, name: Name) {
     usage.droppable += generation.droppable()
   }
 
-  @ledger.add(sender, name, usage)
+  usage
 }
 
 // ## Readers

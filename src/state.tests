@@ -104,13 +104,14 @@ test "logs from before there was a ledger are counted, once" {
     none,
   )
   _ = state.begin_visit("web", "undescribed", state.visit_count)
-  expect state.uncounted_logs().is_empty()
-
   state.ledger = Ledger()
-  expect state.uncounted_logs() == [("web", "app")]
-  state.count_log("web", "app")
-  expect state.ledger.usage("web") == Usage { held: 3, droppable: 3, generations: 2 }
-  expect state.uncounted_logs().is_empty()
+
+  expected = Usage { held: 3, droppable: 3, generations: 2 }
+  expect state.usage("web") == expected and state.usage("we") == Usage {}
+  for _ in 0..2 {
+    state.count_old_logs("web")
+    expect state.ledger.usage("web") == expected and state.ledger.fullest_log("web") == "app"
+  }
 }
 
 test "the rules let only a finished copy be dropped, for good, and its chunks go only after that" {
