@@ -52,6 +52,34 @@ It prints these, one after another:
 
 test/client.py is a small sender and reader for real files.
 
+## Quotas
+    export QUOTAS=web:5000000000:50000,db:800000:900
+
+Each entry gives a sender a quota of bytes and one of generations, across all its logs, from 1 to 2^50. A sender that isn't listed has none, and nothing of its is ever deleted. A malformed entry, a repeated name or one that isn't in SENDERS stops the start with exit code 2. Data that's already stored counts. Quotas may change between starts, and starting drops nothing.
+
+**Bytes.** If a write's new bytes wouldn't fit, the server drops that sender's `complete` or `cut` copies, whole, until they do. Each time it takes the first such copy in the log that holds the most bytes, of the logs that have one, and a tie goes to the first name. If dropping them all wouldn't be enough, the write gets `ERR full` and drops nothing. A dropped generation keeps its number and place, and its file is still recognized, so it isn't sent again.
+
+**Generations.** Every one counts, even if it's dropped or empty, since each keeps up to about 750 bytes of memory for good. A description whose new generations would pass the quota gets `ERR full`, and only raising the quota ends that. So allow for years of rotations.
+
+**When unfinished files fill a quota,** writes get `ERR full`, since a `growing` or `arriving` copy is never dropped. LIST shows which they are. Raise the quota and restart, or have the sender finish them:
+- Rotate an open file, and describe it as `closed`. It can be dropped once all of it has arrived.
+- If the rest of a file can't fit, leave it out of the next description. It's then `cut`, and can be dropped, so read what you need of it first.
+
+To stay clear of this, rotate early enough that the open files of all a sender's logs fit well inside its quota.
+
+**How much disk to allow.** Add up the quotas, and about 120 bytes for each write that they hold. Allow three times that, and 500 MB more for the store's reserve and journal. So it's three times the quota for large writes, and about seven times for 100-byte lines that are written one at a time. Space comes back in the background, which took under a minute in each of these runs. The sizes are in MiB, without the reserve of up to 350 MB.
+
+| What was sent | Quota | Most on disk | Afterward |
+|-|-:|-:|-:|
+| 5,000 MiB, in files of 100 MiB | 1,024 | 1,758 | 1,364 |
+| 4,000 MiB, in files of 10 MiB, on 40 connections | 1,024 | 2,104 | 1,304 |
+| One file of 3 GiB, which was then dropped | 3,072 | 3,244 | 2 |
+| A million 100-byte lines, which took 191 MiB, and then a file as large. Both were dropped | 95 | 497 | 22 |
+
+A full disk refuses writes whatever the quotas are, and a refused write drops nothing.
+
+**Lower a large quota in steps** if it holds very many copies, since other writes wait while one makes room. Dropping 100,000 copies at once took 3 s, and 200,000 with the longest names took 11 s. A write that drops one took about 2 ms among 10,000 logs, and 20 ms in a log of 100,000 generations.
+
 ## The protocol
 A *log* is a series of files on one machine. A *generation* is the life of one of them, from its first byte until it's emptied or deleted, whatever it's renamed to.
 
@@ -90,6 +118,7 @@ Each of these replies ends with a line `END`.
 | `READ sender log` | For each generation, oldest first, its heading, data and gaps |
 | `READ sender log generation offset` | The same, from that position on |
 | `LIST sender log` | Just the headings and gaps |
+| `USAGE sender` | `BYTES held quota` and `GENERATIONS count quota`, with `-` for no quota |
 
 | Line | Meaning |
 |-|-|
@@ -98,7 +127,9 @@ Each of these replies ends with a line `END`.
 | `GAP start end` | These bytes were written, and will never arrive |
 | `GAP start ?` | The sender never saw this file's end. Anything from here to the next generation is lost, which may be nothing, or whole files |
 
-Progress is `growing` (the file is open), `arriving` (it's closed, and has bytes left to send), `complete`, or `cut` (it has gaps). A generation that's complete or cut gets no more bytes.
+Progress is `growing` (the file is open), `arriving` (it's closed, and has bytes left to send), `complete`, `cut` (it has gaps), or `dropped`. A generation that's complete or cut gets no more bytes, and can only become dropped.
+
+A dropped generation has `stored` 0, then `GAP 0 length`, and `GAP length ?` if it had that gap. READ gives those lines from any offset up to its length. If it's dropped while you read it, its data may stop early, with a `GAP` from there to its length, and the reply goes on.
 
 Reading from a position skips everything before it, where an older generation may still be getting bytes, or a late one may have been put. So to follow a log, use LIST to see which generations have grown.
 
@@ -112,44 +143,51 @@ A rejected request gets `ERR word`. The first three also close the connection.
 | `down` | Try again later. A change may or may not have been saved, and it's safe to repeat |
 | `changed` | The file isn't the one that was described. Send FILES again |
 | `stale` | This connection hasn't described the log, or another has since. Send FILES again |
-| `ahead` | The offset is past the end of the copy |
-| `ended` | The generation's file is gone or was cut short, or the write passes a closed file's end |
-| `missing` | There's no such log or generation |
+| `ahead` | The offset is past the end of the copy, or of a dropped generation's length |
+| `ended` | The generation's file is gone or was cut short, its copy was dropped, or the write passes a closed file's end |
+| `missing` | There's no such log or generation, or USAGE's name isn't in SENDERS and has no logs |
 | `full` | The disk, memory or a quota is used up, and nothing was added |
 
 ## What's proved and what's tested
 The proofs are about calls that return. They take the store library's word for its tables, and treat equal checksums as equal bytes.
 
 **Proved of every change to the stored data** (`State.rules` in src/state.stet):
-- A stored byte is never changed or removed, a log is never removed, and a generation's saved place in the order never changes.
-- A copy never shrinks. Once it's complete or cut, its size, length and progress are final.
-- A copy's chunks join up with no hole, into exactly the number of bytes that it counts as stored. No two logs share a generation. A log's latest description has each generation that isn't gone, once.
+- A stored byte is never changed, and is removed only if its copy has been dropped. A log is never removed, and a generation's saved place in the order never changes.
+- A copy only grows until it's complete or cut. Its size, length and progress are then final, except that it may be dropped, for good. No other copy is ever dropped.
+- Unless it's dropped, a copy's chunks join up with no hole, into exactly the number of bytes that it counts as stored. No two logs share a generation. A log's latest description has each generation that isn't gone, once.
 
 The first two are also checked on every change as the server runs. The third isn't: it's proved of a new store and kept by every change, and the proofs below rely on it.
 
 **Proved of a description** (src/generations.stet, src/matching.stet, src/state.stet and src/proofs/state.stet):
 - Nothing is chosen until each file has been asked about every copy of its log that its id, length, state and samples fit, unless they'd share no bytes.
 - A file never resumes a generation that has a different id. If an open generation has an id, and every file has a different one, it's left with a `GAP n ?`.
-- Whatever its id, a file resumes a copy only if its sender gave that very copy's checksum, up to the offset that it's told. That's the whole copy, unless the generation will take no more bytes. An open file that's shorter than before never continues its old copy.
+- Whatever its id, a file resumes a copy only if its sender gave that very copy's checksum, up to the offset that it's told. That's the whole copy, unless the generation will take no more bytes. For a dropped copy, it's the checksum that was taken of those bytes as they were dropped. An open file that's shorter than before never continues its old copy.
 - Unless their ids differ, a file fits a copy just when it would with no ids, and has the same checks to pass.
+- A file's id, length and state fit a dropped generation just when they would have, with the same checks and offset.
 - No two files go into one copy, no file goes into two, and matched files keep their order. Of all such pairings of confirmed files, none has better evidence than the one chosen.
 - What's recorded is what was decided. Every other file begins a new generation, every generation that's left out is gone, and each of the rest has its file's id, or none. No write changes an id.
 
 These cover a log that doesn't change while its sender is being asked. That another connection can't change it then is only tested. So are refusing a description that arrives late, the choice of which files to ask about a header, and whether the best evidence is what really happened.
 
 **Proved of a write** (`State.write`):
-- It passes just when its connection's description is the latest, the generation has room, it leaves no hole, and its seam, its overlap and the awaited samples that it completes all agree with the copy. Otherwise it gets the error for its case. Saving it may still fail.
+- It passes just when its connection's description is the latest, the generation has room, it leaves no hole, and its seam, its overlap and the awaited samples that it completes all agree with the copy, and its new bytes can fit in the quota. Otherwise it gets the error for its case, and `full` only if there's no other. Saving it may still fail.
 - The copy is then its old bytes and the write's bytes beyond them, each once and at its own offset. The size that's confirmed is that copy's, and comes only after the store has accepted the change.
+
+**Proved of quotas** (`State.write`, `State.record_files` and src/dropping.stet), going by the running totals in src/ledger.stet:
+- A write that adds bytes, or a description that begins generations, leaves its sender's total within that quota.
+- A write drops copies only if it passes and its new bytes wouldn't otherwise fit. They're its own sender's, and were complete or cut before it.
+
+That those totals are the real ones is only tested, against a slow model in src/quota_model.tests. So are which copies go, and that no more go than are needed. That a drop changes no RESUME is tested in src/machine.tests, and that the disk space comes back in test/quotas.py. slow/mass_drop.py, which is run by hand, has one write drop 200,000 copies.
 
 **Proved of reading** (src/content.stet and src/generations.stet):
 - Any stretch that's read from a copy is the bytes that were stored there, and any checksum of one is their SHA-256. That a read has found all of its chunks is checked on every call.
-- Once a generation is complete or cut, every byte that it's known to lack is in a gap, and no stored byte is. If its end was never seen, it has a `GAP n ?` too.
+- Once a generation is complete, cut or dropped, every byte that it's known to lack is in a gap, and no byte that it holds is. If its end was never seen, it has a `GAP n ?` too.
 
 **Proved of who may do what** (src/talk.stet, src/sending.stet and src/main.stet):
 - A reader's requests are served only after a reader's token, and change nothing.
-- A connection describes and writes only as the sender whose token it gave. Those requests leave every other sender's logs, generations and bytes as they were.
+- A connection describes and writes only as the sender whose token it gave. Those requests leave every other sender's logs, generations and bytes as they were, though a write may help to clear away any sender's dropped copies.
 - Whether a write passes, and its size or error, doesn't depend on another sender's logs. All senders share the disk and memory, so one can still cause another's `full`, or slow it down.
 
-**Only tested:** the order of a listing, parsing requests and formatting replies, matching each answer to its question, races between connections, surviving crashes and a full disk, that ids which never differ change no reply, and that the reply to a description doesn't depend on another sender's logs.
+**Only tested:** the order of a listing, parsing requests and formatting replies, matching each answer to its question, races between connections, the gap for a copy that's dropped while it's read, giving each connection its sender's quota, counting data from before there were quotas, surviving crashes and a full disk, that ids which never differ change no reply, and that the reply to a description doesn't depend on another sender's logs.
 
 Two tests compare the server with a model of a machine that rotates its log. In src/main.tests, every file can be told apart, and the real server runs through crashes. In src/machine.tests, files may be empty or hold only one of two headers, stay open after a rename, or be deleted from the middle. Unless each file has an id of its own, that model excuses the limits that NOTES.md lists for files with no rows: one may be taken for another that vanished, and the files before a header that only one file has may be out of order.
