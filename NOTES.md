@@ -1,10 +1,5 @@
 # Notes
 
-## Open questions
-- **Should a generation ever stop counting?** The ticket counts dropped ones too, so a sender that
-  keeps rotating reaches its quota of generations in the end. It then gets `ERR full` for every
-  description with a new file, until that quota is raised.
-
 ## Rules that must always hold
 1. Bytes from a new generation are never appended to an old one.
 2. Resending an overlapping stretch never duplicates a byte.
@@ -20,6 +15,10 @@
 10. No request takes a sender past its quota.
 11. Dropping a copy never changes the RESUME that a truthful sender gets.
 12. A reader gets every confirmed byte that it asks for, unchanged, or a gap that covers it.
+13. A generation never stops counting toward its sender's quota, even once it's dropped.
+14. TAIL's data begins at the start of a line, and has no more than `count` lines, even if the log
+    grows meanwhile.
+15. Each byte that TAIL gives is the one that was stored at that generation and offset.
 
 ## Other rules
 - A file's name is never evidence, and files are matched only within their own log.
@@ -56,6 +55,9 @@
   rights to write, and if its log is new, that's listed with no generations.
 - If a generation grows and is then dropped while it's being read, the reader's gap runs to its
   latest length, which is past the one in its heading.
+- For TAIL, a gap is something to show, as rules 5 and 12 require. It gives every gap after its
+  first line, under its heading, even if that generation has no bytes. If the log has fewer than
+  `count` lines, it gives the earlier gaps too, since lines that were asked for may be lost there.
 - A sender may have 10,000 logs, a log 100,000 generations, and a file 2^50 bytes.
 - A connection is closed after 5 minutes of silence, or 30 seconds in the middle of a request, or a
   minute of not reading a reply. After ASK, a sender may pause for 5 minutes, and a second more for
