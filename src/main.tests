@@ -927,6 +927,138 @@ test "a copy that's dropped under a slow reader ends in a gap, even for what it 
   })
 }
 
+// ## A log's last lines
+
+fn with_sender(scene: fn()) {
+  with_server(() => {
+    connect_sender("web")
+    scene()
+  })
+}
+
+fn read_tail(count: Int) -> Text { read("TAIL web app {count}") }
+
+// A generation's heading and one frame of its data.
+fn shown(heading: Str, offset: Int, text: Str) -> Text {
+  "GENERATION {heading}\nDATA {offset} {text.size}\n{text}"
+}
+
+test "TAIL counts back through as many generations as it takes, after a restart too" {
+  with_sender(() => {
+    _ = catch_up([closed("a.2", "mon\ntue\n"), closed("a.1", "wed\n"), open("a", "thu\nfri\n")])
+    if each(false, true) {
+      scenarios.kill()
+      start([])
+    }
+
+    second = shown("2 complete 4 4 a.1", 0, "wed\n")
+    third = shown("3 growing 8 8 a", 0, "thu\nfri\n")
+    expect read_tail(1) == shown("3 growing 8 8 a", 4, "fri\n") + "END\n"
+    expect read_tail(2) == third + "END\n"
+    expect read_tail(4) == shown("1 complete 8 8 a.2", 4, "tue\n") + second + third + "END\n"
+    for count in [5, 1_000_000] { expect read_tail(count) == read("READ web app") }
+  })
+}
+
+test "a line in TAIL may be blank, and ends where its generation's bytes do" {
+  with_sender(() => {
+    text = "o\n\nx\r\nha"
+    _ = catch_up([closed("a.1", "one\ntw"), open("a", text)])
+    expect read_tail(1) == shown("2 growing 8 8 a", 6, "ha") + "END\n"
+    expect read_tail(3) == shown("2 growing 8 8 a", 2, "\nx\r\nha") + "END\n"
+    expect read_tail(5)
+      == shown("1 complete 6 6 a.1", 4, "tw") + shown("2 growing 8 8 a", 0, text) + "END\n"
+
+    expect write("web", 2, text + "lf\n", start: 8) == "OK 11"
+    expect read_tail(1) == shown("2 growing 11 11 a", 6, "half\n") + "END\n"
+  })
+}
+
+test "TAIL gives no heading to a generation with nothing to show" {
+  with_sender(() => {
+    _ = catch_up([closed("a.2", "mon\n"), closed("a.1", ""), open("a", "")])
+    expect read_tail(each(1, 9)) == shown("1 complete 4 4 a.2", 0, "mon\n") + "END\n"
+
+    _ = catch_up([open("b", "")], log: "quiet")
+    _ = catch_up([], log: "bare")
+    expect read("TAIL web quiet 9") == "END\n" and read("TAIL web bare 9") == "END\n"
+  })
+}
+
+test "TAIL goes by the listing's order, and not by the generations' numbers" {
+  with_sender(() => {
+    _ = catch_up([closed("b", "tue\n"), open("c", "wed\n")])
+    _ = catch_up([closed("a", "mon\n"), closed("b", "tue\n"), open("c", "wed\n")])
+    one = shown("2 growing 4 4 c", 0, "wed\n") + "END\n"
+    two = shown("1 complete 4 4 b", 0, "tue\n") + one
+    expect read_tail(1) == one and read_tail(2) == two
+    expect read_tail(3) == shown("3 complete 4 4 a", 0, "mon\n") + two
+  })
+}
+
+test "TAIL counts only what has arrived" {
+  with_sender(() => {
+    _ = describe("web", [closed("a.1", "mon\ntue\n"), open("a", "wed\n")])
+    expect read_tail(2) == "END\n"
+    expect write("web", 1, "mon\ntu") == "OK 6" and write("web", 2, "wed\n") == "OK 4"
+    expect read_tail(2)
+      == shown("1 arriving 6 8 a.1", 4, "tu") + shown("2 growing 4 4 a", 0, "wed\n") + "END\n"
+  })
+}
+
+test "TAIL needs a reader, a log that exists and a count in range" {
+  with_sender(() => {
+    _ = catch_up([open("a", "mon\n")])
+    expect read("TAIL web other 1\nTAIL nobody app 1\nLOGS")
+      == "ERR missing\nERR missing\nLOG web app\nEND\n"
+    for count in ["", " ", " 0", " -1", " +1", " ten", " 1000001", " 1 1", " {"9".repeat(30)}"] {
+      request = "READER token-of-ann-the-reader\nTAIL web app{count}\n"
+      expect_hang_up("reader{count}", request, "OK ann\nERR bad\n")
+    }
+
+    expect_hang_up("web", "TAIL web app 1\n", "ERR bad\n")
+  })
+}
+
+test "TAIL marks every loss after its first line, even in a generation that has no lines" {
+  with_sender(() => {
+    _ = describe("web", [
+      closed("a.2", "mon\ntue\n"),
+      closed("a.1", "wed\n"),
+      open("a", "").with_id("1"),
+    ])
+    expect write("web", 1, "mon\ntu") == "OK 6"
+    _ = catch_up([open("a", "fri\n").with_id("2")])
+
+    last = shown("4 growing 4 4 a", 0, "fri\n") + "END\n"
+    expect read_tail(1) == last
+    expect read_tail(2)
+      == shown("1 cut 6 8 a.2", 4, "tu")
+        + lines(["GAP 6 8", "GENERATION 2 cut 0 4 a.1\nGAP 0 4", "GENERATION 3 cut 0 0 a\nGAP 0 ?"])
+        + last
+  })
+}
+
+test "TAIL marks a loss before its first line only if it runs out of lines" {
+  with_quotas("web:10:9", () => {
+    _ = catch_up(three_files())
+    kept = shown("2 complete 4 4 a.1", 0, "tue\n") + shown("3 growing 4 4 a", 0, "wed\n") + "END\n"
+    expect read_tail(2) == kept
+    expect read_tail(3) == "GENERATION 1 dropped 0 4 a.2\nGAP 0 4\n" + kept
+  })
+}
+
+test "TAIL counts back past a dropped copy, which has no lines" {
+  with_quotas("web:12:9", () => {
+    _ = catch_up([open("a.2", "mon\ntue\n"), closed("a.1", "wed\n"), open("a", "thu\n")])
+    expect read_tail(2)
+      == shown("1 growing 8 8 a.2", 4, "tue\n")
+        + "GENERATION 2 dropped 0 4 a.1\nGAP 0 4\n"
+        + shown("3 growing 4 4 a", 0, "thu\n")
+        + "END\n"
+  })
+}
+
 // ## Races and faults
 
 test "when two connections come back at once, a new file still gets one generation" {

@@ -9,6 +9,7 @@ const max_write_size = 1 << 20
 const max_files = 100
 const max_samples = 8
 const max_sample_size = 4_096
+const max_tail_lines = 1_000_000
 
 pub type Role = sender | reader
 pub data Greeting { role: Role, token: Text }
@@ -22,6 +23,7 @@ pub type ReaderRequest =
   | usage(sender: Name)
   | list(sender: Name, log: Name)
   | read(sender: Name, log: Name, from: Position?)
+  | tail(sender: Name, log: Name, count: Size)
 
 pub data Position { number: Number, offset: Offset }
 
@@ -99,6 +101,11 @@ pub fn parse_reader_request(line: [u8]) -> ReaderRequest {
     ["READ", sender, log, number, offset] => {
       from = Position { number: parse_number(number), offset: parse_offset(offset) }
       :read(parse_name(sender), parse_name(log), from)
+    }
+    ["TAIL", sender, log, count_word] => {
+      count = parse_count(count_word, max_tail_lines)
+      if count == 0 { fail Rejection.bad }
+      :tail(parse_name(sender), parse_name(log), count)
     }
     else => fail Rejection.bad
   }

@@ -6,6 +6,7 @@ import ./protocol { Position }
 import ./quotas { Quotas }
 import ./rejection { Rejection }
 import ./state { database, query }
+import ./tail
 import ./values { GenerationId, Name, Number, Offset }
 
 const logs_per_send = 100
@@ -31,6 +32,7 @@ pub fn respond(edit connection: Connection, line: [u8], senders: config.Tokens, 
       connection.send(heading(id.number, generation) + gap_lines(generation))
     }
     :read(sender, log, from) => send_log(edit connection, sender, log, from)
+    :tail(sender, log, count) => send_tail(edit connection, sender, log, count)
   }
 
   connection.send("END\n")
@@ -59,15 +61,31 @@ fn send_log(edit connection: Connection, sender: Name, log: Name, from: Position
   }
 
   for id in ids[first..] {
-    send_generation(edit connection, id, start)
+    send_generation(edit connection, id, database.state().generation(id), start)
     start = 0
   }
 }
 
-// Sends a generation as it is now. Stored bytes never change, so there's no need to hold a snapshot
-// while a slow reader takes them. If they're dropped meanwhile, the rest of them are a gap.
-fn send_generation(edit connection: Connection, id: GenerationId, start: Offset) {
-  generation = database.state().generation(id)
+fn send_tail(edit connection: Connection, sender: Name, log: Name, count: Size) {
+  connection.flush()  // Earlier replies shouldn't wait for a long search.
+  found = tail.find(sender, log, count)
+  for index, id in found.ids {
+    // What a copy has gained since the search wasn't counted, and so mustn't be sent.
+    generation = found.present.get(id.number) else database.state().generation(id)
+    if generation.held() == 0 and generation.gaps().is_empty() { continue }
+    send_generation(edit connection, id, generation, if index == 0 { found.start } else { 0 })
+  }
+}
+
+// Sends a copy as far as `generation` goes. Stored bytes never change, so there's no need to hold a
+// snapshot while a slow reader takes them. If they're dropped meanwhile, the rest of them are a
+// gap.
+fn send_generation(
+  edit connection: Connection,
+  id: GenerationId,
+  generation: Generation,
+  start: Offset,
+) {
   last_start = if generation.is_dropped() { generation.length } else { generation.stored }
   if start > last_start { fail Rejection.ahead }
   connection.send(heading(id.number, generation))

@@ -112,7 +112,15 @@ pub fn change<T: Copy + Owned>(
 pub fn query<T: Copy + Owned>(
   read_from: pure fn(State) -> T fails Rejection uses nothing allowing marks.Rows,
 ) -> T fails Rejection {
-  store.read_state(database.state(), state => read_from(state)) catch error.Error(e) {
+  query_snapshot(database.state(), read_from)
+}
+
+// Runs it on a State that was saved earlier, so that several reads can see the same one.
+pub fn query_snapshot<T: Copy + Owned>(
+  snapshot: Frozen<State>,
+  read_from: pure fn(State) -> T fails Rejection uses nothing allowing marks.Rows,
+) -> T fails Rejection {
+  store.read_state(snapshot, state => read_from(state)) catch error.Error(e) {
     Log.line("can't read the store: {e}")
     fail Rejection.down
   }
@@ -631,6 +639,12 @@ fn State.listing(self, log: StoredLog) -> List<GenerationId> {
 
 pub fn State.generation(self, id: GenerationId) -> Generation {
   @generations.get((id.log, id.number)) else panic("a generation is never removed")
+}
+
+// Returns the generations in a log's latest description. The others change only by being dropped.
+pub fn State.present_generations(self, sender: Name, name: Name) -> Map<Number, Generation> {
+  log = @logs.get((sender, name)) else fail Rejection.missing
+  Map.of(log.present, number => (number, @generation(GenerationId { log: log.id, number })))
 }
 
 // Returns a stretch of a copy, or none if that has been dropped.
