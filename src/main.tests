@@ -554,12 +554,13 @@ test "a file's line may have one id, just after its state, and the longest such 
   })
 }
 
-// Describes the files, each with one sample of all its bytes, and sends all that's missing. Returns
-// RESUME's rows.
+// Describes the files, each with one sample of as many bytes as it may have, and sends all that's
+// missing. Returns RESUME's rows.
 fn catch_up(files: [LocalFile], connection: Str = "web", log: Str = "app") -> List<Text> {
   var request = "FILES {log} {files.size}\n"
   for file in files {
-    sample = if file.text.is_empty() { "" } else { " 0+{file.text.size}={checksum(file.text)}" }
+    sampled = file.text.first_bytes(4_096)
+    sample = if sampled.is_empty() { "" } else { " 0+{sampled.size}={checksum(sampled)}" }
     request.add("{file.heading()}{sample}\n")
   }
 
@@ -1056,6 +1057,88 @@ test "TAIL counts back past a dropped copy, which has no lines" {
         + "GENERATION 2 dropped 0 4 a.1\nGAP 0 4\n"
         + shown("3 growing 4 4 a", 0, "thu\n")
         + "END\n"
+  })
+}
+
+// Asks for a tail that's too long to be buffered, and reads it only after `meanwhile` has run.
+fn read_tail_slowly(count: Int, meanwhile: fn()) -> Text {
+  expect send("slow", "READER token-of-ann-the-reader\n") == "OK ann\n"
+  begun = write_bytes("slow", "TAIL web app {count}\n", 0s)
+  scenarios.wait(1s)
+  meanwhile()
+  begun.bytes().utf8_lossy() + send("slow", "")
+}
+
+test "a slow reader's TAIL holds up no write, and has none of what the log gains meanwhile" {
+  with_sender(() => {
+    long = "mon\n" + "x".repeat(300_000)
+    files = [open("a.3", long), open("a.2", ""), open("a.1", "wed\nth")]
+    _ = catch_up(files)
+    expected = read_tail(3)
+    expect expected.starts_with("GENERATION 1 growing 300004 300004 a.3\nDATA 4 ")
+    expect expected.ends_with("x" + shown("3 growing 6 6 a.1", 0, "wed\nth") + "END\n")
+
+    reply = read_tail_slowly(3, () => {
+      rows = catch_up([
+        open("a.3", long + "\nmore\n"),
+        closed("a.2", "tue\n"),
+        closed("late", "late\n"),
+        closed("a.1", "wed\nthu\nfri\n"),
+      ])
+      expect rows == ["1 300004 same", "2 0 same", "4 0 new", "3 6 same"]
+      expect catch_up([open("a", "sat\n")]) == ["5 0 new"]
+    })
+
+    expect reply == expected
+  })
+}
+
+test "copies that are dropped under a slow reader's TAIL become gaps" {
+  with_quotas("web:530000:9", () => {
+    frame = "x".repeat(65_536)
+    files = [closed("a.3", "mon\n" + frame.repeat(8))] + three_files()
+    _ = catch_up(files)
+    _ = catch_up(files[2..])
+    reply = read_tail_slowly(4, () => {
+      expect write("web", 4, "wed\n".repeat(132_500)) == "OK 530000" and dropped() == [1, 2, 3]
+    })
+
+    count = reply.count(frame)
+    expect 0 < count < 8
+    expect reply.replace(frame, "*")
+      == "GENERATION 1 complete 524292 524292 a.3\n"
+        + List.filled_by(count, i => "DATA {4 + i * frame.size} 65536\n*").join("")
+        + "GAP {4 + count * frame.size} 524292\n"
+        + "GENERATION 2 dropped 0 4 a.2\nGAP 0 4\n"
+        + "GENERATION 3 complete 4 4 a.1\nGAP 0 4\n"
+        + shown("4 growing 4 4 a", 0, "wed\n")
+        + "END\n"
+  })
+}
+
+test "a TAIL that races with writes gets the last lines of some moment" {
+  with_sender(() => {
+    text = "mon\ntue\nwed\nthu\n"
+    _ = catch_up([open("a", text[..6])])
+    for name in ["x", "y"] {
+      expect send(name, "READER token-of-ann-the-reader\n") == "OK ann\n"
+    }
+
+    writes = write_request(1, text[..10], start: 6) + write_request(1, text, start: 10)
+    (confirmed, replies) = simulate(
+      only: [],
+      () => tasks.all(
+        () => send("web", writes),
+        () => tasks.map(["x", "y"], name => send(name, "TAIL web app 2\n")),
+      ),
+    )
+
+    moments = [
+      shown("1 growing 6 6 a", 0, "mon\ntu") + "END\n",
+      shown("1 growing 10 10 a", 4, "tue\nwe") + "END\n",
+      shown("1 growing 16 16 a", 8, "wed\nthu\n") + "END\n",
+    ]
+    expect confirmed == "OK 10\nOK 16\n" and replies.all(reply => moments.has(reply))
   })
 }
 
