@@ -1,4 +1,5 @@
 // Serves a reader's requests. A reader sees only what's on disk.
+import tasks
 import server/config
 import server/listener { Connection }
 import ./generations { Generation }
@@ -61,19 +62,21 @@ fn send_log(edit connection: Connection, sender: Name, log: Name, from: Position
   }
 
   for id in ids[first..] {
-    send_generation(edit connection, id, database.state().generation(id), start)
+    generation = database.state().generation(id)
+    send_generation(edit connection, id, generation, start)
     start = 0
   }
 }
 
 fn send_tail(edit connection: Connection, sender: Name, log: Name, count: Size) {
   connection.flush()  // Earlier replies shouldn't wait for a long search.
-  found = tail.find(sender, log, count)
-  for index, id in found.ids {
-    // What a copy has gained since the search wasn't counted, and so mustn't be sent.
-    generation = found.present.get(id.number) else database.state().generation(id)
+  view = tail.View(database.state(), sender, log)
+  (first, start) = tail.find_start(view, count)
+  for index, id in view.ids[first..] {
+    if not tasks.yield_now() { fail Rejection.down }  // Very many may have nothing to send.
+    generation = view.generation(database.state(), id)
     if generation.held() == 0 and generation.gaps().is_empty() { continue }
-    send_generation(edit connection, id, generation, if index == 0 { found.start } else { 0 })
+    send_generation(edit connection, id, generation, if index == 0 { start } else { 0 })
   }
 }
 

@@ -112,15 +112,7 @@ pub fn change<T: Copy + Owned>(
 pub fn query<T: Copy + Owned>(
   read_from: pure fn(State) -> T fails Rejection uses nothing allowing marks.Rows,
 ) -> T fails Rejection {
-  query_snapshot(database.state(), read_from)
-}
-
-// Runs it on a State that was saved earlier, so that several reads can see the same one.
-pub fn query_snapshot<T: Copy + Owned>(
-  snapshot: Frozen<State>,
-  read_from: pure fn(State) -> T fails Rejection uses nothing allowing marks.Rows,
-) -> T fails Rejection {
-  store.read_state(snapshot, state => read_from(state)) catch error.Error(e) {
+  store.read_state(database.state(), state => read_from(state)) catch error.Error(e) {
     Log.line("can't read the store: {e}")
     fail Rejection.down
   }

@@ -1,6 +1,11 @@
 // Compares the search with a slow model, which lists every line of the log from its beginning.
 import sha256
 import ./evidence { File, Piece }
+import ./quotas { Quota }
+
+fn whole(text: Str) -> Piece {
+  Piece { start: 0, bytes: copy text.bytes, seam: sha256.sha256("") }
+}
 
 // Returns a State whose one log has a generation for each text.
 fn state_with(texts: [Str]) -> State {
@@ -8,8 +13,7 @@ fn state_with(texts: [Str]) -> State {
   visit = server.begin_visit("web", "app", server.visit_count)
   files = texts.map(_ => File { name: "a", length: 0, is_closed: false, samples: [] })
   for index, resumption in server.record_files(visit, files, [], none) {
-    piece = Piece { start: 0, bytes: copy texts[index].bytes, seam: sha256.sha256("") }
-    _ = server.write(visit, resumption.number, piece, none)
+    _ = server.write(visit, resumption.number, whole(texts[index]), none)
   }
 
   server
@@ -29,15 +33,20 @@ fn list_lines(texts: [Str]) -> List<(Int, Int)> {
   starts
 }
 
+fn Search.finish(self, server: State, view: View, limit: Size) -> (Int, Int) {
+  var search = self
+  while not search.is_done() { search = search.step(server, view, limit) }
+  (search.first, search.start)
+}
+
 fn expect_models_answers(texts: [Str]) {
   server = state_with(texts)
-  listing = server.generation_order("web", "app")
+  view = View(server, "web", "app")
   starts = list_lines(texts)
   for count in 1..=starts.size + 1 {
     for limit in [1, 2, 3, 99] {
-      var search = Search(listing, count)
-      while not search.is_done() { search = search.step(server, listing, limit) }
-      expect (search.first, search.start) == (starts.get(starts.size - count) else (0, 0))
+      expect Search(view, count).finish(server, view, limit)
+        == (starts.get(starts.size - count) else (0, 0))
     }
   }
 }
@@ -55,4 +64,32 @@ test "counts back through generations that are empty, blank or end in the middle
   texts = ["", "\n", "a", "a\r\n\rb\n", "\n\nab"]
   expect_models_answers([])
   expect_models_answers([texts[each(0..5)], texts[each(0..5)], texts[each(0..5)]])
+}
+
+test "lines that are written during a search aren't counted" {
+  view = View(state_with(["a\nb", "", "c\nd"]), "web", "app")
+  later = state_with(["a\nb\nmore\n", "more\n", "c\nd\nmore\n", "more\n"])
+  expect Search(view, 1).finish(later, view, 2) == (2, 2)
+  expect Search(view, 3).finish(later, view, 2) == (0, 2)
+}
+
+test "a search doesn't stop in a copy that's dropped under it" {
+  var server = State()
+  visit = server.begin_visit("web", "app", server.visit_count)
+  growing = File { name: "a", length: 0, is_closed: false, samples: [] }
+  _ = server.record_files(
+    visit,
+    [growing, File { ..growing, length: 6, is_closed: true }],
+    [],
+    none,
+  )
+  _ = server.write(visit, 1, whole("a\nb\n"), none)
+  _ = server.write(visit, 2, whole("c\nlong"), none)
+  view = View(server, "web", "app")
+  search = Search(view, 1).step(server, view, 2).step(server, view, 2)
+  expect (search.first, search.start) == (1, 4)
+
+  _ = server.write(visit, 1, whole("a\nb\nmore"), Quota { bytes: 10, generations: 2 })
+  server.sweep(9)
+  expect search.finish(server, view, 2) == (0, 2)
 }
