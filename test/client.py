@@ -97,9 +97,12 @@ class Client:
         return resumptions
 
     def read(self, log):
-        """Returns (progress, bytes, gaps) for each generation."""
+        return self.read_generations(f"READ web {log}")
+
+    def read_generations(self, request):
+        """Returns (progress, bytes, gaps) for each generation of a reply that has them whole."""
         generations = []
-        words = self.request(f"READ web {log}")
+        words = self.request(request)
         while words[0] != "END":
             if words[0] == "GENERATION":
                 generations.append((words[2], bytearray(), []))

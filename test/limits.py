@@ -97,6 +97,9 @@ def fill_a_log_with_generations():
     assert sender.input.readline() == b"ERR full\n"
     assert len(Client("READER").read("many")) == 100_000
 
+    # Each has a gap to show, but for the last 100, whose bytes may yet arrive.
+    assert Client("READER").read_generations("TAIL web many 1") == Client("READER").read("many")[:-100]
+
 
 server = start_server()
 try:
