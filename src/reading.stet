@@ -70,11 +70,11 @@ fn send_log(edit connection: Connection, sender: Name, log: Name, from: Position
 
 fn send_tail(edit connection: Connection, sender: Name, log: Name, count: Size) {
   connection.flush()  // Earlier replies shouldn't wait for a long search.
-  view = tail.View(database.state(), sender, log)
+  view = query(state => tail.View(state, sender, log))
   (first, start) = tail.find_start(view, count)
   for index, id in view.ids[first..] {
     if not tasks.yield_now() { fail Rejection.down }  // Very many may have nothing to send.
-    generation = view.generation(database.state(), id)
+    generation = query(state => view.generation(state, id))
     if generation.held() == 0 and generation.gaps().is_empty() { continue }
     send_generation(edit connection, id, generation, if index == 0 { start } else { 0 })
   }
