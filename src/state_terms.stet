@@ -21,7 +21,9 @@ spec fn State.is_valid(self) -> Bool {
 
 pub proof fn a_new_state_is_valid() { claim State {}.is_valid() }
 
-spec fn State.row(self, id: GenerationId) -> Generation? { @generations.row((id.log, id.number)) }
+pub spec fn State.row(self, id: GenerationId) -> Generation? {
+  @generations.row((id.log, id.number))
+}
 
 // The visit's log, unless its sender has begun to describe it again since.
 spec fn State.log_of(self, visit: Visit) -> StoredLog? {
@@ -29,7 +31,7 @@ spec fn State.log_of(self, visit: Visit) -> StoredLog? {
   if log.visits == visit.number { log } else { none }
 }
 
-spec fn State.has_whole_copies(self) -> Bool {
+pub spec fn State.has_whole_copies(self) -> Bool {
   every id: GenerationId { @is_dropped(id) or @is_whole(id) }
 }
 

@@ -48,10 +48,57 @@ fn Search.new(view: View, count: Size) -> Search {
 
 fn Search.is_done(self) -> Bool { @wanted == 0 or (@first == 0 and @start == 0) }
 
+spec fn begins_line(text: [u8], offset: Int) -> Bool {
+  0 <= offset < text.size and (offset == 0 or text[offset - 1] == '\n')
+}
+
+spec fn lines_begun(text: [u8], start: Int, end: Int) -> Int {
+  decreases max(end - start, 0)
+
+  if start >= end {
+    0
+  } else {
+    Int(begins_line(text, start)) + lines_begun(text, start + 1, end)
+  }
+}
+
+proof fn no_line_begins_without_a_newline(text: [u8], from: Int, to: Int, end: Int) {
+  require 0 <= from <= to < end <= text.size, every offset in from..to { text[offset] != '\n' }
+  claim lines_begun(text, from + 1, end) == lines_begun(text, to + 1, end)
+  decreases to - from
+
+  if from < to { no_line_begins_without_a_newline(text, from + 1, to, end) }
+}
+
 // Goes back by up to `limit` bytes, or from a generation's start to the end of the one before it.
 // If the copy has been dropped meanwhile, it skips the rest of that.
 fn Search.step(self, state: State, view: View, limit: Size) -> Search {
   require not @is_done(), limit > 0
+
+  // It enters each generation at the end of what the view has of it, and counts no line for that.
+  claim if @start == 0 {
+    result.first == @first - 1
+      and result.start == view.generation(state, view.ids[result.first]).held()
+      and result.wanted == @wanted
+  } else {
+    result.first == @first
+  }
+
+  // It counts just the lines that begin in the stretch that it passes, and so never passes more
+  // than are wanted. If it has enough, it isn't in the middle of one.
+  claim if @start > 0
+      and state.has_whole_copies()
+      and state.row(view.ids[@first]) is some(generation)
+      and @start <= generation.stored {
+    text = state.content.text(view.ids[@first])
+    if generation.is_dropped() {
+      result.start == 0 and result.wanted == @wanted
+    } else {
+      result.start < @start
+        and @wanted - result.wanted == lines_begun(text, result.start, @start)
+        and (result.wanted > 0 or begins_line(text, result.start))
+    }
+  }
 
   if @start == 0 {
     previous = view.generation(state, view.ids[@first - 1])
@@ -62,11 +109,30 @@ fn Search.step(self, state: State, view: View, limit: Size) -> Search {
   // that begins at `start` has been counted already, or is past the end.
   from = max(@start - 1 - limit, 0)
   bytes = state.bytes(view.ids[@first], from, @start - 1) else return Search { ..self, start: 0 }
+  spec text = state.content.text(view.ids[@first])
+  spec is_from_text = @start <= text.size and bytes == text[from..@start - 1]
   var wanted = @wanted, end = bytes.size
   while bytes[..end].find_last('\n') is some(newline) {
+    invariant wanted > 0 and end <= bytes.size
+    invariant if is_from_text {
+      @wanted - wanted == lines_begun(text, from + end + 1, @start)
+    }
+
+    proof {
+      if is_from_text {
+        no_line_begins_without_a_newline(text, from + newline + 1, from + end, @start)
+      }
+    }
+
     wanted -= 1
     if wanted == 0 { return Search { ..self, start: from + newline + 1, wanted } }
     end = newline
+  }
+
+  proof {
+    if is_from_text {
+      no_line_begins_without_a_newline(text, from, from + end, @start)
+    }
   }
 
   if from == 0 { return Search { ..self, start: 0, wanted: wanted - 1 } }
