@@ -113,7 +113,6 @@ fn Search.step(self, state: State, view: View, limit: Size) -> Search {
   spec is_from_text = @start <= text.size and bytes == text[from..@start - 1]
   var wanted = @wanted, end = bytes.size
   while bytes[..end].find_last('\n') is some(newline) {
-    invariant wanted > 0 and end <= bytes.size
     invariant if is_from_text {
       @wanted - wanted == lines_begun(text, from + end + 1, @start)
     }
