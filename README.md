@@ -117,6 +117,7 @@ Each of these replies ends with a line `END`.
 | `LOGS` | `LOG sender log` for each log |
 | `READ sender log` | For each generation, oldest first, its heading, data and gaps |
 | `READ sender log generation offset` | The same, from that position on |
+| `TAIL sender log count` | As READ, but only the last `count` lines, from 1 to 1,000,000, or all of them if there are fewer |
 | `LIST sender log` | Just the headings and gaps |
 | `USAGE sender` | `BYTES held quota` and `GENERATIONS count quota`, with `-` for no quota |
 
@@ -132,6 +133,12 @@ Progress is `growing` (the file is open), `arriving` (it's closed, and has bytes
 A dropped generation has `stored` 0, then `GAP 0 length`, and `GAP length ?` if it had that gap. READ gives those lines from any offset up to its length. If it's dropped while you read it, its data may stop early, with a `GAP` from there to its length, and the reply goes on.
 
 Reading from a position skips everything before it, where an older generation may still be getting bytes, or a late one may have been put. So to follow a log, use LIST to see which generations have grown.
+
+**TAIL** counts lines back from the end of the listing, through as many generations as it takes. A line ends with a newline, or where its generation's stored bytes end, and may be blank or of any length. The lines come oldest first, at their own offsets. They're those that the log had when the request was taken up, however it grows meanwhile.
+
+A generation with no lines or gaps to show gets no heading. Every gap after the first line is shown, and so are the earlier ones if the log has fewer than `count` lines. A dropped copy has no lines, and any that are dropped once they've been counted become a gap.
+
+The time goes by the length of the lines and the number of generations, and not by the log's bytes. The last 10 lines of 256 MiB took under 1 ms, and the last line of 100,000 generations took 4 ms, or 0.4 s if they were all empty. Nothing is sent until the first line is found, which took 11 s for a line of 4 GiB. Writes go on meanwhile.
 
 ### Errors
 A rejected request gets `ERR word`. The first three also close the connection.
@@ -182,6 +189,8 @@ That those totals are the real ones is only tested, against a slow model in src/
 **Proved of reading** (src/content.stet and src/generations.stet):
 - Any stretch that's read from a copy is the bytes that were stored there, and any checksum of one is their SHA-256. That a read has found all of its chunks is checked on every call.
 - Once a generation is complete, cut or dropped, every byte that it's known to lack is in a gap, and no byte that it holds is. If its end was never seen, it has a `GAP n ?` too.
+
+**Proved of each step of TAIL's search** (src/tail.stet): it counts exactly the lines that begin in the stretch of a copy that it passes, and if it has enough, it stops at the start of one. TAIL then reads its bytes as READ does. That the steps add up to the log's last lines is only tested, against a slow model in src/tail.tests. So are which headings and gaps it shows, and that lines written meanwhile are left out. test/tail.py runs it on large logs, and slow/long_search.py, which is run by hand, has searches that last over a minute.
 
 **Proved of who may do what** (src/talk.stet, src/sending.stet and src/main.stet):
 - A reader's requests are served only after a reader's token, and change nothing.
