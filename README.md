@@ -156,29 +156,41 @@ A rejected request gets `ERR word`. The first three also close the connection.
 | `full` | The disk, memory or a quota is used up, and nothing was added |
 
 ## What's proved and what's tested
-The proofs are about calls that return. They take the store library's word for its tables, and treat equal checksums as equal bytes.
+The proofs say what a call has done if it returns, and not how long it takes. They trust the store library, and treat equal checksums as equal bytes.
+
+They show that the server follows the evidence. They can't show that the evidence tells every new file from an old one, or reveals every loss. NOTES.md lists the cases where it doesn't.
 
 **Proved of every change to the stored data** (`State.rules` in src/state.stet):
 - A stored byte is never changed, and is removed only if its copy has been dropped. A log is never removed, and a generation's saved place in the order never changes.
 - A copy only grows until it's complete or cut. Its size, length and progress are then final, except that it may be dropped, for good. No other copy is ever dropped.
-- Unless it's dropped, a copy's chunks join up with no hole, into exactly the number of bytes that it counts as stored. No two logs share a generation. A log's latest description has each generation that isn't gone, once.
+- Unless it's dropped, a copy has exactly the number of bytes that it counts as stored, with no hole. No two logs share a generation. Each generation is either in its log's latest description, once, or is *gone*, which means that its sender no longer has the file.
 
-The first two are also checked on every change as the server runs. The third isn't: it's proved of a new store and kept by every change, and the proofs below rely on it.
+The first two are also checked on every change as the server runs. The third is proved of a new store and kept by every change, and the proofs below rely on it.
 
 **Proved of a description** (src/generations.stet, src/matching.stet, src/state.stet and src/proofs/state.stet):
-- Nothing is chosen until each file has been asked about every copy of its log that its id, length, state and samples fit, unless they'd share no bytes.
+- Nothing is chosen until each file has been asked about every copy of its log that its id, length, state and samples fit. That leaves out generations that are gone, and copies that would share no bytes with it.
+- A file resumes a copy only if its sender gave that copy's checksum, up to the offset in RESUME. That's the whole copy, unless the generation will take no more bytes. An empty copy needs no such checksum, and a dropped one needs the checksum that was taken as it was dropped.
+- An open file that's shorter than before never continues its old copy.
 - A file never resumes a generation that has a different id. If an open generation has an id, and every file has a different one, it's left with a `GAP n ?`.
-- Whatever its id, a file resumes a copy only if its sender gave that very copy's checksum, up to the offset that it's told. That's the whole copy, unless the generation will take no more bytes. For a dropped copy, it's the checksum that was taken of those bytes as they were dropped. An open file that's shorter than before never continues its old copy.
-- Unless their ids differ, a file fits a copy just when it would with no ids, and has the same checks to pass.
-- A file's id, length and state fit a dropped generation just when they would have, with the same checks and offset.
-- No two files go into one copy, no file goes into two, and matched files keep their order. Of all such pairings of confirmed files, none has better evidence than the one chosen.
-- What's recorded is what was decided. Every other file begins a new generation, every generation that's left out is gone, and each of the rest has its file's id, or none. No write changes an id.
+- An id can only rule a copy out. Otherwise the file has to pass the same checks as with no ids.
+- Dropping a copy doesn't change which ids, lengths and states fit it, the checks that a file has to pass, or the offset that it resumes from.
+- No two files go into one copy, no file goes into two, and matched files keep their order. Of the ways to pair the files that passed their checks, none has better evidence than the one chosen, as NOTES.md measures it.
+- What's recorded is what was decided. A file with no match begins a new generation, and a generation with no match is gone. A matched generation takes its file's id, or has none if the file has none. No write changes an id.
 
-These cover a log that doesn't change while its sender is being asked. That another connection can't change it then is only tested. So are refusing a description that arrives late, the choice of which files to ask about a header, and whether the best evidence is what really happened.
+These cover a log that doesn't change while its sender is being asked. That no other connection can describe it or add to it unnoticed meanwhile is only tested. A write to another of the sender's logs can still drop its finished copies then.
+
+Also only tested are which files are asked whether they share a header, and refusing a description that arrives late.
 
 **Proved of a write** (`State.write`):
-- It passes just when its connection's description is the latest, the generation has room, it leaves no hole, and its seam, its overlap and the awaited samples that it completes all agree with the copy, and its new bytes can fit in the quota. Otherwise it gets the error for its case, and `full` only if there's no other. Saving it may still fail.
+- It passes just when all of these are true, though saving it may still fail:
+  - The log hasn't been described again since its connection's last RESUME for it.
+  - The generation still takes bytes, and the write leaves no hole and doesn't pass a closed file's end.
+  - Its seam and its overlap agree with the copy, and its bytes agree with any of the description's samples that they complete.
+  - Its new bytes can fit in the quota.
+- Otherwise it gets the error for its case, and `full` only if there's no other.
 - The copy is then its old bytes and the write's bytes beyond them, each once and at its own offset. The size that's confirmed is that copy's, and comes only after the store has accepted the change.
+
+One refusal comes before those rules, and is only tested. Once a write gets `ERR changed`, even a correct one to that log gets `ERR stale`, until the connection describes the log again.
 
 **Proved of quotas** (`State.write`, `State.record_files` and src/dropping.stet), going by the running totals in src/ledger.stet:
 - A write that adds bytes, or a description that begins generations, leaves its sender's total within that quota.
@@ -186,17 +198,23 @@ These cover a log that doesn't change while its sender is being asked. That anot
 
 That those totals are the real ones is only tested, against a slow model in src/quota_model.tests. So are which copies go, and that no more go than are needed. That a drop changes no RESUME is tested in src/machine.tests, and that the disk space comes back in test/quotas.py. slow/mass_drop.py, which is run by hand, has one write drop 200,000 copies.
 
-**Proved of reading** (src/content.stet and src/generations.stet):
-- Any stretch that's read from a copy is the bytes that were stored there, and any checksum of one is their SHA-256. That a read has found all of its chunks is checked on every call.
+**Proved of reading** (src/content.stet, src/generations.stet and src/tail.stet):
+- Any stretch that's looked up in a copy is the bytes that were stored there, and any checksum of one is their SHA-256. That a lookup has found all of its bytes is checked on every call.
 - Once a generation is complete, cut or dropped, every byte that it's known to lack is in a gap, and no byte that it holds is. If its end was never seen, it has a `GAP n ?` too.
+- TAIL searches backward in steps. Each step counts exactly the lines that begin in the bytes that it passes, and if it has enough, it stops at the start of one.
 
-**Proved of each step of TAIL's search** (src/tail.stet): it counts exactly the lines that begin in the stretch of a copy that it passes, and if it has enough, it stops at the start of one. TAIL then reads its bytes as READ does. That the steps add up to the log's last lines is only tested, against a slow model in src/tail.tests. So are which headings and gaps it shows, and that lines written meanwhile are left out. test/tail.py runs it on large logs, and slow/long_search.py, which is run by hand, has searches that last over a minute.
+Putting those into a reply is only tested. That includes that READ, LIST and TAIL give the right generations in the right order, with all of their gaps, and that DATA skips no byte and has the right offset. It also includes that TAIL's steps add up to the log's last `count` lines, and leave out any that are written meanwhile. src/tail.tests checks that against a slow model, and test/tail.py on large logs. slow/long_search.py, which is run by hand, has searches that last over a minute.
 
 **Proved of who may do what** (src/talk.stet, src/sending.stet and src/main.stet):
 - A reader's requests are served only after a reader's token, and change nothing.
 - A connection describes and writes only as the sender whose token it gave. Those requests leave every other sender's logs, generations and bytes as they were, though a write may help to clear away any sender's dropped copies.
 - Whether a write passes, and its size or error, doesn't depend on another sender's logs. All senders share the disk and memory, so one can still cause another's `full`, or slow it down.
 
-**Only tested:** the order of a listing, parsing requests and formatting replies, matching each answer to its question, races between connections, the gap for a copy that's dropped while it's read, giving each connection its sender's quota, counting data from before there were quotas, surviving crashes and a full disk, that ids which never differ change no reply, and that the reply to a description doesn't depend on another sender's logs.
+**The rest is only tested:**
+- reading the tokens and quotas from the settings, parsing requests, and formatting replies
+- that a request goes to the log that it names, under its sender's quota, and that each answer goes with its question
+- races between connections, and the gap for a copy that's dropped while it's read
+- surviving crashes and a full disk, and counting data from before there were quotas
+- that ids which never differ change no reply, and that the reply to a description doesn't depend on another sender's logs.
 
 Two tests compare the server with a model of a machine that rotates its log. In src/main.tests, every file can be told apart, and the real server runs through crashes. In src/machine.tests, files may be empty or hold only one of two headers, stay open after a rename, or be deleted from the middle. Unless each file has an id of its own, that model excuses the limits that NOTES.md lists for files with no rows: one may be taken for another that vanished, and the files before a header that only one file has may be out of order.
