@@ -44,3 +44,40 @@ These look deliberate, and NOTES.md or README.md gives them. I saw each, and eac
 - **So can an older file that's described late.** Send `a open "H\n"` with an id. Then describe an older file that has the same header, and `a` with that id and more rows. Its generation is cut, with a `GAP 2 ?`, and it begins another.
 - **TAIL can give old lines with no sign that newer ones are on their way.** Send `a.1`, and describe `a open` with 36 bytes but write none, as when its quota is full. `TAIL web app 1` gives only `a.1`'s last line, under `complete`. The ticket asks for that, but only LIST or READ shows that the server is behind.
 - **A very slow reader is cut off, though it's still reading.** At 2 KB a second, READ and TAIL were reset after 65 s. NOTES.md gives the rule as "a minute of not reading a reply", but the server library sees progress only in large steps.
+
+## 2027-01-07, a second review, at 2839ba5
+I found three more bugs. The first can cost confirmed bytes, if the sender has a quota. The code hasn't changed since the review above, so its bugs are still open.
+
+### What I tried
+I looked where that review didn't. These all gave the right answers:
+- Data from three older builds (a205c9a, 58e2946 and 99d7d4b), read, resumed and dropped under a new quota, and an old store of 1,000,000 generations. Going back to an older build either worked, or was refused with exit code 2.
+- A full disk, and failing syncs, reads and opens, injected with strace under three connections that were writing and dropping. Writes worked again within a second, and after a kill, every confirmed file was exact or dropped, and USAGE added up.
+- 17 GiB through a 6 GB quota, with 256 MB of memory. No write failed or took much over 2 s, and the disk held about 8 GiB at most.
+- 150 senders and then 150 readers at once, a restart with memory full, 800 strangers who never sign in, and SIGTERM during a write and a read.
+- Writes, descriptions of 100 alike files, and logs of 40-byte writes, beside up to eight busy readers.
+- Clients that close their sending side early, CRLF, and odd tokens and settings. A token that has a space or is over 2,041 bytes is accepted at the start, but can never sign in.
+
+I didn't try a real power failure, or a disk that's really full.
+
+### Bugs
+**1. If another connection's write overtakes a description, the file is cut and stored twice. Under a quota, that drops a good copy.**
+- *Input:* `QUOTAS=web:20:9`. Connection A sends `a.1 closed "monday\n"` and `a open "one\n"`, each with an id. Connection B then signs in, and looks at the same two files. `a` grows by `"two\n"`, and A writes that, and gets `OK 8`. Then B's description arrives, with `a` at 4 bytes, and B sends all of `a`, as RESUME tells it to. Both are truthful, and wait for each reply. This is what happens when a sender's new process starts before its old one has stopped.
+- *Right:* `ERR stale`, or generation 2 resumed. The log should end with `a.1` and one copy of `a`, which is 15 bytes. The file only grew, SPEC.md says that resending never duplicates a byte, and NOTES.md's list of files that are stored again doesn't have this case.
+- *Got:* `3 0 new` for `a`. `READ web app` then gives `GENERATION 1 dropped 0 7 a.1`, `GENERATION 2 cut 8 8 a` with a `GAP 8 ?` where nothing was lost, and the same eight bytes as generation 3. So `"monday\n"` is gone, to make room for a duplicate. With no quota, the gap and the duplicate are the same.
+- *How often:* It needs no slow network. I handed a real file over between two copies of test/client.py on the loopback address, with ids. It happened in 21 of 100 handovers at 100 lines a second, and in all 100 at 1,000 lines a second. With no ids, that client describes a file faster, and it never happened in 200.
+
+**2. Through a tunnel, a single held-up description undoes a newer one.**
+- *Input:* A sender connects through a relay, which accepts at once but takes a second to reach the server. It sends its greeting and FILES together, as README.md's example does, with `a open "one\n"` and an id. It hears nothing, and hangs up. On a new connection that isn't held up, it sends `a open "one\ntwo\n"` with the same id. Then the relay delivers the first, and the sender sends its file again.
+- *Right:* The old description changes nothing, and the log has one generation. README.md advises a tunnel, and says that `ERR stale` "keeps a description that was held up on an abandoned connection from undoing a newer one". Nothing tells a sender to wait for `OK web` before it looks at its files. Unlike bug 3 above, this takes only one FILES.
+- *Got:* `2 0 new` for the abandoned description, and `ERR stale` for the live connection. In the end, `READ web app` gives `GENERATION 1 cut 8 8 a`, a false `GAP 8 ?`, and the same eight bytes as generation 2.
+
+**3. With many generations, a sender inside its quotas uses up to four times the disk that README.md says to allow.**
+- *Input:* `QUOTAS=web:1000000:1000000`. In each of 50 logs, describe 20,000 different closed files, 100 at a time, and write none of them. Each has a 255-character name, a 30-character id and eight samples.
+- *Right:* At most 503 MB, by "How much disk to allow", which counts bytes and writes but not generations. An owner who sizes the disk by it could have it fill, and that stops every sender.
+- *Got:* 2,084 MiB at the most, and 757 MiB afterward. With 21-character names and two samples, it was 605 MiB, and 367 MiB afterward.
+
+### For the owner to decide
+I saw each of these. The first two follow README.md's rules, but could hurt a user.
+- **A file that can never fit still has good copies dropped for it.** With a quota of 10 MB, send a closed file of 3 MiB, and then one of 20 MiB to another log. The first is dropped, and the second sticks at 9 MiB with `ERR full`, though its description gave its length.
+- **Sending an old file late drops newer ones.** With `web:12:99`, send `a.1 closed "tue\n"` and `a open "wed\n"`, and then those with `a.2 closed "mon\nmon\n"` in front. Tuesday is dropped, and Monday is kept.
+- **Once a small memory limit is full, a long log can't be listed.** With `STET_MEMORY=64M`, describe files until `ERR full`, which took 91,600 in one log. LIST of that log then has its connection reset, with no `ERR`, and still did 40 s later. That's the server library stopping a request for memory. At 256M, a log of 90,000 could still be listed.
