@@ -66,9 +66,9 @@ fn file_line(file: LocalFile) -> Text {
   line + "\n"
 }
 
-// Describes the log "app", and returns the server's first reply.
-fn describe(connection: Str, files: [LocalFile]) -> Text {
-  send(connection, "FILES app {files.size}\n" + files.map(file => file_line(file)).join(""))
+// Describes a log, and returns the server's first reply.
+fn describe(connection: Str, files: [LocalFile], log: Str = "app") -> Text {
+  send(connection, "FILES {log} {files.size}\n" + files.map(file => file_line(file)).join(""))
 }
 
 // Answers the questions in an ASK, and returns the server's next reply.
@@ -84,8 +84,8 @@ fn answer(connection: Str, asked: Str, files: [LocalFile]) -> Text {
 }
 
 // Describes the files, answers any questions, and returns the server's decision.
-fn resume(connection: Str, files: [LocalFile]) -> Text {
-  reply = describe(connection, files)
+fn resume(connection: Str, files: [LocalFile], log: Str = "app") -> Text {
+  reply = describe(connection, files, log)
   if reply.starts_with("ASK") { answer(connection, reply, files) } else { reply }
 }
 
@@ -1210,6 +1210,19 @@ test "a description is late even if the greeting was held up with it" {
     expect send("slow", "SENDER ") == ""
     store_first(open("app", "one"))
     expect send("slow", "token-of-the-web-host\nFILES app 0\n") == "OK web\nERR stale\n"
+  })
+}
+
+test "each description on an abandoned connection is late, whichever log it's for" {
+  with_sender(() => {
+    connect_sender("new")
+    _ = catch_up([open("a", "p1\np2\n")], "new", "p")
+    _ = catch_up([open("a", "q1\nq2\n")], "new", "q")
+
+    expect resume("web", [open("a", "p1\n")], "p") == "ERR stale\n"
+    expect resume("web", [open("a", "q1\n")], "q") == "ERR stale\n"
+    expect write("new", 1, "q1\nq2\nq3\n", start: 6, log: "q") == "OK 9"
+    expect read("LIST web q") == "GENERATION 1 growing 9 9 a\nEND\n"
   })
 }
 
