@@ -1,5 +1,6 @@
 // These tests run the real main on a simulated network, disk and clock.
 import codec
+import random
 import sha256
 import tasks
 import server/scenarios { checkpoint, power_loss, send_sigterm, start, write_bytes }
@@ -1341,6 +1342,100 @@ test "a write that's cut off stores nothing" {
     expect send("web", write_request(1, "one two", start: 3).trim_suffix("wo")) == ""
     scenarios.close("web")
     expect read("LIST web app") == "GENERATION 1 growing 3 3 app\nEND\n"
+  })
+}
+
+// ## A model of a sender whose connections overlap
+// Each connection is truthful and waits as README.md says, but any time may pass between its look
+// at a log's files and the arrival of their description.
+
+// How one connection stands with one log.
+data Standing {
+  seen: List<LocalFile>? = none,  // the files in a description that's on its way
+  has_missed_description: Bool = false,
+}
+
+data Host {
+  logs: Map<Text, List<LocalFile>> = Map(),
+  standings: Map<(Text, Text), Standing> = Map(),  // by connection and log
+  row_count: Int = 0,
+}
+
+const host_connections: List<Text> = ["a", "b", "c"]
+const host_logs: List<Text> = ["p", "q"]
+
+fn Host.grow(edit self, log: Text) {
+  edit files = @logs[log]
+  files[files.size - 1].text.add("{@row_count.zero_pad(3)}\n")
+  @row_count += 1
+}
+
+fn Host.rotate(edit self, log: Text) {
+  edit files = @logs.get_or_insert(log, [])
+  for edit file in files { file.is_closed = true }
+  files.push(open("{log}.{files.size + 1}", ""))
+  @grow(log)
+}
+
+fn Host.connect(edit self, connection: Text) {
+  connect_sender(connection)
+  for log in host_logs { @standings[(connection, log)] = Standing {} }
+}
+
+fn Host.look(edit self, connection: Text, log: Text) {
+  edit standing = @standings[(connection, log)]
+  if standing.seen is none { standing.seen = @logs[log] }
+}
+
+// Delivers a description, and sends its files unless it's stale.
+fn Host.deliver(edit self, connection: Text, log: Text) {
+  standing = replace(edit @standings[(connection, log)], Standing {})
+  files = standing.seen else @logs[log]
+  if standing.has_missed_description {
+    expect resume(connection, files, log) == "ERR stale\n"
+    return
+  }
+
+  _ = catch_up(files, connection, log)
+  for other in host_connections.filter(name => name != connection) {
+    @standings[(other, log)].has_missed_description = true
+  }
+}
+
+fn Host.act(edit self, edit rng: random.Rng) {
+  connection = host_connections[rng.below(host_connections.size)]
+  log = host_logs[rng.below(host_logs.size)]
+  match rng.below(12) {
+    0 => {
+      scenarios.close(connection)
+      @connect(connection)
+    }
+    1 => @rotate(log)
+    2..=4 => @grow(log)
+    5..=7 => @look(connection, log)
+    else => @deliver(connection, log)
+  }
+}
+
+test "however connections overlap, just the late descriptions are stale, and files are stored once" {
+  set_time_limit(120s)
+  var rng = random.new(each(0..30)), host = Host {}
+  with_server(() => {
+    for log in host_logs { host.rotate(log) }
+    for connection in host_connections { host.connect(connection) }
+    for _ in 0..100 { host.act(edit rng) }
+
+    connect_sender("last")
+    for log, files in host.logs {
+      _ = catch_up(files, "last", log)
+      var expected = ""
+      for index, LocalFile { name, text, is_closed, .. } in files {
+        progress = if is_closed { "complete" } else { "growing" }
+        expected.add(shown("{index + 1} {progress} {text.size} {text.size} {name}", 0, text))
+      }
+
+      expect read("READ web {log}") == expected + "END\n"
+    }
   })
 }
 
