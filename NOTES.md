@@ -19,6 +19,8 @@
 14. TAIL's data begins at the start of a line, and has no more than `count` lines, even if the log
     grows meanwhile.
 15. Each byte that TAIL gives is the one that was stored at that generation and offset.
+16. A truthful sender's overlapping connections never cause a file to be stored twice, or a false
+    gap, so long as each waits as README.md says.
 
 ## Other rules
 - A file's name is never evidence, and files are matched only within their own log.

@@ -14,18 +14,19 @@ In another bash shell, this sends a file, comes back once it has grown and been 
 
 ```bash
 sum() { printf "$1" | sha256sum | cut -c1-64; }
-talk() { exec 3<>/dev/tcp/127.0.0.1/7000; cat >&3; timeout 1 cat <&3; exec 3>&-; }
+sign_in() { exec 3<>/dev/tcp/127.0.0.1/7000; echo "$@" >&3; head -n 1 <&3; }  # waits for OK
+talk() { cat >&3; timeout 1 cat <&3; exec 3>&-; }
 
+sign_in SENDER change-this-sender-token
 talk <<END
-SENDER change-this-sender-token
 FILES app 1
 app.log 4 open 0+4=$(sum 'one\n')
 WRITE app 1 0 4 $(sum '')
 one
 END
 
+sign_in SENDER change-this-sender-token
 talk <<END
-SENDER change-this-sender-token
 FILES app 2
 app.log.1 8 closed 0+2=$(sum 'on')
 app.log 0 open
@@ -34,8 +35,8 @@ WRITE app 1 4 4 $(sum 'one\n')
 two
 END
 
+sign_in READER change-this-reader-token
 talk <<END
-READER change-this-reader-token
 READ web app
 END
 ```
@@ -103,7 +104,9 @@ If a file looks like any stored copies, the server replies **`ASK count`**, and 
 
 Then it replies **`RESUME count`**, and for each file `generation offset new|same|renamed`.
 
-It replies `ERR stale` instead if another connection has described the log since this one was opened or last sent FILES. That keeps a description that was held up on an abandoned connection from undoing a newer one. Look at the files afresh, and send FILES again.
+It replies `ERR stale` instead if another connection has described the log since this one was opened or last sent FILES for that log. That keeps a description that was held up on an abandoned connection from undoing a newer one. Look at the files afresh, and send FILES again.
+
+**Wait for `OK name`, and for the RESUME or `ERR` that ends your last FILES for a log, before you look at that log's files.** The server can't know how long a greeting or a request was held up on its way. So if you look sooner, it may take an old description for a new one, and store a file twice after a false gap.
 
 **`WRITE log generation offset size seam`** is followed by `size` bytes, up to 1 MiB, with no newline after them. `seam` is the checksum of the file's 1,024 bytes before `offset`, or as many as there are. Get them in the same read as the data, so the server notices if the file was emptied and refilled. A write may overlap what's stored, and an open file may grow past its described length. The reply, `OK stored`, is the copy's size, and comes once that's on disk.
 

@@ -1221,6 +1221,7 @@ test "each description on an abandoned connection is late, whichever log it's fo
     _ = catch_up([open("a", "q1\nq2\n")], "new", "q")
 
     expect resume("web", [open("a", "p1\n")], "p") == "ERR stale\n"
+    if each(false, true) { expect describe("web", [], "unvisited") == "RESUME 0\n" }
     expect resume("web", [open("a", "q1\n")], "q") == "ERR stale\n"
     expect write("new", 1, "q1\nq2\nq3\n", start: 6, log: "q") == "OK 9"
     expect read("LIST web q") == "GENERATION 1 growing 9 9 a\nEND\n"

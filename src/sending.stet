@@ -16,13 +16,14 @@ pub type Session {
   pub readonly sender: Name,
   quota: Quota?,
   visits: Map<Name, Visit> = Map(),  // the logs that this connection has described
-  // The State's visit_count when this connection opened, or its latest visit began or went stale.
-  visits_known: Int,
+  opened_at: Int,                    // the State's visit_count when it opened
+  // For each log, that count when its latest visit began or went stale.
+  heard_at: Map<Name, Int> = Map(),
 }
   claim every _, visit in @visits { visit.sender == @sender }
 
-pub fn Session.new(sender: Name, quota: Quota?, visits_known: Int) -> Session {
-  Session { sender, quota, visits_known }
+pub fn Session.new(sender: Name, quota: Quota?, opened_at: Int) -> Session {
+  Session { sender, quota, opened_at }
 }
 
 pub fn Session.respond(edit self, edit connection: Connection, line: [u8]) {
@@ -42,8 +43,8 @@ pub fn Session.respond(edit self, edit connection: Connection, line: [u8]) {
       }
 
       @describe(edit connection, log, files) catch Rejection.stale {
-        // If it tries again, it's still there, and has looked at its files since those visits.
-        @visits_known = database.state().visit_count
+        // If it tries again, it's still there, and has looked at these files since those visits.
+        @heard_at[log] = database.state().visit_count
         fail Rejection.stale
       }
     }
@@ -73,13 +74,13 @@ fn Session.describe(edit self, edit connection: Connection, log: Name, files: [F
 
   sender = @sender
   quota = @quota
-  since = @visits_known
+  since = @heard_at.get(log) else @opened_at
   visit = change(state => {
     state.count_old_logs(sender)
     state.begin_visit(sender, log, since)
   })
 
-  @visits_known = database.state().visit_count
+  @heard_at[log] = database.state().visit_count
   matches = find_matches(edit connection, query(state => state.lookalikes(visit, files)))
   resumptions = change(state => state.record_files(visit, files, matches, quota))
   @visits[log] = visit

@@ -39,12 +39,12 @@ fn serve(edit connection: Connection, clients: Clients) {
     }
   }
 
-  visits_known = database.state().visit_count  // The greeting may be held up too.
+  opened_at = database.state().visit_count  // The greeting may be held up too.
   greeting = protocol.parse_greeting(next_request(edit connection))
   match greeting.role {
     :sender => {
       sender = sign_in(edit connection, greeting.token, clients.senders)
-      var session = sending.Session(sender, clients.quotas.get(sender), visits_known)
+      var session = sending.Session(sender, clients.quotas.get(sender), opened_at)
       serve_requests(edit connection, (client, line) => session.respond(edit client, line))
     }
     :reader => {
