@@ -1225,6 +1225,43 @@ test "each description on an abandoned connection is late, whichever log it's fo
     expect resume("web", [open("a", "q1\n")], "q") == "ERR stale\n"
     expect write("new", 1, "q1\nq2\nq3\n", start: 6, log: "q") == "OK 9"
     expect read("LIST web q") == "GENERATION 1 growing 9 9 a\nEND\n"
+
+    // That write overtook the next try.
+    expect resume("web", [open("a", "q1\nq2\nq3\n")], "q") == "ERR stale\n"
+    expect catch_up([open("a", "q1\nq2\nq3\n")], log: "q") == ["1 9 same"]
+  })
+}
+
+test "a description that another connection's write overtakes is stale, and ends its writing" {
+  with_quotas("web:20:9", () => {
+    var files = [closed("a.1", "monday\n"), open("a", "one\n")]
+    if each(true, false) { files = [files[0].with_id("1"), files[1].with_id("2")] }
+    _ = catch_up(files)
+    connect_sender("new")
+    expect write("web", 2, "one\ntwo\n", start: 4) == "OK 8"
+    expect describe("new", files) == "ERR stale\n"
+
+    files[1].text = "one\ntwo\nx\n"
+    expect write("web", 2, files[1].text, start: 8) == "ERR stale"
+    expect write("new", 2, files[1].text, start: 8) == "ERR stale"
+    expect catch_up(files, "new") == ["1 7 same", "2 8 same"]
+    expect read("LIST web app")
+      == lines(["GENERATION 1 complete 7 7 a.1", "GENERATION 2 growing 10 10 a", "END"])
+  })
+}
+
+test "a write doesn't overtake if it's to another log, adds nothing or is the connection's own" {
+  with_sender(() => {
+    for log in ["app", "other"] { _ = catch_up([open("a", "one\n")], log: log) }
+    connect_sender("new")
+    expect write("web", 1, "one\ntwo\n", start: 4, log: "other") == "OK 8"
+    expect write("web", 1, "one\n") == "OK 4"
+    expect write("web", 1, "one\ntwo\n", start: 5) == "ERR ahead"
+    expect catch_up([open("a", "one\n")], "new") == ["1 4 same"]
+
+    expect write("new", 1, "one\ntwo\n", start: 4) == "OK 8"
+    if each(false, true) { expect write("new", 1, "refilled") == "ERR changed" }
+    expect catch_up([open("a", "")], "new") == ["2 0 new"]
   })
 }
 
