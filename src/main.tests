@@ -1385,17 +1385,23 @@ test "a write that's cut off stores nothing" {
 
 // ## A model of a sender whose connections overlap
 // Each connection is truthful and waits as README.md says, but any time may pass between its look
-// at a log's files and the arrival of their description.
+// at a log's files, the arrival of their description, its answers and its writes.
 
 // How one connection stands with one log.
 data Standing {
   seen: List<LocalFile>? = none,  // the files in a description that's on its way
   has_missed_description: Bool = false,
+  has_missed_write: Bool = false,
+  writable: Size = 0,  // how many of the files it has the right to write
 }
+
+data Unanswered { log: Text, files: List<LocalFile>, asked: Text }
 
 data Host {
   logs: Map<Text, List<LocalFile>> = Map(),
   standings: Map<(Text, Text), Standing> = Map(),  // by connection and log
+  unanswered: Map<Text, Unanswered> = Map(),       // by connection
+  sent: Set<Text> = Set(),                         // each text that has been written
   row_count: Int = 0,
 }
 
@@ -1425,33 +1431,69 @@ fn Host.look(edit self, connection: Text, log: Text) {
   if standing.seen is none { standing.seen = @logs[log] }
 }
 
-// Delivers a description, and sends its files unless it's stale.
 fn Host.deliver(edit self, connection: Text, log: Text) {
   standing = replace(edit @standings[(connection, log)], Standing {})
   files = standing.seen else @logs[log]
-  if standing.has_missed_description {
-    expect resume(connection, files, log) == "ERR stale\n"
-    return
+  reply = describe(connection, files, log)
+  if not standing.has_missed_description {
+    for other in host_connections.filter(name => name != connection) {
+      @standings[(other, log)].has_missed_description = true
+      @standings[(other, log)].writable = 0
+    }
   }
 
-  _ = catch_up(files, connection, log)
-  for other in host_connections.filter(name => name != connection) {
-    @standings[(other, log)].has_missed_description = true
+  if standing.has_missed_description or standing.has_missed_write {
+    expect reply == "ERR stale\n"
+  } else if reply.starts_with("ASK") {
+    @unanswered[connection] = Unanswered { log, files, asked: reply }
+  } else {
+    @hear_decision(connection, log, files.size, reply)
+  }
+}
+
+fn Host.hear_decision(edit self, connection: Text, log: Text, file_count: Size, reply: Str) {
+  edit standing = @standings[(connection, log)]
+  if standing.has_missed_description {
+    expect reply == "ERR stale\n"
+    standing = Standing {}
+  } else {
+    expect reply.starts_with("RESUME {file_count}\n")
+    standing.writable = file_count
+  }
+}
+
+// Sends all that a file has now, which may be more than its description gave.
+fn Host.send_file(edit self, connection: Text, log: Text, edit rng: random.Rng) {
+  writable = @standings[(connection, log)].writable
+  number = max(writable - rng.below(2), 1)
+  text = @logs[log][number - 1].text
+  reply = write(connection, number, text, 0, log)
+  expect reply == if writable == 0 { "ERR stale" } else { "OK {text.size}" }
+  if writable > 0 and @sent.add(text) {
+    for other in host_connections.filter(name => name != connection) {
+      @standings[(other, log)].has_missed_write = true
+    }
   }
 }
 
 fn Host.act(edit self, edit rng: random.Rng) {
   connection = host_connections[rng.below(host_connections.size)]
+  if @unanswered.swap_remove(connection) is some(Unanswered { log, files, asked }) {
+    @hear_decision(connection, log, files.size, answer(connection, asked, files))
+    return
+  }
+
   log = host_logs[rng.below(host_logs.size)]
-  match rng.below(12) {
+  match rng.below(20) {
     0 => {
       scenarios.close(connection)
       @connect(connection)
     }
     1 => @rotate(log)
-    2..=4 => @grow(log)
-    5..=7 => @look(connection, log)
-    else => @deliver(connection, log)
+    2..=5 => @grow(log)
+    6..=8 => @look(connection, log)
+    9..=12 => @deliver(connection, log)
+    else => @send_file(connection, log, edit rng)
   }
 }
 
@@ -1461,7 +1503,7 @@ test "however connections overlap, just the late descriptions are stale, and fil
   with_server(() => {
     for log in host_logs { host.rotate(log) }
     for connection in host_connections { host.connect(connection) }
-    for _ in 0..100 { host.act(edit rng) }
+    for _ in 0..200 { host.act(edit rng) }
 
     connect_sender("last")
     for log, files in host.logs {
