@@ -41,6 +41,7 @@
   - a file that's left out of a description, and turns up again
   - a closed file that grows, or is called open again
   - one of two files that change places in the list
+  - an open file that's described as it was before the same connection's latest write
   - a file that's described beside its own copy, before it's emptied, or after being compressed
   - a rotated copy that's shorter than its file was described as, but has bytes that weren't sent.
 - A closed file that's shorter than an open copy, and is exactly its start, is taken for that
@@ -50,7 +51,10 @@
   numbers don't always rise. That takes a newer file that's matched by more than a header.
   Otherwise it and the files after it are all taken to be new.
 - Once the server takes up a description, every earlier right to write to that log ends, even if its
-  questions go unanswered. One that's malformed, cut off or stale on arrival ends nothing.
+  questions go unanswered. One that's malformed or cut off ends nothing. Nor does one that's stale on
+  arrival because of another description, whatever was written.
+- If another description arrives during an ASK, the answers get `ERR stale`. That connection's next
+  FILES is stale only for what happens after that refusal.
 - Samples can't rule out a dropped copy, so each closed file of the right length is asked about it,
   unless their ids differ.
 - A description that's refused for its generations has still been taken up. So it ends earlier

@@ -104,9 +104,11 @@ If a file looks like any stored copies, the server replies **`ASK count`**, and 
 
 Then it replies **`RESUME count`**, and for each file `generation offset new|same|renamed`.
 
-It replies `ERR stale` instead if another connection has described the log since this one was opened or last sent FILES for that log. That keeps a description that was held up on an abandoned connection from undoing a newer one. Look at the files afresh, and send FILES again.
+It replies `ERR stale` instead, and changes no generation, if another connection has described the log or added bytes to it since this one was opened or last sent FILES for that log. Look at the files afresh, and send FILES again.
+- If the other has described the log, it keeps its right to write. So a description that was held up on an abandoned connection can't undo a newer one.
+- If it has only added bytes, the refusal counts as a description, and ends that right. So a sender's new process takes over at its second try, however fast the old one writes.
 
-**Wait for `OK name`, and for the RESUME or `ERR` that ends your last FILES for a log, before you look at that log's files.** The server can't know how long a greeting or a request was held up on its way. So if you look sooner, it may take an old description for a new one, and store a file twice after a false gap.
+**Wait for `OK name`, and for the RESUME or `ERR` that ends your last FILES for a log, before you look at that log's files.** The server can't know how long a greeting or a request was held up on its way. So if you look sooner, it may take an old description for a new one, and store a file twice after a false gap. Once you've looked, send FILES before any more WRITEs to that log. Your own writes never make it stale, so a file that's shorter than they made its copy is taken to have been emptied.
 
 **`WRITE log generation offset size seam`** is followed by `size` bytes, up to 1 MiB, with no newline after them. `seam` is the checksum of the file's 1,024 bytes before `offset`, or as many as there are. Get them in the same read as the data, so the server notices if the file was emptied and refilled. A write may overlap what's stored, and an open file may grow past its described length. The reply, `OK stored`, is the copy's size, and comes once that's on disk.
 
@@ -152,7 +154,7 @@ A rejected request gets `ERR word`. The first three also close the connection.
 | `denied` | The client didn't begin with a valid token for its role |
 | `down` | Try again later. A change may or may not have been saved, and it's safe to repeat |
 | `changed` | The file isn't the one that was described. Send FILES again |
-| `stale` | This connection hasn't described the log, or another has since. Send FILES again |
+| `stale` | This connection hasn't described the log, or another has since described it or added to it. Send FILES again |
 | `ahead` | The offset is past the end of the copy, or of a dropped generation's length |
 | `ended` | The generation's file is gone or was cut short, its copy was dropped, or the write passes a closed file's end |
 | `missing` | There's no such log or generation, or USAGE's name isn't in SENDERS and has no logs |

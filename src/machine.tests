@@ -47,6 +47,7 @@ data Machine {
   drops_copies: Bool,  // whether the server drops one after each visit
   files: List<TrueFile> = [],
   row_count: Int = 0,
+  visit_count: Int = 0,
   has_lost_file: Bool = false,  // whether a described file has vanished since the last visit
   copies: Map<Number, TrueCopy> = Map(),
   unplaced: Set<Number> = Set(),  // generations whose place in the order no evidence could show
@@ -110,7 +111,7 @@ fn Machine.drop_last_row(edit self, index: Size) {
 }
 
 fn Machine.given_id(self, file: TrueFile) -> FileId? {
-  is_left_out = (file.id + @server.visit_count) % 3 == 0
+  is_left_out = (file.id + @visit_count) % 3 == 0
   match @ids {
     :absent => none
     :own => "{file.id}"
@@ -150,7 +151,8 @@ fn Machine.describe(edit self, visit: Visit) -> List<Resumption> {
 }
 
 fn Machine.visit(edit self, effort: Effort) {
-  visit = @server.begin_visit("web", "app", @server.visit_count)
+  @visit_count += 1
+  visit = @server.begin_visit("web", "app", @server.clock)
   resumptions = @describe(visit)
   @replies.push(:resume(resumptions))
   if @ids is :own { @check_vanished_files() }
@@ -191,7 +193,7 @@ fn Machine.visit(edit self, effort: Effort) {
 fn Machine.force_a_drop(edit self) {
   usage = @server.ledger.usage("web")
   if usage.droppable == 0 { return }
-  visit = @server.begin_visit("web", "other-{@server.visit_count}", @server.visit_count)
+  visit = @server.begin_visit("web", "other-{@visit_count}", @server.clock)
   _ = @server.record_files(visit, [described(TrueFile { id: 0, text: "" }, none)], [], none)
   piece = Piece { start: 0, bytes: ['x'], seam: sha256.sha256("") }
   _ = @server.write(visit, 1, piece, Quota { bytes: usage.held, generations: 1 })

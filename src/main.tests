@@ -270,6 +270,7 @@ test "only the connection that last described a log can write to it" {
     expect write("db", 1, "abcd") == "ERR missing"
     expect write("web", 1, "abcd") == "OK 4"
 
+    expect describe("again", []) == "ERR stale\n"  // for that write
     expect describe("again", []) == "RESUME 0\n"
     expect write("web", 1, "abcde") == "ERR stale"
   })
@@ -1161,20 +1162,22 @@ test "when two connections come back at once, a new file still gets one generati
   })
 }
 
-test "an old connection's write lands before a new one's questions, or not at all" {
+test "of an old connection's write and a new one's description, the later is stale" {
   with_server(() => {
     store_first(open("app", "one"))
     connect_sender("new")
+    files = [open("app", each("one", "one two"))]
     outcome = simulate(
       only: [],
-      () => tasks.all(
-        () => write("web", 1, "one two", start: 3),
-        () => resume("new", [open("app", "one two")]),
-      ),
+      () => tasks.all(() => write("web", 1, "one two", start: 3), () => resume("new", files)),
     )
 
-    expect outcome == ("OK 7", "RESUME 1\n1 7 same\n")
-      or outcome == ("ERR stale", "RESUME 1\n1 3 same\n")
+    expect outcome == ("OK 7", "ERR stale\n") or outcome == ("ERR stale", "RESUME 1\n1 3 same\n")
+
+    // The description was taken up either way, even if it was saved together with the write.
+    expect describe("web", files) == "ERR stale\n"
+    stored = if outcome.0 == "OK 7" { 7 } else { 3 }
+    expect resume("new", [open("app", "one two")]) == "RESUME 1\n1 {stored} same\n"
   })
 }
 
@@ -1464,6 +1467,7 @@ fn Host.hear_decision(edit self, connection: Text, log: Text, file_count: Size, 
 
 // Sends all that a file has now, which may be more than its description gave.
 fn Host.send_file(edit self, connection: Text, log: Text, edit rng: random.Rng) {
+  if @standings[(connection, log)].seen is not none { return }  // Its description has to go first.
   writable = @standings[(connection, log)].writable
   number = max(writable - rng.below(2), 1)
   text = @logs[log][number - 1].text

@@ -83,7 +83,7 @@ fn visit_log(
   files: [File],
   quota: Quota,
 ) {
-  visit = server.begin_visit(sender, log, server.visit_count)
+  visit = server.begin_visit(sender, log, server.clock)
   matches = server.lookalikes(visit, files)  // Each file has its own id.
   new_count = files.size - matches.size
   var draft = copy server

@@ -16,8 +16,9 @@ pub type Session {
   pub readonly sender: Name,
   quota: Quota?,
   visits: Map<Name, Visit> = Map(),  // the logs that this connection has described
-  opened_at: Int,                    // the State's visit_count when it opened
-  // For each log, that count when its latest visit began or went stale.
+  opened_at: Int,                    // the State's clock when it opened
+  // For each log, the clock when this connection's latest visit to it began, wrote or went stale.
+  // Whatever has happened to the log since then was done by another.
   heard_at: Map<Name, Int> = Map(),
 }
   claim every _, visit in @visits { visit.sender == @sender }
@@ -44,7 +45,7 @@ pub fn Session.respond(edit self, edit connection: Connection, line: [u8]) {
 
       @describe(edit connection, log, files) catch Rejection.stale {
         // If it tries again, it's still there, and has looked at these files since those visits.
-        @heard_at[log] = database.state().visit_count
+        @heard_at[log] = database.state().clock
         fail Rejection.stale
       }
     }
@@ -55,9 +56,18 @@ pub fn Session.respond(edit self, edit connection: Connection, line: [u8]) {
   }
 }
 
+fn Session.last_heard(self, log: Name) -> Int { @heard_at.get(log) else @opened_at }
+
 fn Session.describe(edit self, edit connection: Connection, log: Name, files: [File]) {
   claim before State.record_files(_, recorded_visit, _, _, _) {
     recorded_visit.sender == old @sender
+  }
+
+  // Nothing is recorded unless the log has had no write that the description could have missed.
+  claim before State.record_files(_, recorded_visit, _, _, _) {
+    any State.was_written_since(_, checked_visit, checked_since) returned false {
+      checked_visit == recorded_visit and checked_since == (old self).last_heard(log)
+    }
   }
 
   // What's recorded is what was decided, about the lookalikes of these files in this visit.
@@ -74,13 +84,16 @@ fn Session.describe(edit self, edit connection: Connection, log: Name, files: [F
 
   sender = @sender
   quota = @quota
-  since = @heard_at.get(log) else @opened_at
-  visit = change(state => {
+  since = @last_heard(log)
+  (visit, is_overtaken, now) = change(state => {
     state.count_old_logs(sender)
-    state.begin_visit(sender, log, since)
+    begun = state.begin_visit(sender, log, since)
+    (begun, state.was_written_since(begun, since), state.clock)
   })
 
-  @heard_at[log] = database.state().visit_count
+  // The visit is saved even so. That stops the other connection's writes, so the next try succeeds.
+  if is_overtaken { fail Rejection.stale }
+  @heard_at[log] = now
   matches = find_matches(edit connection, query(state => state.lookalikes(visit, files)))
   resumptions = change(state => state.record_files(visit, files, matches, quota))
   @visits[log] = visit
@@ -129,15 +142,18 @@ fn Session.write(edit self, log: Name, number: Number, piece: Piece) -> Offset {
 
   visit = @visits.get(log) else fail Rejection.stale
   quota = @quota
-  change(state => {
+  (confirmed, now) = change(state => {
     size = state.write(visit, number, piece, quota)
 
     // Many connections could outrun the background sweep, so each removes twice what it may add.
     if quota is not none { state.sweep(2 * piece.bytes.size.ceil_div(max_chunk_size)) }
-    size
+    (size, state.clock)
   }) catch :changed {
     // Any writes that are on their way come from the wrong file too, even if they seem to fit.
     @visits.swap_remove(log)
     fail Rejection.changed
   }
+
+  @heard_at[log] = now
+  confirmed
 }

@@ -23,7 +23,8 @@ const max_logs_per_sender = 10_000
 pub data StoredLog {
   id: Int,
   visits: Int = 0,      // how many times its sender has begun to describe it
-  visited_at: Int = 0,  // the State's visit_count at the latest of those
+  visited_at: Int = 0,  // the State's clock at the latest of those
+  written_at: Int = 0,  // and at the latest write that added bytes to it
   generation_count: Size = 0,
   present: List<Number> = [],  // the generations in its latest description, oldest first
 }
@@ -41,10 +42,10 @@ pub type State {
   // copy that was written a line at a time don't keep large ones waiting.
   leftovers: store.Table<Int, Leftover> = store.Table(),
   pub readonly ledger: Ledger = Ledger(),
-  pub readonly visit_count: Int = 0,  // how many visits have begun, to all logs
+  pub readonly clock: Int = 0,  // It ticks when any log is visited, or gains bytes.
 }
 
-pub State is store.Tables
+pub State is store.Tables { clock as "visit_count" }
 
 pub fn State.new() -> State { State {} }
 
@@ -120,7 +121,7 @@ pub fn query<T: Copy + Owned>(
 
 // ## Senders
 
-// Creates the log if it's new, and ends any earlier visit to it. `since` is the visit_count from
+// Creates the log if it's new, and ends any earlier visit to it. `since` is the clock from
 // before the sender looked at its files. If the log has had a visit after that, this description
 // may be the older of the two, and its shorter files would be taken for new ones.
 pub fn State.begin_visit(edit self, sender: Name, name: Name, since: Int) -> Visit {
@@ -129,7 +130,7 @@ pub fn State.begin_visit(edit self, sender: Name, name: Name, since: Int) -> Vis
   }
 
   claim if (old self).is_valid() { @is_valid() and @differs_only_for(sender, old self) }
-  claim identical(self, State { ..old self, logs: @logs, visit_count: @visit_count })
+  claim identical(self, State { ..old self, logs: @logs, clock: @clock })
   claim every key: (Name, Name) {
     key == (sender, name) or identical(@logs.row(key), (old @logs).row(key))
   }
@@ -138,7 +139,7 @@ pub fn State.begin_visit(edit self, sender: Name, name: Name, since: Int) -> Vis
   claim if succeeds and (old @logs).row((sender, name)) is some(earlier) {
     identical(
       @logs.row((sender, name)),
-      some(StoredLog { ..earlier, visits: earlier.visits + 1, visited_at: @visit_count }),
+      some(StoredLog { ..earlier, visits: earlier.visits + 1, visited_at: @clock }),
     )
   }
 
@@ -148,7 +149,7 @@ pub fn State.begin_visit(edit self, sender: Name, name: Name, since: Int) -> Vis
   }
 
   claim if succeeds {
-    @visit_count > old @visit_count and @logs.row((sender, name))?.visited_at == some(@visit_count)
+    @clock > old @clock and @logs.row((sender, name))?.visited_at == some(@clock)
   }
 
   var log = @logs.get((sender, name)) else {
@@ -157,11 +158,16 @@ pub fn State.begin_visit(edit self, sender: Name, name: Name, since: Int) -> Vis
   }
 
   if log.visited_at > since { fail Rejection.stale }
-  @visit_count += 1
+  @clock += 1
   log.visits += 1
-  log.visited_at = @visit_count
+  log.visited_at = @clock
   @logs.put((sender, name), log)
   Visit { sender, log: name, number: log.visits }
+}
+
+// A description from before a write may give a file as shorter than its copy, as if it was emptied.
+pub fn State.was_written_since(self, visit: Visit, since: Int) -> Bool {
+  @visited_log(visit).written_at > since
 }
 
 fn State.visited_log(self, visit: Visit) -> StoredLog {
@@ -525,8 +531,17 @@ pub fn State.write(edit self, visit: Visit, number: Number, piece: Piece, quota:
     @ledger.usage(visit.sender).held <= limit.bytes
   }
 
+  // Its log notes when it gained bytes, which is later than any time so far.
+  claim if succeeds and added > 0 and log is some(earlier) {
+    @clock > old @clock
+      and identical(@log_of(visit), some(StoredLog { ..earlier, written_at: @clock }))
+      and @logs.differs_only_at(old @logs, (visit.sender, visit.log))
+  } else {
+    @clock == old @clock and identical(@logs, old @logs)
+  }
+
   // Nothing else changes, except that finished copies are dropped if the write needs room.
-  claim identical(@logs, old @logs) and identical(@comes_before, old @comes_before)
+  claim identical(@comes_before, old @comes_before)
   claim every other: GenerationId {
     other == target
       or ((identical(@row(other), (old self).row(other))
@@ -577,9 +592,17 @@ pub fn State.write(edit self, visit: Visit, number: Number, piece: Piece, quota:
       held: fresh.size,
       droppable: generation.droppable(),
     })
+
+    @note_write(visit)
   }
 
   generation.stored
+}
+
+fn State.note_write(edit self, visit: Visit) {
+  log = @visited_log(visit)
+  @clock += 1
+  @logs.put((visit.sender, visit.log), StoredLog { ..log, written_at: @clock })
 }
 
 // ## Data from before there were quotas

@@ -9,7 +9,7 @@ fn empty_file() -> File {
 // Returns a State whose one log has one generation, which holds "abc".
 fn state_with_copy() -> State {
   var state = State {}
-  visit = state.begin_visit("web", "app", state.visit_count)
+  visit = state.begin_visit("web", "app", state.clock)
   _ = state.record_files(visit, [empty_file()], [], none)
   _ = state.write(
     visit,
@@ -41,7 +41,7 @@ test "the rules refuse a change that loses a log or shrinks a copy" {
 test "the rules refuse to bring back a generation that's gone" {
   var before = state_with_copy()
   alive = before.generation(first_id)
-  _ = before.record_files(before.begin_visit("web", "app", before.visit_count), [], [], none)
+  _ = before.record_files(before.begin_visit("web", "app", before.clock), [], [], none)
   expect not is_allowed(before, state => state.generations.put((1, 1), alive))
 }
 
@@ -73,7 +73,7 @@ test "a generation has the id that its file had last, or none, even if the file 
   var state = state_with_copy()
   (length, is_closed) = each((3, false), (5, false), (3, true), (2, true))
   for id in [some("1"), none, some("2")] {
-    visit = state.begin_visit("web", "app", state.visit_count)
+    visit = state.begin_visit("web", "app", state.clock)
     file = File { ..empty_file(), length, is_closed, id }
     _ = state.record_files(visit, [file], state.lookalikes(visit, [file]), none)
     expect state.generation(first_id).file_id == id
@@ -83,12 +83,12 @@ test "a generation has the id that its file had last, or none, even if the file 
 test "a sender's logs are limited, and are listed in pages" {
   var state = State {}
   for index in 0..max_logs_per_sender {
-    _ = state.begin_visit("web", "log-{index.zero_pad(4)}", state.visit_count)
+    _ = state.begin_visit("web", "log-{index.zero_pad(4)}", state.clock)
   }
 
-  expect state.begin_visit("web", "one-more", state.visit_count) fails :full
-  expect state.begin_visit("web", "log-0000", state.visit_count).number == 2
-  expect state.begin_visit("db", "app", state.visit_count).number == 1
+  expect state.begin_visit("web", "one-more", state.clock) fails :full
+  expect state.begin_visit("web", "log-0000", state.clock).number == 2
+  expect state.begin_visit("db", "app", state.clock).number == 1
 
   first_page = state.logs_after(none, 2)
   expect first_page == [("db", "app"), ("web", "log-0000")]
@@ -97,13 +97,8 @@ test "a sender's logs are limited, and are listed in pages" {
 
 test "logs from before there was a ledger are counted, once" {
   var state = state_with_copy()
-  _ = state.record_files(
-    state.begin_visit("web", "app", state.visit_count),
-    [empty_file()],
-    [],
-    none,
-  )
-  _ = state.begin_visit("web", "undescribed", state.visit_count)
+  _ = state.record_files(state.begin_visit("web", "app", state.clock), [empty_file()], [], none)
+  _ = state.begin_visit("web", "undescribed", state.clock)
   state.ledger = Ledger()
 
   expected = Usage { held: 3, droppable: 3, generations: 2 }
@@ -117,7 +112,7 @@ test "logs from before there was a ledger are counted, once" {
 test "the rules let only a finished copy be dropped, for good, and its chunks go only after that" {
   growing = state_with_copy()
   var cut = copy growing
-  _ = cut.record_files(cut.begin_visit("web", "app", cut.visit_count), [], [], none)
+  _ = cut.record_files(cut.begin_visit("web", "app", cut.clock), [], [], none)
   var dropped = copy cut
   dropped.drop_copy("web", "app", first_id)
 
@@ -134,7 +129,7 @@ test "the rules let only a finished copy be dropped, for good, and its chunks go
 test "sweeps of any size remove all the chunks of dropped copies, and no others" {
   var state = State {}
   for number in 1..=3 {
-    visit = state.begin_visit("web", "app", state.visit_count)
+    visit = state.begin_visit("web", "app", state.clock)
     _ = state.record_files(visit, [empty_file()], [], none)
     for start in 0..4 {
       piece = Piece { start, bytes: ['x'], seam: sha256.sha256("x".repeat(start)) }

@@ -10,7 +10,7 @@ fn whole(text: Str) -> Piece {
 // Returns a State whose one log has a generation for each text.
 fn state_with(texts: [Str]) -> State {
   var server = State()
-  visit = server.begin_visit("web", "app", server.visit_count)
+  visit = server.begin_visit("web", "app", server.clock)
   files = texts.map(_ => File { name: "a", length: 0, is_closed: false, samples: [] })
   for index, resumption in server.record_files(visit, files, [], none) {
     _ = server.write(visit, resumption.number, whole(texts[index]), none)
@@ -75,7 +75,7 @@ test "lines that are written during a search aren't counted" {
 
 test "a search doesn't stop in a copy that's dropped under it" {
   var server = State()
-  visit = server.begin_visit("web", "app", server.visit_count)
+  visit = server.begin_visit("web", "app", server.clock)
   growing = File { name: "a", length: 0, is_closed: false, samples: [] }
   _ = server.record_files(
     visit,

@@ -39,7 +39,7 @@ fn serve(edit connection: Connection, clients: Clients) {
     }
   }
 
-  opened_at = database.state().visit_count  // The greeting may be held up too.
+  opened_at = database.state().clock  // The greeting may be held up too.
   greeting = protocol.parse_greeting(next_request(edit connection))
   match greeting.role {
     :sender => {
