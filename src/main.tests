@@ -875,6 +875,34 @@ test "a write can't make room by dropping the copy that it finishes" {
   })
 }
 
+test "nothing is dropped for a file that's larger than the whole quota" {
+  with_quotas("web:10:9", () => {
+    _ = catch_up([closed("a.1", "mon\n")])
+    file = closed("b", "0123456789\n")
+    expect describe("web", [file], "big") == "RESUME 1\n1 0 new\n"
+    expect write("web", 1, file.text[..each(8, 4)], log: "big") == "ERR full"
+    expect write("web", 1, file.text[..8], start: 4, log: "big") == "ERR ahead"
+    expect write("web", 1, "wrong", log: "big") == "ERR changed"
+    expect read("USAGE web") == lines(["BYTES 4 10", "GENERATIONS 2 9", "END"])
+    expect read("LIST web app") == "GENERATION 1 complete 4 4 a.1\nEND\n"
+
+    restart_with_quotas("web:11:9")
+    expect resume("web", [file], "big") == "RESUME 1\n1 0 same\n"
+    expect write("web", 1, file.text[..8], log: "big") == "OK 8" and dropped() == [1]
+    expect write("web", 1, file.text, start: 8, log: "big") == "OK 11"
+  })
+}
+
+test "an open file takes no more bytes once it's described as larger than the whole quota" {
+  with_quotas("web:10:9", () => {
+    _ = catch_up([open("a", "mon\n")])
+    expect resume("web", [open("a", "mon\ntue\nwed\n")]) == "RESUME 1\n1 4 same\n"
+    expect write("web", 1, "mon\n") == "OK 4"
+    expect write("web", 1, "mon\ntue\n", start: 4) == "ERR full"
+    expect read("LIST web app") == "GENERATION 1 growing 4 12 a\nEND\n"
+  })
+}
+
 test "a copy that was cut short keeps its unknown end when it's dropped, and its shorter file" {
   with_quotas("web:8:9", () => {
     _ = catch_up([open("a", "mon\ntue\n")])
