@@ -39,8 +39,9 @@ fn dropped_in(rows: [Listed]) -> List<(Name, Number)> {
   rows.filter(row => row.is_dropped).map(row => (row.log, row.number))
 }
 
-// Returns the rows once there's room for `added` bytes, or none if there can't be.
-fn with_room(take rows: List<Listed>, added: Int, quota: Quota) -> List<Listed>? {
+// Returns the rows once there's room for `added` bytes of a file, or none if there can't be.
+fn with_room(take rows: List<Listed>, added: Int, file: File, quota: Quota) -> List<Listed>? {
+  if added > 0 and file.length > quota.bytes { return none }
   while added > 0 and held_in(rows) + added > quota.bytes {
     var chosen: Size? = none, most = 0
     for log in log_names {
@@ -96,7 +97,8 @@ fn visit_log(
     if resumption.offset == files[index].length { continue }
     end = min(rng.below(8), files[index].length)
     piece = Piece { start: 0, bytes: List.filled(end, u8('x')), seam: sha256.sha256("") }
-    expected = with_room(list_all(server, sender), end - resumption.offset, quota) else {
+    added = end - resumption.offset
+    expected = with_room(list_all(server, sender), added, files[index], quota) else {
       draft = copy server
       expect draft.write(visit, resumption.number, piece, quota) fails :full
       continue

@@ -531,6 +531,11 @@ pub fn State.write(edit self, visit: Visit, number: Number, piece: Piece, quota:
     @ledger.usage(visit.sender).held <= limit.bytes
   }
 
+  // No copy is given up for a file that's known to be too large ever to be kept.
+  claim if was is some(generation) and quota is some(limit) and generation.length > limit.bytes {
+    every each: GenerationId { @is_dropped(each) == (old self).is_dropped(each) }
+  }
+
   // Its log notes when it gained bytes, which is later than any time so far.
   claim if succeeds and added > 0 and log is some(earlier) {
     @clock > old @clock
