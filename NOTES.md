@@ -21,6 +21,7 @@
 15. Each byte that TAIL gives is the one that was stored at that generation and offset.
 16. A truthful sender's overlapping connections never cause a file to be stored twice, or a false
     gap, so long as each waits as README.md says.
+17. No copy is dropped for a file that's known to be larger than the whole quota.
 
 ## Other rules
 - A file's name is never evidence, and files are matched only within their own log.

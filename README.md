@@ -60,6 +60,8 @@ Each entry gives a sender a quota of bytes and one of generations, across all it
 
 **Bytes.** If a write's new bytes wouldn't fit, the server drops that sender's `complete` or `cut` copies, whole, until they do. Each time it takes the first such copy in the log that holds the most bytes, of the logs that have one, and a tie goes to the first name. If dropping them all wouldn't be enough, the write gets `ERR full` and drops nothing. A dropped generation keeps its number and place, and its file is still recognized, so it isn't sent again.
 
+**A file that's larger than the whole quota** can never fit. Once its generation's `length` is more than the quota, open or closed, a write that would add to it gets `ERR full`, and stores and drops nothing. LIST shows that length. Raise the quota and restart, or give up the rest of the file by leaving it out of the next description, which marks a gap. The server knows only the length that it was told, so an open file can still outgrow the quota between descriptions, and have copies dropped for it as it does.
+
 **Generations.** Every one counts, even if it's dropped or empty, since each keeps up to about 750 bytes of memory for good. A description whose new generations would pass the quota gets `ERR full`, and only raising the quota ends that. So allow for years of rotations.
 
 **When unfinished files fill a quota,** writes get `ERR full`, since a `growing` or `arriving` copy is never dropped. LIST shows which they are. Raise the quota and restart, or have the sender finish them:
@@ -191,7 +193,7 @@ Also only tested are which files are asked whether they share a header, and refu
   - The log hasn't been described again since its connection's last RESUME for it.
   - The generation still takes bytes, and the write leaves no hole and doesn't pass a closed file's end.
   - Its seam and its overlap agree with the copy, and its bytes agree with any of the description's samples that they complete.
-  - Its new bytes can fit in the quota.
+  - If it has new bytes, they can fit in the quota, and the generation's known length is no more than the whole quota.
 - Otherwise it gets the error for its case, and `full` only if there's no other.
 - The copy is then its old bytes and the write's bytes beyond them, each once and at its own offset. The size that's confirmed is that copy's, and comes only after the store has accepted the change.
 
@@ -200,6 +202,7 @@ One refusal comes before those rules, and is only tested. Once a write gets `ERR
 **Proved of quotas** (`State.write`, `State.record_files` and src/dropping.stet), going by the running totals in src/ledger.stet:
 - A write that adds bytes, or a description that begins generations, leaves its sender's total within that quota.
 - A write drops copies only if it passes and its new bytes wouldn't otherwise fit. They're its own sender's, and were complete or cut before it.
+- No copy is dropped for a generation whose known length is more than the whole quota.
 
 That those totals are the real ones is only tested, against a slow model in src/quota_model.tests. So are which copies go, and that no more go than are needed. That a drop changes no RESUME is tested in src/machine.tests, and that the disk space comes back in test/quotas.py. slow/mass_drop.py, which is run by hand, has one write drop 200,000 copies.
 

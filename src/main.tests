@@ -867,7 +867,8 @@ test "a refused write drops nothing, and only new bytes need room" {
 }
 
 test "a write can't make room by dropping the copy that it finishes" {
-  with_quotas("web:6:9", () => {
+  with_quotas("web:8:9", () => {
+    _ = catch_up([open("x", "x\n")], log: "audit")
     _ = describe("web", [closed("a.1", "monday\n")])
     expect write("web", 1, "mon") == "OK 3"
     expect write("web", 1, "monday\n", start: 3) == "ERR full"

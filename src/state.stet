@@ -471,7 +471,8 @@ pub fn State.write(edit self, visit: Visit, number: Number, piece: Piece, quota:
     none
   }
 
-  spec can_fit = excess is not some(needed) or needed <= usage.droppable
+  spec is_oversized = added > 0 and quota is some(limit) and (was?.length else 0) > limit.bytes
+  spec can_fit = not is_oversized and (excess is not some(needed) or needed <= usage.droppable)
   claim if succeeds { log is not none and was is not none }
 
   // A piece is accepted just when its generation has room for it, it agrees with the copy and with
@@ -592,7 +593,11 @@ pub fn State.write(edit self, visit: Visit, number: Number, piece: Piece, quota:
   }
 
   if not fresh.is_empty() {
-    if quota is some(limit) { @make_room(visit.sender, limit.bytes - fresh.size, id) }
+    if quota is some(limit) {
+      if earlier.length > limit.bytes { fail Rejection.full }  // No drops could ever make it fit.
+      @make_room(visit.sender, limit.bytes - fresh.size, id)
+    }
+
     @ledger.add(visit.sender, visit.log, Usage {
       held: fresh.size,
       droppable: generation.droppable(),
