@@ -4,7 +4,7 @@ import os
 import socket
 import subprocess
 
-TOKENS = {"SENDER": "token-of-the-web-host", "READER": "token-of-ann-the-reader"}
+TOKENS = {"web": "token-of-the-web-host", "db": "token-of-the-db-host", "ann": "token-of-ann-the-reader"}
 MAX_WRITE = 1 << 20
 SEAM = 1024
 
@@ -14,7 +14,7 @@ class Refused(Exception):
 
 
 def start_server():
-    tokens = {"SENDERS": f"web:{TOKENS['SENDER']}", "READERS": f"ann:{TOKENS['READER']}"}
+    tokens = {"SENDERS": f"web:{TOKENS['web']},db:{TOKENS['db']}", "READERS": f"ann:{TOKENS['ann']}"}
     command = [os.environ["PROGRAM"], "--listen", f"127.0.0.1:{os.environ['PORT']}"]
     server = subprocess.Popen(command, env=os.environ | tokens, stdout=subprocess.PIPE)
     assert server.stdout.readline().startswith(b"listening on")
@@ -37,11 +37,11 @@ def file_id(path):
 
 
 class Client:
-    def __init__(self, role, gives_ids=False):
+    def __init__(self, role, gives_ids=False, name="web"):
         self.gives_ids = gives_ids
         self.socket = socket.create_connection(("127.0.0.1", int(os.environ["PORT"])), timeout=60)
         self.input = self.socket.makefile("rb")
-        self.request(f"{role} {TOKENS[role]}")
+        self.request(f"{role} {TOKENS[name if role == 'SENDER' else 'ann']}")
 
     def reply(self):
         words = self.input.readline().decode().split()
