@@ -1,9 +1,12 @@
 #!/usr/bin/env python3
-"""Sets a first quota on a million finished copies, so that one write has to drop nearly all.
+"""Sets a first quota on up to a million finished copies, so that one write drops nearly all.
+
+Its time has to be in proportion to the copies, whether they're in few logs or many.
 
 Run it in an empty folder, with the built server's path in PROGRAM and a free port in PORT.
 """
 import os
+import shutil
 import sys
 import time
 from concurrent.futures import ThreadPoolExecutor
@@ -65,6 +68,10 @@ def drop_nearly_all(logs, copies_each):
     finally:
         server.kill()
         server.wait()
+        shutil.rmtree("data")
 
 
+for logs in [10, 5_000]:
+    few, many = [drop_nearly_all(logs, copies // logs) for copies in [50_000, 400_000]]
+    assert many < 2 * 8 * few, f"8 times the copies took {many / few:.0f} times as long"
 drop_nearly_all(50, 20_000)
