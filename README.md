@@ -81,7 +81,7 @@ To stay clear of this, rotate early enough that the open files of all a sender's
 
 A full disk refuses writes whatever the quotas are, and a refused write drops nothing.
 
-**Lower a large quota in steps** if it holds very many copies, since other writes wait while one makes room. Dropping 100,000 copies at once took 3 s, and 200,000 with the longest names took 11 s. A write that drops one took about 2 ms among 10,000 logs, and 20 ms in a log of 100,000 generations.
+**Other writes wait while one makes room,** for a time that's about in proportion to the copies that it drops. A million at once took 6 s, with the server's memory peaking at 850 MB, and four million took 42 s. To keep the wait short, lower a large quota in steps. A write that drops one took about 2 ms among 10,000 logs, and 20 ms in a log of 100,000 generations.
 
 ## The protocol
 A *log* is a series of files on one machine. A *generation* is the life of one of them, from its first byte until it's emptied or deleted, whatever it's renamed to.
@@ -204,7 +204,7 @@ One refusal comes before those rules, and is only tested. Once a write gets `ERR
 - A write drops copies only if it passes and its new bytes wouldn't otherwise fit. They're its own sender's, and were complete or cut before it.
 - No copy is dropped for a generation whose known length is more than the whole quota.
 
-That those totals are the real ones is only tested, against a slow model in src/quota_model.tests. So are which copies go, and that no more go than are needed. That a drop changes no RESUME is tested in src/machine.tests, and that the disk space comes back in test/quotas.py. slow/mass_drop.py, which is run by hand, has one write drop 200,000 copies.
+That those totals are the real ones is only tested, against a slow model in src/quota_model.tests. So are which copies go, and that no more go than are needed. That a drop changes no RESUME is tested in src/machine.tests, and that the disk space comes back in test/quotas.py. slow/mass_drop.py and slow/lower_quota.py, which are run by hand, have one write drop up to a million copies.
 
 **Proved of reading** (src/content.stet, src/generations.stet and src/tail.stet):
 - Any stretch that's looked up in a copy is the bytes that were stored there, and any checksum of one is their SHA-256. That a lookup has found all of its bytes is checked on every call.

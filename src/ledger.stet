@@ -40,11 +40,13 @@ pub fn Ledger.usage(self, sender: Name) -> Usage { @senders.get(sender) else Usa
 
 pub fn Ledger.has_counted(self, sender: Name) -> Bool { @senders.has(sender) }
 
-// Of a sender's logs that have something to drop, returns the one that holds the most bytes. A tie
-// goes to the first name.
-pub fn Ledger.fullest_log(self, sender: Name) -> Name? {
-  [(_, log)] = @logs.all_by(it => it.fullest).under(sender).limit(1).keys() else return none
-  log
+// Walks a sender's logs that have something to drop, from the one that holds the most bytes down. A
+// tie goes to the first name.
+pub fn Ledger.fullest_logs(
+  self,
+  sender: Name,
+) -> store.Iter<(Name, Name), Usage, store.InMemory, store.ByIndex<(Name, Int)>> {
+  @logs.all_by(it => it.fullest).under(sender)
 }
 
 pub spec fn Ledger.differs_only_for(self, sender: Name, was: Ledger) -> Bool {

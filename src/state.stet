@@ -581,7 +581,6 @@ pub fn State.write(edit self, visit: Visit, number: Number, piece: Piece, quota:
 
   @content.append(id, earlier.stored, fresh)
   if not @agrees_with_copy(id, generation.stored, earlier.awaited) { fail Rejection.changed }
-  @generations.put((id.log, number), generation)
 
   // The other copies have the same chunks, and so the same text.
   prove every other: GenerationId {
@@ -592,12 +591,15 @@ pub fn State.write(edit self, visit: Visit, number: Number, piece: Piece, quota:
     content.same_copy_has_same_text(old @content, @content, other)
   }
 
-  if not fresh.is_empty() {
-    if quota is some(limit) {
-      if earlier.length > limit.bytes { fail Rejection.full }  // No drops could ever make it fit.
-      @make_room(visit.sender, limit.bytes - fresh.size, id)
-    }
+  // This comes before the generation is saved, so that a write can't drop the copy that it
+  // finishes.
+  if not fresh.is_empty() and quota is some(limit) {
+    if earlier.length > limit.bytes { fail Rejection.full }  // No drops could ever make it fit.
+    @make_room(visit.sender, limit.bytes - fresh.size)
+  }
 
+  @generations.put((id.log, number), generation)
+  if not fresh.is_empty() {
     @ledger.add(visit.sender, visit.log, Usage {
       held: fresh.size,
       droppable: generation.droppable(),

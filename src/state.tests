@@ -105,7 +105,8 @@ test "logs from before there was a ledger are counted, once" {
   expect state.usage("web") == expected and state.usage("we") == Usage {}
   for _ in 0..2 {
     state.count_old_logs("web")
-    expect state.ledger.usage("web") == expected and state.ledger.fullest_log("web") == "app"
+    expect state.ledger.usage("web") == expected
+    expect state.ledger.fullest_logs("web").keys() == [("web", "app")]
   }
 }
 
@@ -114,9 +115,9 @@ test "the rules let only a finished copy be dropped, for good, and its chunks go
   var cut = copy growing
   _ = cut.record_files(cut.begin_visit("web", "app", cut.clock), [], [], none)
   var dropped = copy cut
-  dropped.drop_copy("web", "app", first_id)
+  dropped.drop_copy(first_id)
 
-  expect is_allowed(cut, state => state.drop_copy("web", "app", first_id))
+  expect is_allowed(cut, state => state.drop_copy(first_id))
   expect not is_allowed(
     growing,
     state => state.generations.put((1, 1), dropped.generation(first_id)),
@@ -138,7 +139,7 @@ test "sweeps of any size remove all the chunks of dropped copies, and no others"
   }
 
   ids = state.generation_order("web", "app")
-  state.make_room("web", 4, ids[2])
+  state.make_room("web", 4)
   limit = each(1..10)
   for _ in 0..=8 / limit {
     expect state.has_leftovers()

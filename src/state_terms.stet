@@ -210,9 +210,8 @@ spec fn State.has_dropped(self, was: State, id: GenerationId) -> Bool {
     and (not was.is_whole(id) or was.is_sum_of_start(remnant, id, earlier.remaining_length()))
 }
 
-// Whether nothing has changed, except that some of a sender's copies other than `written` have been
-// dropped.
-spec fn State.has_only_made_room(self, was: State, sender: Name, written: GenerationId) -> Bool {
+// Whether nothing has changed, except that some of a sender's copies have been dropped.
+spec fn State.has_only_made_room(self, was: State, sender: Name) -> Bool {
   identical(self, State {
     ..was,
     generations: @generations,
@@ -222,8 +221,7 @@ spec fn State.has_only_made_room(self, was: State, sender: Name, written: Genera
     and @ledger.differs_only_for(sender, was.ledger)
     and every id: GenerationId {
       identical(@row(id), was.row(id))
-        or (id != written
-          and @has_dropped(was, id)
+        or (@has_dropped(was, id)
           and any name: Name { was.logs.row((sender, name))?.id == some(id.log) })
     }
 }
