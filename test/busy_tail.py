@@ -1,0 +1,86 @@
+#!/usr/bin/env python3
+"""Times TAIL through many short generations against READ, beside up to two busy readers."""
+import multiprocessing
+import time
+from concurrent.futures import ThreadPoolExecutor
+
+from client import MAX_WRITE, Client, checksum, start_server
+from quotas import send_generation
+
+
+def fill(log, files):
+    """Sends closed files, each with an id of its own."""
+    sender = Client("SENDER")
+    for first in range(0, len(files), 100):
+        batch = list(enumerate(files[first:first + 100], first + 1))
+        lines = [
+            f"a {len(data)} closed id={number}" + (f" 0+{len(data)}={checksum(data)}" if data else "")
+            for number, data in batch
+        ]
+        sender.request(f"FILES {log} {len(lines)}", *lines)
+        assert [sender.reply()[0] for _ in batch] == [str(number) for number, _ in batch]
+        for number, data in batch:
+            if data:
+                sender.request(f"WRITE {log} {number} 0 {len(data)} {checksum(b'')}", body=data)
+
+
+def fetch(request):
+    """Returns a reply's bytes and its time. It isn't parsed, so that the time is the server's."""
+    reader, reply = Client("READER"), bytearray()
+    began = time.monotonic()
+    reader.socket.sendall(f"{request}\n".encode())
+    while not reply.endswith(b"END\n"):
+        received = reader.socket.recv(1 << 20)
+        assert received, f"{request} was cut off"
+        reply += received
+    return reply, time.monotonic() - began
+
+
+def keep_reading():
+    while True:
+        fetch("READ web large")
+
+
+def compare(log, count, expected):
+    """Either time can be unlucky on a busy machine, so TAIL gets three tries."""
+    for _ in range(3):
+        read_time = fetch(f"READ web {log}")[1]
+        reply, tail_time = fetch(f"TAIL web {log} {count}")
+        print(f"  {log}: TAIL took {tail_time:.2f} s, and READ {read_time:.2f} s", flush=True)
+        assert reply == expected
+        if tail_time < 3 * read_time:
+            return
+    raise AssertionError(f"TAIL of {log} is too slow")
+
+
+def shown(number, data):
+    size = len(data)
+    return f"GENERATION {number} complete {size} {size} a\nDATA 0 {size}\n".encode() + data
+
+
+hours = [b"".join(b"hour %d, line %d\n" % (hour, line) for line in range(10)) for hour in range(8_700)]
+
+# Each log's files, and the count to ask for.
+LOGS = {
+    "quiet": ([b"only line\n"] + [b""] * 99_900, 1),
+    "hourly": (hours, 100_000),
+}
+
+if __name__ == "__main__":
+    server, others = start_server(), []
+    try:
+        with ThreadPoolExecutor(len(LOGS)) as pool:
+            list(pool.map(lambda log: fill(log, LOGS[log][0]), LOGS))
+        send_generation(Client("SENDER"), "large", [b"x" * MAX_WRITE] * 128)
+        for other_count in range(3):
+            print(f"beside {other_count} other readers", flush=True)
+            if other_count > 0:
+                others.append(multiprocessing.Process(target=keep_reading))
+                others[-1].start()
+            for log, (files, count) in LOGS.items():
+                expected = b"".join(shown(number, data) for number, data in enumerate(files, 1) if data)
+                compare(log, count, expected + b"END\n")
+    finally:
+        for other in others:
+            other.kill()
+        server.kill()
