@@ -1,15 +1,19 @@
 #!/usr/bin/env python3
 """Times TAIL through many short generations against READ, beside up to two busy readers."""
 import multiprocessing
+import random
+import re
 import time
 from concurrent.futures import ThreadPoolExecutor
 
 from client import MAX_WRITE, Client, checksum, start_server
 from quotas import send_generation
 
+LOST = b"lost\n"
+
 
 def fill(log, files):
-    """Sends closed files, each with an id of its own."""
+    """Sends closed files, each with an id of its own. One that's LOST is described, but never written."""
     sender = Client("SENDER")
     for first in range(0, len(files), 100):
         batch = list(enumerate(files[first:first + 100], first + 1))
@@ -20,7 +24,7 @@ def fill(log, files):
         sender.request(f"FILES {log} {len(lines)}", *lines)
         assert [sender.reply()[0] for _ in batch] == [str(number) for number, _ in batch]
         for number, data in batch:
-            if data:
+            if data and data != LOST:
                 sender.request(f"WRITE {log} {number} 0 {len(data)} {checksum(b'')}", body=data)
 
 
@@ -41,29 +45,27 @@ def keep_reading():
         fetch("READ web large")
 
 
-def compare(log, count, expected):
+def compare(log, count):
     """Either time can be unlucky on a busy machine, so TAIL gets three tries."""
     for _ in range(3):
-        read_time = fetch(f"READ web {log}")[1]
+        whole, read_time = fetch(f"READ web {log}")
         reply, tail_time = fetch(f"TAIL web {log} {count}")
         print(f"  {log}: TAIL took {tail_time:.2f} s, and READ {read_time:.2f} s", flush=True)
-        assert reply == expected
+        assert reply == re.sub(rb"GENERATION .*\n(?=GENERATION|END)", b"", whole)
         if tail_time < 3 * read_time:
             return
     raise AssertionError(f"TAIL of {log} is too slow")
 
 
-def shown(number, data):
-    size = len(data)
-    return f"GENERATION {number} complete {size} {size} a\nDATA 0 {size}\n".encode() + data
-
-
 hours = [b"".join(b"hour %d, line %d\n" % (hour, line) for line in range(10)) for hour in range(8_700)]
 
-# Each log's files, and the count to ask for.
+# Each log's files, and a count that reaches its first line. So TAIL has to give what READ does, but
+# for the headings that have nothing under them.
 LOGS = {
     "quiet": ([b"only line\n"] + [b""] * 99_900, 1),
     "hourly": (hours, 100_000),
+    "lost": ([LOST] * 30_000, 1),
+    "mixed": (random.Random(4).choices([b"", LOST, b"\n", b"no end", b"x" * 2_000], k=3_000), 3_000),
 }
 
 if __name__ == "__main__":
@@ -77,9 +79,8 @@ if __name__ == "__main__":
             if other_count > 0:
                 others.append(multiprocessing.Process(target=keep_reading))
                 others[-1].start()
-            for log, (files, count) in LOGS.items():
-                expected = b"".join(shown(number, data) for number, data in enumerate(files, 1) if data)
-                compare(log, count, expected + b"END\n")
+            for log, (_, count) in LOGS.items():
+                compare(log, count)
     finally:
         for other in others:
             other.kill()
