@@ -145,7 +145,7 @@ Reading from a position skips everything before it, where an older generation ma
 
 A generation with no lines or gaps to show gets no heading. Every gap after the first line is shown, and so are the earlier ones if the log has fewer than `count` lines. A dropped copy has no lines, and any that are dropped once they've been counted become a gap.
 
-The time goes by the length of the lines and the number of generations, and not by the log's bytes. The last 10 lines of 256 MiB took under 1 ms, and the last line of 100,000 generations took 4 ms, or 0.4 s if they were all empty. Nothing is sent until the first line is found, which took 11 s for a line of 4 GiB. Writes go on meanwhile.
+The time goes by the length of the lines and the number of generations, and not by the log's bytes. The last 10 lines of 256 MiB took under 1 ms, and the last line of 100,000 generations took 4 ms, or 0.1 s if they were all empty. Going back through many short generations takes about as long as READ of them all, even while others read. Nothing is sent until the first line is found, which took 11 s for a line of 4 GiB. Writes go on meanwhile.
 
 ### Errors
 A rejected request gets `ERR word`. The first three also close the connection.
@@ -211,7 +211,7 @@ That those totals are the real ones is only tested, against a slow model in src/
 - Once a generation is complete, cut or dropped, every byte that it's known to lack is in a gap, and no byte that it holds is. If its end was never seen, it has a `GAP n ?` too.
 - TAIL searches backward in steps. Each step counts exactly the lines that begin in the bytes that it passes, and if it has enough, it stops at the start of one.
 
-Putting those into a reply is only tested. That includes that READ, LIST and TAIL give the right generations in the right order, with all of their gaps, and that DATA skips no byte and has the right offset. It also includes that TAIL's steps add up to the log's last `count` lines, and leave out any that are written meanwhile. src/tail.tests checks that against a slow model, and test/tail.py on large logs. slow/long_search.py, which is run by hand, has searches that last over a minute.
+Putting those into a reply is only tested. That includes that READ, LIST and TAIL give the right generations in the right order, with all of their gaps, and that DATA skips no byte and has the right offset. It also includes that TAIL's steps add up to the log's last `count` lines, and leave out any that are written meanwhile. src/tail.tests checks that against a slow model, test/tail.py on large logs, and test/busy_tail.py beside busy readers. slow/long_search.py, which is run by hand, has searches that last over a minute.
 
 **Proved of who may do what** (src/talk.stet, src/sending.stet and src/main.stet):
 - A reader's requests are served only after a reader's token, and change nothing.

@@ -74,7 +74,7 @@ fn send_tail(edit connection: Connection, sender: Name, log: Name, count: Size) 
   (first, start) = tail.find_start(view, count)
   for index, id in view.ids[first..] {
     if not tasks.yield_now() { fail Rejection.down }  // Very many may have nothing to send.
-    generation = query(state => view.generation(state, id))
+    generation = view.latest_generation(id)
     if generation.held() == 0 and generation.gaps().is_empty() { continue }
     send_generation(edit connection, id, generation, if index == 0 { start } else { 0 })
   }

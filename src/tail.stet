@@ -1,12 +1,15 @@
 // Finds where a log's last lines begin, by walking back from its end. A line may be of any length,
-// so the walk is made in short steps, and other clients are served between them.
+// so the walk is made in short turns, and other clients are served between them.
 import tasks
 import ./generations { Generation }
 import ./rejection { Rejection }
-import ./state { State, query }
+import ./state { State, database, query }
 import ./values { GenerationId, Name, Number, Offset }
 
-const bytes_per_step = 64 << 10
+const bytes_per_turn = 64 << 10
+
+// A step counts as at least this, so empty generations end a turn too.
+const min_bytes_per_step = 32
 
 // How far a log went at one moment, so that the lines that are sent are the ones that were counted.
 // A snapshot of the State wouldn't do, since the store lets one be read for only a minute.
@@ -20,8 +23,13 @@ pub fn View.new(state: State, sender: Name, log: Name) -> View {
 }
 
 // Returns a generation without anything that it has gained since.
-pub fn View.generation(self, state: State, id: GenerationId) -> Generation {
+fn View.generation(self, state: State, id: GenerationId) -> Generation {
   @present.get(id.number) else state.generation(id)
+}
+
+// Looks one up without a `query`, which would wait for a turn. The State isn't held afterward.
+pub fn View.latest_generation(self, id: GenerationId) -> Generation {
+  @generation(database.state(), id)
 }
 
 // Returns a position in the listing, and an offset. Both are 0 if the log has too few lines.
@@ -29,7 +37,7 @@ pub fn find_start(view: View, count: Size) -> (Size, Offset) {
   var search = Search(view, count)
   while not search.is_done() {
     if tasks.sleep(0s) is not :woke { fail Rejection.down }
-    search = query(state => search.step(state, view, bytes_per_step))
+    search = query(state => search.take_turn(state, view, bytes_per_turn))
   }
 
   (search.first, search.start)
@@ -47,6 +55,20 @@ fn Search.new(view: View, count: Size) -> Search {
 }
 
 fn Search.is_done(self) -> Bool { @wanted == 0 or (@first == 0 and @start == 0) }
+
+// Goes back by up to `limit` bytes, through as many generations as that takes. Busy clients can
+// make the wait for a turn far longer than a step, so there mustn't be one for each short
+// generation.
+fn Search.take_turn(self, state: State, view: View, limit: Size) -> Search {
+  var search = self, allowed: Int = limit
+  while allowed > 0 and not search.is_done() {
+    cost = max(search.start, min_bytes_per_step)
+    search = search.step(state, view, allowed)
+    allowed -= cost
+  }
+
+  search
+}
 
 spec fn begins_line(text: [u8], offset: Int) -> Bool {
   0 <= offset < text.size and (offset == 0 or text[offset - 1] == '\n')

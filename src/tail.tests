@@ -35,7 +35,7 @@ fn list_lines(texts: [Str]) -> List<(Int, Int)> {
 
 fn Search.finish(self, server: State, view: View, limit: Size) -> (Int, Int) {
   var search = self
-  while not search.is_done() { search = search.step(server, view, limit) }
+  while not search.is_done() { search = search.take_turn(server, view, limit) }
   (search.first, search.start)
 }
 
@@ -44,7 +44,7 @@ fn expect_models_answers(texts: [Str]) {
   view = View(server, "web", "app")
   starts = list_lines(texts)
   for count in 1..=starts.size + 1 {
-    for limit in [1, 2, 3, 99] {
+    for limit in [1, 2, 3, 34, 99, 999] {
       expect Search(view, count).finish(server, view, limit)
         == (starts.get(starts.size - count) else (0, 0))
     }
