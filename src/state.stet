@@ -24,7 +24,6 @@ pub data StoredLog {
   id: Int,
   visits: Int = 0,      // how many times its sender has begun to describe it
   visited_at: Int = 0,  // the State's clock at the latest of those
-  written_at: Int = 0,  // and at the latest write that added bytes to it
   generation_count: Size = 0,
   present: List<Number> = [],  // the generations in its latest description, oldest first
 }
@@ -42,6 +41,8 @@ pub type State {
   // copy that was written a line at a time don't keep large ones waiting.
   leftovers: store.Table<Int, Leftover> = store.Table(),
   pub readonly ledger: Ledger = Ledger(),
+  // By log id, the clock when it last gained bytes. Saving that in the log's row would slow writes.
+  written_at: store.Table<Int, Int> = store.Table(),
   pub readonly clock: Int = 0,  // It ticks when any log is visited, or gains bytes.
 }
 
@@ -167,7 +168,7 @@ pub fn State.begin_visit(edit self, sender: Name, name: Name, since: Int) -> Vis
 
 // A description from before a write may give a file as shorter than its copy, as if it was emptied.
 pub fn State.was_written_since(self, visit: Visit, since: Int) -> Bool {
-  @visited_log(visit).written_at > since
+  @written_at.get(@visited_log(visit).id) is some(time) and time > since
 }
 
 fn State.visited_log(self, visit: Visit) -> StoredLog {
@@ -538,16 +539,16 @@ pub fn State.write(edit self, visit: Visit, number: Number, piece: Piece, quota:
   }
 
   // Its log notes when it gained bytes, which is later than any time so far.
-  claim if succeeds and added > 0 and log is some(earlier) {
+  claim if succeeds and added > 0 {
     @clock > old @clock
-      and identical(@log_of(visit), some(StoredLog { ..earlier, written_at: @clock }))
-      and @logs.differs_only_at(old @logs, (visit.sender, visit.log))
+      and @written_at.row(target.log) == some(@clock)
+      and @written_at.differs_only_at(old @written_at, target.log)
   } else {
-    @clock == old @clock and identical(@logs, old @logs)
+    @clock == old @clock and identical(@written_at, old @written_at)
   }
 
   // Nothing else changes, except that finished copies are dropped if the write needs room.
-  claim identical(@comes_before, old @comes_before)
+  claim identical(@logs, old @logs) and identical(@comes_before, old @comes_before)
   claim every other: GenerationId {
     other == target
       or ((identical(@row(other), (old self).row(other))
@@ -605,16 +606,11 @@ pub fn State.write(edit self, visit: Visit, number: Number, piece: Piece, quota:
       droppable: generation.droppable(),
     })
 
-    @note_write(visit)
+    @clock += 1
+    @written_at.put(id.log, @clock)
   }
 
   generation.stored
-}
-
-fn State.note_write(edit self, visit: Visit) {
-  log = @visited_log(visit)
-  @clock += 1
-  @logs.put((visit.sender, visit.log), StoredLog { ..log, written_at: @clock })
 }
 
 // ## Data from before there were quotas
