@@ -29,8 +29,8 @@ fn State.make_room(edit self, sender: Name, goal: Int) {
   claim @has_only_made_room(was, sender)
 
   usage = @ledger.usage(sender)
-  if usage.held <= goal { return }
   if usage.held - usage.droppable > goal { fail Rejection.full }
+  if usage.held <= goal { return }
 
   shares = @choose_drops(sender, usage.held - goal)
   for done, share in shares {
