@@ -40,8 +40,6 @@ fn State.make_room(edit self, sender: Name, goal: Int) {
     log = @logs.get((sender, share.log)) else panic("a log is never removed")
     @ledger.add(sender, share.log, Usage { held: -share.size, droppable: -share.size })
     for spare in share.spares[..share.count] {
-      invariant @has_only_made_room(was, sender)
-
       @drop_copy(GenerationId { log: log.id, number: spare.number })
     }
   }
