@@ -1,5 +1,13 @@
 # Notes
 
+## Open questions
+- Should a sender have to send FILES before any more of its own WRITEs, once it has looked at a
+  log's files? README.md asks it to. If it doesn't, the description looks just like that of a file
+  that was emptied, which has to pass at the first try, and so the file is stored again.
+- If another description arrives during an ASK, the answers get `ERR stale`. Has that connection
+  "last sent FILES" when it began, or when it answered? We take the second, so its next FILES is
+  stale only for what happens after that refusal.
+
 ## Rules that must always hold
 1. Bytes from a new generation are never appended to an old one.
 2. Resending an overlapping stretch never duplicates a byte.
@@ -54,8 +62,6 @@
 - Once the server takes up a description, every earlier right to write to that log ends, even if its
   questions go unanswered. One that's malformed or cut off ends nothing. Nor does one that's stale on
   arrival because of another description, whatever was written.
-- If another description arrives during an ASK, the answers get `ERR stale`. That connection's next
-  FILES is stale only for what happens after that refusal.
 - Samples can't rule out a dropped copy, so each closed file of the right length is asked about it,
   unless their ids differ.
 - A description that's refused for its generations has still been taken up. So it ends earlier

@@ -70,7 +70,7 @@ Each entry gives a sender a quota of bytes and one of generations, across all it
 
 To stay clear of this, rotate early enough that the open files of all a sender's logs fit well inside its quota.
 
-**How much disk to allow.** Add up the quotas, and about 120 bytes for each write that they hold. Allow three times that, and 500 MB more for the store's reserve and journal. So it's three times the quota for large writes, and about seven times for 100-byte lines that are written one at a time. Space comes back in the background, which took under a minute in each of these runs. The sizes are in MiB, without the reserve of up to 350 MB.
+**How much disk to allow.** Add up the quotas, and about 120 bytes for each write that they hold. Allow three times that, and 500 MB more for the store's reserve and journal. Generations come on top, at about 650 bytes each, or 2,200 with the longest names and eight samples. So it's three times the quota for large writes, and about seven times for 100-byte lines that are written one at a time. Space comes back in the background, which took under a minute in each of these runs. The sizes are in MiB, without the reserve of up to 350 MB.
 
 | What was sent | Quota | Most on disk | Afterward |
 |-|-:|-:|-:|
@@ -186,7 +186,7 @@ The first two are also checked on every change as the server runs. The third is 
 
 These cover a log that doesn't change while its sender is being asked. That no other connection can describe it or add to it unnoticed meanwhile is only tested. A write to another of the sender's logs can still drop its finished copies then.
 
-Also only tested are which files are asked whether they share a header, and refusing a description that arrives late.
+Also only tested are which files are asked whether they share a header, and refusing a description that arrives late or that a write has overtaken. src/main.tests checks those refusals against a model of overlapping connections, and test/handover.py with a real file.
 
 **Proved of a write** (`State.write`):
 - It passes just when all of these are true, though saving it may still fail:
