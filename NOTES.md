@@ -1,35 +1,27 @@
 # Notes
 
-## Open questions
-- Should a sender have to send FILES before any more of its own WRITEs, once it has looked at a
-  log's files? README.md asks it to. If it doesn't, the description looks just like that of a file
-  that was emptied, which has to pass at the first try, and so the file is stored again.
-- If another description arrives during an ASK, the answers get `ERR stale`. Has that connection
-  "last sent FILES" when it began, or when it answered? We take the second, so its next FILES is
-  stale only for what happens after that refusal.
-
 ## Rules that must always hold
 1. Bytes from a new generation are never appended to an old one.
 2. Resending an overlapping stretch never duplicates a byte.
 3. When the evidence fits two stored files equally well, the server asks again before choosing.
-4. A byte that the server has confirmed is never changed, or lost in a crash. It goes only to make
-   needed room for its own sender's accepted write, and never from a growing or arriving generation.
-5. A reader gets a log's generations in order, and every byte known to be lost is marked as a gap.
+4. A byte that the server has confirmed is never changed, or lost in a crash. READ and TAIL give it
+   at the generation and offset where it was stored.
+5. A reader gets a log's generations in order, and each confirmed byte that it asks for or a gap
+   that covers it. Every byte that's known to be lost is marked as a gap.
 6. A sender can change only its own logs, and only a reader can read them.
-7. A file never continues a generation that has a different id. So where each file has an id of its
-   own, an open file that vanishes while its sender is away always leaves a `GAP n ?`.
-8. An id never stands in for a checksum.
-9. A sender that gives no ids gets the answers that it would if the protocol had none.
-10. No request takes a sender past its quota.
-11. Dropping a copy never changes the RESUME that a truthful sender gets.
-12. A reader gets every confirmed byte that it asks for, unchanged, or a gap that covers it.
-13. A generation never stops counting toward its sender's quota, even once it's dropped.
-14. TAIL's data begins at the start of a line, and has no more than `count` lines, even if the log
+7. An id never stands in for a checksum, and a file never continues a generation that has a
+   different id. So where each file has an id of its own, an open file that vanishes while its
+   sender is away always leaves a `GAP n ?`.
+8. No request takes a sender past its quota. A generation counts toward that for good, even once
+   it's dropped.
+9. A copy is dropped only to make needed room for its own sender's accepted write. It's never a
+   growing or arriving one, and never for a file that's known to be larger than the whole quota.
+10. Dropping a copy never changes the RESUME that a truthful sender gets.
+11. TAIL's data begins at the start of a line, and has no more than `count` lines, even if the log
     grows meanwhile.
-15. Each byte that TAIL gives is the one that was stored at that generation and offset.
-16. A truthful sender's overlapping connections never cause a file to be stored twice, or a false
-    gap, so long as each waits as README.md says.
-17. No copy is dropped for a file that's known to be larger than the whole quota.
+12. A truthful sender's overlapping connections never cause a file to be stored twice, or a false
+    gap. For that, each has to wait for `OK name` and for the end of its last FILES for a log before
+    it looks at that log's files, and then send FILES before any more WRITEs to that log.
 
 ## Other rules
 - A file's name is never evidence, and files are matched only within their own log.
@@ -42,12 +34,10 @@
   file it reaches. If it's all within the first 64 KiB, every other file that might have it is asked
   too, whatever its id. Bytes that two files have are a header, and so are those that fit another of
   the same file's confirmed copies. Headers only break a tie.
-- A generation that was stored before there were ids has none, until its file is described with one.
-- A file that's left out of a description is gone for good.
 - A file that's described inconsistently is stored again, in full and as a new generation, even if
   its id is the same. So a reader gets its bytes twice, often after a gap where nothing was lost.
   That's better than losing any, and a finished copy takes no more. It happens to:
-  - a file that's left out of a description, and turns up again
+  - a file that turns up again after a description left it out, since that ends its generation
   - a closed file that grows, or is called open again
   - one of two files that change places in the list
   - an open file that's described as it was before the same connection's latest write
@@ -60,21 +50,19 @@
   numbers don't always rise. That takes a newer file that's matched by more than a header.
   Otherwise it and the files after it are all taken to be new.
 - Once the server takes up a description, every earlier right to write to that log ends, even if its
-  questions go unanswered. One that's malformed or cut off ends nothing. Nor does one that's stale on
-  arrival because of another description, whatever was written.
+  questions go unanswered or its new generations get `ERR full`. A new log is listed from then on,
+  even with no generations. A description that's malformed or cut off ends nothing. Nor does one
+  that's stale on arrival because of another description, whatever was written.
+- If another description arrives during an ASK, the answers get `ERR stale`. That connection's last
+  FILES then counts from the refusal, so its next one is stale only for what happens afterward.
 - Samples can't rule out a dropped copy, so each closed file of the right length is asked about it,
   unless their ids differ.
-- A description that's refused for its generations has still been taken up. So it ends earlier
-  rights to write, and if its log is new, that's listed with no generations.
 - If a generation grows and is then dropped while it's being read, the reader's gap runs to its
   latest length, which is past the one in its heading.
-- For TAIL, a gap is something to show, as rules 5 and 12 require. It gives every gap after its
-  first line, under its heading, even if that generation has no bytes. If the log has fewer than
-  `count` lines, it gives the earlier gaps too, since lines that were asked for may be lost there.
 - A sender may have 10,000 logs, a log 100,000 generations, and a file 2^50 bytes.
-- A connection is closed after 5 minutes of silence, or 30 seconds in the middle of a request, or a
-  minute of not reading a reply. After ASK, a sender may pause for 5 minutes, and a second more for
-  each 10 MB that it has to read.
+- A connection is closed, with no `ERR`, after 5 minutes of silence, or 30 seconds in the middle of a
+  request, or a minute of not reading a reply. After ASK, a sender may pause for 5 minutes, and a
+  second more for each 10 MB that it has to read.
 - Rules 1 and 5 go only as far as the evidence. These are their limits where no id rules a copy out:
   - *Loss with no gap.* Growth looks like a new file that begins with all that's known of an open
     one. So if a sender leaves while its file is empty or holds only a header, and that file is
