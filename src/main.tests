@@ -1,106 +1,17 @@
 // These tests run the real main on a simulated network, disk and clock.
-import codec
 import random
-import sha256
 import tasks
 import server/scenarios { checkpoint, power_loss, send_sigterm, start, write_bytes }
+import ./scenes/helpers {
+  LocalFile, answer, catch_up, checksum, closed, connect_sender, describe, dropped, expect_hang_up,
+  held_line, lines, open, read, restart_with_quotas, resume, send, shown, store_first, three_files,
+  with_quotas, with_sender, with_server, write, write_request,
+}
 
 with scenarios
 
-const settings: List<Str> = [
-  "--listen",
-  "127.0.0.1:8090",
-  "SENDERS=web:token-of-the-web-host,db:token-of-the-db-host",
-  "READERS=ann:token-of-ann-the-reader",
-]
-
-fn with_server(scene: fn()) { scenarios.run(main, settings: settings, scene) }
-
-// Sends text on the named connection, which stays open, and returns the reply.
-fn send(connection: Str, text: Str) -> Text {
-  write_bytes(connection, text, 10s).bytes().utf8_lossy()
-}
-
-fn connect_sender(connection: Str, sender: Str = "web") {
-  expect send(connection, "SENDER token-of-the-{sender}-host\n") == "OK {sender}\n"
-}
-
-// Makes one request as a reader, on a connection of its own.
-fn read(request: Str) -> Text {
-  reply = send("reader", "READER token-of-ann-the-reader\n{request}\n")
-  scenarios.close("reader")
-  reply.strip_prefix("OK ann\n") else panic("the reader wasn't let in")
-}
-
-fn expect_hang_up(connection: Str, text: Str, expected: Str) {
-  reply = write_bytes(connection, text, 10s)
-  expect reply.bytes().utf8_lossy() == expected
-  expect reply.is_closed()
-}
-
-// A file on a sender's machine.
-data LocalFile { name: Text, text: Text, is_closed: Bool, id: Text? = none }
-
-fn open(name: Str, text: Str) -> LocalFile { LocalFile { name, text, is_closed: false } }
-fn closed(name: Str, text: Str) -> LocalFile { LocalFile { name, text, is_closed: true } }
-
-fn LocalFile.with_id(self, id: Str) -> LocalFile { LocalFile { ..self, id } }
-
-// The fields of its line that come before the samples.
-fn LocalFile.heading(self) -> Text {
-  state = if @is_closed { "closed" } else { "open" }
-  "{@name} {@text.size} {state}{@id.map(id => " id={id}") else ""}"
-}
-
-fn checksum(text: Str) -> Text { codec.hex(sha256.sha256(text)) }
-
-// The samples are a file's first and last two bytes, so it's easy to make files that look alike.
-fn file_line(file: LocalFile) -> Text {
-  var line = file.heading()
-  size = min(2, file.text.size)
-  if size > 0 {
-    for start in [0, file.text.size - size] {
-      line.add(" {start}+{size}={checksum(file.text[start..start + size])}")
-    }
-  }
-
-  line + "\n"
-}
-
-// Describes a log, and returns the server's first reply.
-fn describe(connection: Str, files: [LocalFile], log: Str = "app") -> Text {
-  send(connection, "FILES {log} {files.size}\n" + files.map(file => file_line(file)).join(""))
-}
-
-// Answers the questions in an ASK, and returns the server's next reply.
-fn answer(connection: Str, asked: Str, files: [LocalFile]) -> Text {
-  var answers = ""
-  for question in asked.lines()[1..] {
-    numbers = question.replace("+", " ").words().filter_map(word => word.to_int())
-    [file, start, size] = numbers else panic("a question has three numbers")
-    answers.add(checksum(files[file - 1].text[start..start + size]) + "\n")
-  }
-
-  send(connection, answers)
-}
-
-// Describes the files, answers any questions, and returns the server's decision.
-fn resume(connection: Str, files: [LocalFile], log: Str = "app") -> Text {
-  reply = describe(connection, files, log)
-  if reply.starts_with("ASK") { answer(connection, reply, files) } else { reply }
-}
-
-// A request to write text[start..] to a generation, where `text` is the file from its beginning.
-fn write_request(number: Int, text: Str, start: Int = 0, log: Str = "app") -> Text {
-  seam = checksum(text[max(start - 1024, 0)..start])
-  "WRITE {log} {number} {start} {text.size - start} {seam}\n{text[start..]}"
-}
-
-fn write(connection: Str, number: Int, text: Str, start: Int = 0, log: Str = "app") -> Text {
-  send(connection, write_request(number, text, start, log)).trim_end()
-}
-
-fn lines(texts: [Str]) -> Text { texts.join("\n") + "\n" }
+// Only this file can name `main`, so every scene is run through here.
+pub fn run_main(settings: [Str], scene: fn()) { scenarios.run(main, settings: settings, scene) }
 
 // ## Connections
 
@@ -130,8 +41,7 @@ test "a client needs a token for its role, and can't use the other role's comman
 }
 
 test "a shutdown doesn't wait for an idle client" {
-  with_server(() => {
-    connect_sender("web")
+  with_sender(() => {
     since = checkpoint()
     send_sigterm()
     expect since.exit_codes() == [0]
@@ -142,8 +52,7 @@ test "a shutdown doesn't wait for an idle client" {
 // ## Generations and gaps
 
 test "files become generations in order, and what vanished unsent is a gap" {
-  with_server(() => {
-    connect_sender("web")
+  with_sender(() => {
     expect read("LIST web app") == "ERR missing\n"
     expect describe("web", [closed("app.2", ""), closed("app.1", "one"), open("app", "three")])
       == lines(["RESUME 3", "1 0 new", "2 0 new", "3 0 new"])
@@ -169,7 +78,7 @@ test "files become generations in order, and what vanished unsent is a gap" {
 }
 
 test "older files that turn up late are listed where they belong" {
-  with_server(() => {
+  with_sender(() => {
     store_first(open("app", "now"))
     _ = resume("web", [closed("app.3", "a"), closed("app.1", "c"), open("app", "now")])
     _ = resume("web", [closed("app.2", "b"), closed("app.1", "c"), open("app", "now")])
@@ -185,7 +94,7 @@ test "older files that turn up late are listed where they belong" {
 }
 
 test "a file with nothing of its own doesn't put newer files in front of older ones" {
-  with_server(() => {
+  with_sender(() => {
     header = each("", "header")
     store_first(closed("app.1", header))
     _ = resume("web", [closed("app.1", header), open("app", "{header}old")])
@@ -201,15 +110,8 @@ test "a file with nothing of its own doesn't put newer files in front of older o
 
 // ## Writing
 
-// Signs in as "web", and stores a file as generation 1.
-fn store_first(file: LocalFile) {
-  connect_sender("web")
-  expect describe("web", [file]) == "RESUME 1\n1 0 new\n"
-  expect write("web", 1, file.text) == "OK {file.text.size}"
-}
-
 test "a copy grows with its file, and a resent stretch adds only what's new" {
-  with_server(() => {
+  with_sender(() => {
     store_first(open("app", "abc"))
     expect write("web", 1, "abcde", start: 3) == "OK 5"
     expect write("web", 1, "abcde", start: 3) == "OK 5"
@@ -222,7 +124,7 @@ test "a copy grows with its file, and a resent stretch adds only what's new" {
 }
 
 test "a file that's emptied and refilled while it's being sent is refused" {
-  with_server(() => {
+  with_sender(() => {
     store_first(open("app", "abc"))
     expect write("web", 1, "xyzzy", start: each(0, 2, 3)) == "ERR changed"
     expect write("web", 1, "abcde", start: 3) == "ERR stale"
@@ -231,8 +133,7 @@ test "a file that's emptied and refilled while it's being sent is refused" {
 }
 
 test "bytes that contradict the file's own samples are refused" {
-  with_server(() => {
-    connect_sender("web")
+  with_sender(() => {
     _ = describe("web", [open("app", "abcdef")])
     expect write("web", 1, each("xycdef", "abcdxy")) == "ERR changed"
     expect read("READ web app") == "GENERATION 1 growing 0 6 app\nEND\n"
@@ -240,8 +141,7 @@ test "bytes that contradict the file's own samples are refused" {
 }
 
 test "a refill of an unsent file is refused by a write that covers only its first sample" {
-  with_server(() => {
-    connect_sender("web")
+  with_sender(() => {
     _ = describe("web", [open("app", "abcdef")])
     expect write("web", 1, "xy") == "ERR changed"
     expect resume("web", [open("app", "xyzdef")]) == lines(["RESUME 1", "2 0 new"])
@@ -249,7 +149,7 @@ test "a refill of an unsent file is refused by a write that covers only its firs
 }
 
 test "a closed file can't grow, and one that's gone takes no more" {
-  with_server(() => {
+  with_sender(() => {
     store_first(closed("app.1", "abc"))
     expect write("web", 1, "abcd", start: 3) == "ERR ended"
     expect write("web", 1, "abc") == "OK 3"
@@ -259,7 +159,7 @@ test "a closed file can't grow, and one that's gone takes no more" {
 }
 
 test "only the connection that last described a log can write to it" {
-  with_server(() => {
+  with_sender(() => {
     store_first(open("app", "abc"))
     connect_sender("again")
     connect_sender("db", "db")
@@ -279,8 +179,7 @@ test "only the connection that last described a log can write to it" {
 // ## Reading
 
 test "a reader gets each generation's bytes and gaps in order, from any position" {
-  with_server(() => {
-    connect_sender("web")
+  with_sender(() => {
     _ = describe("web", [closed("app.1", "one\ntwo\n"), open("app", "three\n")])
     expect write("web", 2, "three\n") == "OK 6"
     expect write("web", 1, "one\n") == "OK 4"
@@ -300,7 +199,7 @@ test "a reader gets each generation's bytes and gaps in order, from any position
 }
 
 test "a long copy is read in several frames" {
-  with_server(() => {
+  with_sender(() => {
     full_frame = "abcdefg\n".repeat(8_192)
     store_first(closed("app", full_frame + "tail\n"))
     expect read("READ web app")
@@ -311,7 +210,7 @@ test "a long copy is read in several frames" {
 // ## Coming back
 
 test "a file that grew is resumed where its copy ends, after a restart" {
-  with_server(() => {
+  with_sender(() => {
     store_first(open("app", "first"))
     power_loss()
     start([])
@@ -324,7 +223,7 @@ test "a file that grew is resumed where its copy ends, after a restart" {
 }
 
 test "a rotated file is finished under its new name, and later files follow it" {
-  with_server(() => {
+  with_sender(() => {
     store_first(open("app", "one"))
     files = [closed("app.2", "one!"), closed("app.1", "two"), open("app", "three")]
     expect resume("web", files) == lines(["RESUME 3", "1 3 renamed", "2 0 new", "3 0 new"])
@@ -335,7 +234,7 @@ test "a rotated file is finished under its new name, and later files follow it" 
 }
 
 test "an emptied file begins a new generation, however far it has grown again" {
-  with_server(() => {
+  with_sender(() => {
     store_first(open("app", "ab-cd"))
 
     // The last two have the same samples as the old file, or the same start.
@@ -346,7 +245,7 @@ test "an emptied file begins a new generation, however far it has grown again" {
 }
 
 test "a file that was copied before its last bytes, and then emptied, isn't stored twice" {
-  with_server(() => {
+  with_sender(() => {
     store_first(open("app", "one two"))
     files = [closed("app.1", "one"), open("app", "three")]
     expect resume("web", files) == lines(["RESUME 2", "1 3 renamed", "2 0 new"])
@@ -358,8 +257,7 @@ test "a file that was copied before its last bytes, and then emptied, isn't stor
 }
 
 test "a file that's shorter than it was, but longer than its copy, is stored anew" {
-  with_server(() => {
-    connect_sender("web")
+  with_sender(() => {
     _ = describe("web", [open("app", "one two three")])
     expect write("web", 1, "one") == "OK 3"
     expect resume("web", [closed("app.1", "one two")]) == lines(["RESUME 1", "2 0 new"])
@@ -367,7 +265,7 @@ test "a file that's shorter than it was, but longer than its copy, is stored ane
 }
 
 test "a header-only file stays itself when the longer file after it is emptied" {
-  with_server(() => {
+  with_sender(() => {
     store_first(closed("app.1", "header"))
     _ = resume("web", [closed("app.1", "header"), open("app", "header, row")])
     expect write("web", 2, "header, row") == "OK 11"
@@ -377,8 +275,7 @@ test "a header-only file stays itself when the longer file after it is emptied" 
 }
 
 test "when a file's samples fit two copies, the server asks about both" {
-  with_server(() => {
-    connect_sender("web")
+  with_sender(() => {
     _ = describe("web", [open("app.1", "ab-one"), open("app", "ab-other")])
     expect write("web", 1, "ab-one") == "OK 6" and write("web", 2, "ab-other") == "OK 8"
 
@@ -395,8 +292,7 @@ test "when a file's samples fit two copies, the server asks about both" {
 }
 
 test "a file that was described but hardly sent isn't taken for a later one with the same start" {
-  with_server(() => {
-    connect_sender("web")
+  with_sender(() => {
     _ = describe("web", [open("app", "header, old")])
     sent = each("", "header")
     expect write("web", 1, sent) == "OK {sent.size}"
@@ -407,7 +303,7 @@ test "a file that was described but hardly sent isn't taken for a later one with
 }
 
 test "a finished file that holds only a header isn't continued by a later one" {
-  with_server(() => {
+  with_sender(() => {
     store_first(closed("app.1", "header"))
     file = each(open("app", "header"), open("app", "header, row"), closed("app.1", "header, row"))
     expect resume("web", [file]) == lines(["RESUME 1", "2 0 new"])
@@ -415,7 +311,7 @@ test "a finished file that holds only a header isn't continued by a later one" {
 }
 
 test "files that hold only a header keep their generations while none of them vanishes" {
-  with_server(() => {
+  with_sender(() => {
     // The older one hasn't been given its header yet, or was cut back to it.
     (before, after) =
       each((open("a", ""), open("a", "")), (open("a", "header 1"), closed("a", "header")))
@@ -428,8 +324,7 @@ test "files that hold only a header keep their generations while none of them va
 }
 
 test "a file's own rows count for more than any number of headers" {
-  with_server(() => {
-    connect_sender("web")
+  with_sender(() => {
     _ = describe("web", [closed("a", "header"), closed("b", "header"), open("c", "header 1")])
     expect write("web", 1, "header") == "OK 6" and write("web", 2, "header") == "OK 6"
     sent = each("", "header", "header 1")
@@ -442,8 +337,7 @@ test "a file's own rows count for more than any number of headers" {
 }
 
 test "a file isn't appended to the header-only file that was deleted in front of it" {
-  with_server(() => {
-    connect_sender("web")
+  with_sender(() => {
     _ = describe("web", [open("a", "header"), open("b", "header 1")])
     expect write("web", 1, "header") == "OK 6"
     sent = each("", "header 1")
@@ -454,8 +348,7 @@ test "a file isn't appended to the header-only file that was deleted in front of
 }
 
 test "a header is still a header when the log's oldest file doesn't have it" {
-  with_server(() => {
-    connect_sender("web")
+  with_sender(() => {
     archive = closed("old.gz", "compressed rows")
     _ = describe("web", [archive, open("a", "header"), open("b", "header 1")])
     expect write("web", 2, "header") == "OK 6" and write("web", 3, "header 1") == "OK 8"
@@ -467,8 +360,7 @@ test "a header is still a header when the log's oldest file doesn't have it" {
 }
 
 test "a file isn't appended to an older copy of its header, though no other file has that" {
-  with_server(() => {
-    connect_sender("web")
+  with_sender(() => {
     stored = [open("a", "header"), open("b", "HEADER"), open("c", "header 1")]
     _ = describe("web", stored)
     for index, file in stored {
@@ -481,7 +373,7 @@ test "a file isn't appended to an older copy of its header, though no other file
 }
 
 test "nothing is decided if a file shrinks before it's asked about, or another visit begins" {
-  with_server(() => {
+  with_sender(() => {
     store_first(open("app", "abc"))
     files = [open("renamed", "abcde")]
     _ = describe("web", files)
@@ -497,7 +389,7 @@ test "nothing is decided if a file shrinks before it's asked about, or another v
 }
 
 test "a sender may take minutes over its answers" {
-  with_server(() => {
+  with_sender(() => {
     store_first(open("app", "abc"))
     asked = describe("web", [open("app", "abc")])
     scenarios.wait(4m)
@@ -506,7 +398,7 @@ test "a sender may take minutes over its answers" {
 }
 
 test "it may even if its buffer has sent only part of one" {
-  with_server(() => {
+  with_sender(() => {
     store_first(open("app", "abc"))
     _ = describe("web", [open("app", "abc")])
     expect send("web", checksum("abc")[..10]) == ""
@@ -516,8 +408,7 @@ test "it may even if its buffer has sent only part of one" {
 }
 
 test "it has 5 minutes wherever its answers pause, and then requests have 30 seconds again" {
-  with_server(() => {
-    connect_sender("web")
+  with_sender(() => {
     files = [closed("app.1", "ab"), open("app", "xyz")]
     _ = describe("web", files)
     expect write("web", 1, "ab") == "OK 2" and write("web", 2, "xyz") == "OK 3"
@@ -538,8 +429,7 @@ test "it has 5 minutes wherever its answers pause, and then requests have 30 sec
 // ## Files with ids
 
 test "a file's line may have one id, just after its state, and the longest such line fits" {
-  with_server(() => {
-    connect_sender("web")
+  with_sender(() => {
     line = each(
       "a 0 open id=",
       "a 0 open id=1 id=2",
@@ -556,41 +446,14 @@ test "a file's line may have one id, just after its state, and the longest such 
   })
 }
 
-// Describes the files, each with one sample of as many bytes as it may have, and sends all that's
-// missing. Returns RESUME's rows.
-fn catch_up(files: [LocalFile], connection: Str = "web", log: Str = "app") -> List<Text> {
-  var request = "FILES {log} {files.size}\n"
-  for file in files {
-    sampled = file.text.first_bytes(4_096)
-    sample = if sampled.is_empty() { "" } else { " 0+{sampled.size}={checksum(sampled)}" }
-    request.add("{file.heading()}{sample}\n")
-  }
-
-  var reply = send(connection, request)
-  if reply.starts_with("ASK") { reply = answer(connection, reply, files) }
-  expect reply.starts_with("RESUME {files.size}\n")
-
-  rows = reply.lines()[1..].map(row => copy row)
-  for index, file in files {
-    numbers = rows[index].words().filter_map(word => word.to_int())
-    [number, offset] = numbers else panic("a row has two numbers")
-    if offset < file.text.size {
-      expect write(connection, number, file.text, offset, log) == "OK {file.text.size}"
-    }
-  }
-
-  rows
-}
-
 // Monday's file is finished, and Tuesday's is still empty.
 fn leave_on_tuesday() {
-  connect_sender("web")
   expect catch_up([closed("a.1", "mon\n").with_id("1"), open("a", "").with_id("2")])
     == ["1 0 new", "2 0 new"]
 }
 
 test "an empty file that's filled and deleted while its sender is away leaves a gap" {
-  with_server(() => {
+  with_sender(() => {
     leave_on_tuesday()
     match each(0..3) {
       0 => {}
@@ -619,8 +482,7 @@ test "an empty file that's filled and deleted while its sender is away leaves a 
 }
 
 test "so does a file that held only a header" {
-  with_server(() => {
-    connect_sender("web")
+  with_sender(() => {
     _ = catch_up([open("a", "#h\n").with_id("1")])
     expect catch_up([open("a", "#h\nsat\n").with_id("5")]) == ["2 0 new"]
     expect read("LIST web app")
@@ -629,7 +491,7 @@ test "so does a file that held only a header" {
 }
 
 test "an empty file that's filled and kept goes on in its generation, with no gap" {
-  with_server(() => {
+  with_sender(() => {
     leave_on_tuesday()
     expect catch_up([closed("a.1", "tue\n").with_id("2"), open("a", "wed\n").with_id("3")])
       == ["2 0 renamed", "3 0 new"]
@@ -643,8 +505,7 @@ test "an empty file that's filled and kept goes on in its generation, with no ga
 }
 
 test "a file that's written again exactly is stored again if it has another id" {
-  with_server(() => {
-    connect_sender("web")
+  with_sender(() => {
     (first, second) = each(("1", "2"), ("1", "01"), ("a", "A"))
     _ = catch_up([closed("a", "ok\n").with_id(first)])
     expect catch_up([closed("a", "ok\n").with_id(second)]) == ["2 0 new"]
@@ -654,8 +515,7 @@ test "a file that's written again exactly is stored again if it has another id" 
 }
 
 test "a file that's emptied and refilled begins a new generation, though it has the same id" {
-  with_server(() => {
-    connect_sender("web")
+  with_sender(() => {
     _ = catch_up([open("a", "one\n").with_id("1")])
     expect catch_up([open("a", "two\nsix\n").with_id("1")]) == ["2 0 new"]
     expect read("READ web app")
@@ -664,7 +524,7 @@ test "a file that's emptied and refilled begins a new generation, though it has 
 }
 
 test "a file with another id is still asked whether it shares a header" {
-  with_server(() => {
+  with_sender(() => {
     store_first(open("a", "header").with_id("1"))
     files = [closed("a", "header 1").with_id("1"), open("b", "header").with_id("2")]
     asked = describe("web", files)
@@ -674,8 +534,7 @@ test "a file with another id is still asked whether it shares a header" {
 }
 
 test "only the id in the latest description counts" {
-  with_server(() => {
-    connect_sender("web")
+  with_sender(() => {
     file = open("a", "one\n")
     expect catch_up([file]) == ["1 0 new"]
     expect catch_up([file.with_id("1")]) == ["1 4 same"]
@@ -686,8 +545,7 @@ test "only the id in the latest description counts" {
 }
 
 test "a rotated copy is stored again if it has an id, and isn't if it has none" {
-  with_server(() => {
-    connect_sender("web")
+  with_sender(() => {
     _ = catch_up([open("a", "one\n").with_id("1")])
     rotated = closed("a.1", "one\n")
     (file, expected) = each((rotated.with_id("2"), "2 0 new"), (rotated, "1 4 renamed"))
@@ -696,7 +554,7 @@ test "a rotated copy is stored again if it has an id, and isn't if it has none" 
 }
 
 test "a description that isn't recorded doesn't clear an id" {
-  with_server(() => {
+  with_sender(() => {
     store_first(open("a", "one").with_id("1"))
     expect describe("web", [open("a", "one")]) == lines(["ASK 1", "1 0+3"])
     expect send("web", "-\n") == "ERR changed\n"
@@ -705,8 +563,7 @@ test "a description that isn't recorded doesn't clear an id" {
 }
 
 test "of two empty copies, a file continues the one that has no other id" {
-  with_server(() => {
-    connect_sender("web")
+  with_sender(() => {
     _ = catch_up([open("x", "").with_id("1"), open("y", "").with_id("2")])
     expect catch_up([open("x", "one\n").with_id("1")]) == ["1 0 same"]
     expect read("LIST web app")
@@ -715,26 +572,6 @@ test "of two empty copies, a file continues the one that has no other id" {
 }
 
 // ## Quotas
-
-// Starts the server with these QUOTAS, and signs in as "web".
-fn with_quotas(setting: Str, scene: fn()) {
-  variable = "QUOTAS={setting}"
-  scenarios.run(main, settings: settings + [variable[..]], () => {
-    connect_sender("web")
-    scene()
-  })
-}
-
-fn restart_with_quotas(setting: Str) {
-  scenarios.kill()
-  scenarios.close("web")
-  start(["QUOTAS={setting}"])
-  connect_sender("web")
-}
-
-fn three_files() -> List<LocalFile> {
-  [closed("a.2", "mon\n"), closed("a.1", "tue\n"), open("a", "wed\n")]
-}
 
 test "a bad QUOTAS stops the start" {
   with_server(() => {
@@ -787,16 +624,6 @@ test "every generation counts, in all of a sender's logs, even if it's empty or 
     // A description that begins none passes, even over the quota.
     restart_with_quotas("web:100:1")
     expect catch_up([closed("a.1", "tue\n")]) == ["2 4 renamed"]
-  })
-}
-
-fn held_line(sender: Str = "web") -> Text { read("USAGE {sender}").lines()[0] }
-
-// Returns the numbers of a log's dropped generations.
-fn dropped(log: Str = "app") -> List<Int> {
-  read("LIST web {log}").lines().filter_map(line => match line.words().list() {
-    ["GENERATION", number, "dropped", ..] => number.to_int()
-    else => none
   })
 }
 
@@ -961,19 +788,7 @@ test "a copy that's dropped under a slow reader ends in a gap, even for what it 
 
 // ## A log's last lines
 
-fn with_sender(scene: fn()) {
-  with_server(() => {
-    connect_sender("web")
-    scene()
-  })
-}
-
 fn read_tail(count: Int) -> Text { read("TAIL web app {count}") }
-
-// A generation's heading and one frame of its data.
-fn shown(heading: Str, offset: Int, text: Str) -> Text {
-  "GENERATION {heading}\nDATA {offset} {text.size}\n{text}"
-}
 
 test "TAIL counts back through as many generations as it takes, after a restart too" {
   with_sender(() => {
@@ -1176,7 +991,7 @@ test "a TAIL that races with writes gets the last lines of some moment" {
 // ## Races and faults
 
 test "when two connections come back at once, a new file still gets one generation" {
-  with_server(() => {
+  with_sender(() => {
     store_first(open("app", "one"))
     for name in ["a", "b"] { connect_sender(name) }
     files = [closed("app.1", "one!"), open("app", "two")]
@@ -1192,7 +1007,7 @@ test "when two connections come back at once, a new file still gets one generati
 }
 
 test "of an old connection's write and a new one's description, the later is stale" {
-  with_server(() => {
+  with_sender(() => {
     store_first(open("app", "one"))
     connect_sender("new")
     files = [open("app", each("one", "one two"))]
@@ -1211,7 +1026,7 @@ test "of an old connection's write and a new one's description, the later is sta
 }
 
 test "a description that's held up on an abandoned connection doesn't undo a newer one" {
-  with_server(() => {
+  with_sender(() => {
     store_first(open("app", "old"))
 
     // The file is emptied. The sender describes it, hears nothing, and connects again.
@@ -1225,7 +1040,7 @@ test "a description that's held up on an abandoned connection doesn't undo a new
 }
 
 test "a connection that's still there can describe again, and minds only the log that it describes" {
-  with_server(() => {
+  with_sender(() => {
     store_first(open("app", "one"))
     connect_sender("other")
     expect send("other", "FILES more 0\n") == "RESUME 0\n"
@@ -1241,6 +1056,7 @@ test "a connection that's still there can describe again, and minds only the log
 test "a description is late even if the greeting was held up with it" {
   with_server(() => {
     expect send("slow", "SENDER ") == ""
+    connect_sender("web")
     store_first(open("app", "one"))
     expect send("slow", "token-of-the-web-host\nFILES app 0\n") == "OK web\nERR stale\n"
   })
@@ -1300,14 +1116,9 @@ test "a write doesn't overtake if it's to another log, adds nothing or is the co
 // A sender's file only grows. In each step it connects, and may describe the file and send it. Then
 // it describes it again, or for the first time, but the network holds that up. It's delivered once
 // `delay` more steps have passed.
-data Attempt { syncs_first: Bool, delay: FewSteps }
+data Attempt { catches_up: Bool, delay: FewSteps }
 type FewSteps = Int where 0 <= it <= 3
 type Attempts = List<Attempt> where it.size <= 5
-
-fn sync(connection: Str, text: Str) {
-  expect resume(connection, [open("app", text)]).starts_with("RESUME 1\n1 ")
-  expect write(connection, 1, text) == "OK {text.size}"
-}
 
 test "a file that only grows is stored once, however late its descriptions are" (
   attempts: Attempts,
@@ -1318,7 +1129,10 @@ test "a file that only grows is stored once, however late its descriptions are" 
     for step, attempt in attempts {
       connection = "attempt {step}"
       connect_sender(connection)
-      if attempt.syncs_first { sync(connection, text) }
+      if attempt.catches_up {
+        expect catch_up([open("app", text)], connection)[0].starts_with("1 ")
+      }
+
       held.push((step + attempt.delay, connection, text))
       text.add("row;")
       for (due, abandoned, described) in held {
@@ -1327,7 +1141,7 @@ test "a file that only grows is stored once, however late its descriptions are" 
     }
 
     connect_sender("last")
-    sync("last", text)
+    expect catch_up([open("app", text)], "last")[0].starts_with("1 ")
     expect read("READ web app")
       == "GENERATION 1 growing {text.size} {text.size} app\nDATA 0 {text.size}\n{text}END\n"
   })
@@ -1336,7 +1150,7 @@ test "a file that only grows is stored once, however late its descriptions are" 
 // This runs many times, each with a different fault inside `simulate`: a crash, a power loss, a
 // full disk or a failed sync, at each write and sync in turn.
 test "whatever fails in a rotation, confirmed bytes are kept and a retry ends with exact copies" {
-  with_server(() => {
+  with_sender(() => {
     store_first(open("app", "one"))
     files = [closed("app.1", "one!"), open("app", "two")]
     confirmed = simulate(() => {
@@ -1395,7 +1209,7 @@ test "writes to two logs at once can't both have the last of the room" {
 }
 
 test "a write is refused while the disk is full, and works afterward" {
-  with_server(() => {
+  with_sender(() => {
     store_first(open("app", "one"))
     scenarios.set_disk_fault(:full)
     expect write("web", 1, "one two", start: 3) == "ERR full"
@@ -1407,7 +1221,7 @@ test "a write is refused while the disk is full, and works afterward" {
 }
 
 test "a write that's cut off stores nothing" {
-  with_server(() => {
+  with_sender(() => {
     store_first(open("app", "one"))
     expect send("web", write_request(1, "one two", start: 3).trim_suffix("wo")) == ""
     scenarios.close("web")
