@@ -204,7 +204,7 @@ One refusal comes before those rules, and is only tested. Once a write gets `ERR
 - A write drops copies only if it passes and its new bytes wouldn't otherwise fit. They're its own sender's, and were complete or cut before it.
 - No copy is dropped for a generation whose known length is more than the whole quota.
 
-That those totals are the real ones is only tested, against a slow model in src/quota_model.tests. So are which copies go, and that no more go than are needed. That a drop changes no RESUME is tested in src/machine.tests, and that the disk space comes back in test/quotas.py. slow/mass_drop.py and slow/lower_quota.py, which are run by hand, have one write drop up to a million copies.
+That those totals are the real ones is only tested, against a slow model in src/models/quotas.tests. So are which copies go, and that no more go than are needed. That a drop changes no RESUME is tested in src/models/machine.tests, and that the disk space comes back in test/quotas.py. slow/mass_drop.py and slow/lower_quota.py, which are run by hand, have one write drop up to a million copies.
 
 **Proved of reading** (src/content.stet, src/generations.stet and src/tail.stet):
 - Any stretch that's looked up in a copy is the bytes that were stored there, and any checksum of one is their SHA-256. That a lookup has found all of its bytes is checked on every call.
@@ -225,4 +225,4 @@ Putting those into a reply is only tested. That includes that READ, LIST and TAI
 - surviving crashes and a full disk, and counting data from before there were quotas
 - that ids which never differ change no reply, and that the reply to a description doesn't depend on another sender's logs.
 
-Two tests compare the server with a model of a machine that rotates its log. In src/main.tests, every file can be told apart, and the real server runs through crashes. In src/machine.tests, files may be empty or hold only one of two headers, stay open after a rename, or be deleted from the middle. Unless each file has an id of its own, that model excuses the limits that NOTES.md lists for files with no rows: one may be taken for another that vanished, and the files before a header that only one file has may be out of order.
+Two tests compare the server with a model of a machine that rotates its log. In src/main.tests, every file can be told apart, and the real server runs through crashes. In src/models/machine.tests, files may be empty or hold only one of two headers, stay open after a rename, or be deleted from the middle. Unless each file has an id of its own, that model excuses the limits that NOTES.md lists for files with no rows: one may be taken for another that vanished, and the files before a header that only one file has may be out of order.

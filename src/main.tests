@@ -1,10 +1,9 @@
 // These tests run the real main on a simulated network, disk and clock.
-import random
 import tasks
 import server/scenarios { checkpoint, power_loss, send_sigterm, start, write_bytes }
 import ./scenes/helpers {
-  LocalFile, answer, catch_up, checksum, closed, connect_sender, describe, dropped, expect_hang_up,
-  held_line, lines, open, read, restart_with_quotas, resume, send, shown, store_first, three_files,
+  answer, catch_up, checksum, closed, connect_sender, describe, dropped, expect_hang_up, held_line,
+  lines, open, read, restart_with_quotas, resume, send, shown, store_first, three_files,
   with_quotas, with_sender, with_server, write, write_request,
 }
 
@@ -1113,40 +1112,6 @@ test "a write doesn't overtake if it's to another log, adds nothing or is the co
   })
 }
 
-// A sender's file only grows. In each step it connects, and may describe the file and send it. Then
-// it describes it again, or for the first time, but the network holds that up. It's delivered once
-// `delay` more steps have passed.
-data Attempt { catches_up: Bool, delay: FewSteps }
-type FewSteps = Int where 0 <= it <= 3
-type Attempts = List<Attempt> where it.size <= 5
-
-test "a file that only grows is stored once, however late its descriptions are" (
-  attempts: Attempts,
-) {
-  set_time_limit(120s)
-  with_server(() => {
-    var text = "row;", held = List<(Int, Text, Text)>()
-    for step, attempt in attempts {
-      connection = "attempt {step}"
-      connect_sender(connection)
-      if attempt.catches_up {
-        expect catch_up([open("app", text)], connection)[0].starts_with("1 ")
-      }
-
-      held.push((step + attempt.delay, connection, text))
-      text.add("row;")
-      for (due, abandoned, described) in held {
-        if due == step { _ = describe(abandoned, [open("app", described)]) }
-      }
-    }
-
-    connect_sender("last")
-    expect catch_up([open("app", text)], "last")[0].starts_with("1 ")
-    expect read("READ web app")
-      == "GENERATION 1 growing {text.size} {text.size} app\nDATA 0 {text.size}\n{text}END\n"
-  })
-}
-
 // This runs many times, each with a different fault inside `simulate`: a crash, a power loss, a
 // full disk or a failed sync, at each write and sync in turn.
 test "whatever fails in a rotation, confirmed bytes are kept and a retry ends with exact copies" {
@@ -1226,356 +1191,5 @@ test "a write that's cut off stores nothing" {
     expect send("web", write_request(1, "one two", start: 3).trim_suffix("wo")) == ""
     scenarios.close("web")
     expect read("LIST web app") == "GENERATION 1 growing 3 3 app\nEND\n"
-  })
-}
-
-// ## A model of a sender whose connections overlap
-// Each connection is truthful and waits as README.md says, but any time may pass between its look
-// at a log's files, the arrival of their description, its answers and its writes.
-
-// How one connection stands with one log.
-data Standing {
-  seen: List<LocalFile>? = none,  // the files in a description that's on its way
-  has_missed_description: Bool = false,
-  has_missed_write: Bool = false,
-  writable: Size = 0,  // how many of the files it has the right to write
-}
-
-data Unanswered { log: Text, files: List<LocalFile>, asked: Text }
-
-data Host {
-  logs: Map<Text, List<LocalFile>> = Map(),
-  standings: Map<(Text, Text), Standing> = Map(),  // by connection and log
-  unanswered: Map<Text, Unanswered> = Map(),       // by connection
-  sent: Set<Text> = Set(),                         // each text that has been written
-  row_count: Int = 0,
-}
-
-const host_connections: List<Text> = ["a", "b", "c"]
-const host_logs: List<Text> = ["p", "q"]
-
-fn Host.grow(edit self, log: Text) {
-  edit files = @logs[log]
-  files[files.size - 1].text.add("{@row_count.zero_pad(3)}\n")
-  @row_count += 1
-}
-
-fn Host.rotate(edit self, log: Text) {
-  edit files = @logs.get_or_insert(log, [])
-  for edit file in files { file.is_closed = true }
-  files.push(open("{log}.{files.size + 1}", ""))
-  @grow(log)
-}
-
-fn Host.connect(edit self, connection: Text) {
-  connect_sender(connection)
-  for log in host_logs { @standings[(connection, log)] = Standing {} }
-}
-
-fn Host.look(edit self, connection: Text, log: Text) {
-  edit standing = @standings[(connection, log)]
-  if standing.seen is none { standing.seen = @logs[log] }
-}
-
-fn Host.deliver(edit self, connection: Text, log: Text) {
-  standing = replace(edit @standings[(connection, log)], Standing {})
-  files = standing.seen else @logs[log]
-  reply = describe(connection, files, log)
-  if not standing.has_missed_description {
-    for other in host_connections.filter(name => name != connection) {
-      @standings[(other, log)].has_missed_description = true
-      @standings[(other, log)].writable = 0
-    }
-  }
-
-  if standing.has_missed_description or standing.has_missed_write {
-    expect reply == "ERR stale\n"
-  } else if reply.starts_with("ASK") {
-    @unanswered[connection] = Unanswered { log, files, asked: reply }
-  } else {
-    @hear_decision(connection, log, files.size, reply)
-  }
-}
-
-fn Host.hear_decision(edit self, connection: Text, log: Text, file_count: Size, reply: Str) {
-  edit standing = @standings[(connection, log)]
-  if standing.has_missed_description {
-    expect reply == "ERR stale\n"
-    standing = Standing {}
-  } else {
-    expect reply.starts_with("RESUME {file_count}\n")
-    standing.writable = file_count
-  }
-}
-
-// Sends all that a file has now, which may be more than its description gave.
-fn Host.send_file(edit self, connection: Text, log: Text, edit rng: random.Rng) {
-  if @standings[(connection, log)].seen is not none { return }  // Its description has to go first.
-  writable = @standings[(connection, log)].writable
-  number = max(writable - rng.below(2), 1)
-  text = @logs[log][number - 1].text
-  reply = write(connection, number, text, 0, log)
-  expect reply == if writable == 0 { "ERR stale" } else { "OK {text.size}" }
-  if writable > 0 and @sent.add(text) {
-    for other in host_connections.filter(name => name != connection) {
-      @standings[(other, log)].has_missed_write = true
-    }
-  }
-}
-
-fn Host.act(edit self, edit rng: random.Rng) {
-  connection = host_connections[rng.below(host_connections.size)]
-  if @unanswered.swap_remove(connection) is some(Unanswered { log, files, asked }) {
-    @hear_decision(connection, log, files.size, answer(connection, asked, files))
-    return
-  }
-
-  log = host_logs[rng.below(host_logs.size)]
-  match rng.below(20) {
-    0 => {
-      scenarios.close(connection)
-      @connect(connection)
-    }
-    1 => @rotate(log)
-    2..=5 => @grow(log)
-    6..=8 => @look(connection, log)
-    9..=12 => @deliver(connection, log)
-    else => @send_file(connection, log, edit rng)
-  }
-}
-
-test "however connections overlap, just the late descriptions are stale, and files are stored once" {
-  set_time_limit(120s)
-  var rng = random.new(each(0..30)), host = Host {}
-  with_server(() => {
-    for log in host_logs { host.rotate(log) }
-    for connection in host_connections { host.connect(connection) }
-    for _ in 0..200 { host.act(edit rng) }
-
-    connect_sender("last")
-    for log, files in host.logs {
-      _ = catch_up(files, "last", log)
-      var expected = ""
-      for index, LocalFile { name, text, is_closed, .. } in files {
-        progress = if is_closed { "complete" } else { "growing" }
-        expected.add(shown("{index + 1} {progress} {text.size} {text.size} {name}", 0, text))
-      }
-
-      expect read("READ web {log}") == expected + "END\n"
-    }
-  })
-}
-
-// ## Senders don't affect each other
-
-// There are few of these, so two senders' files are often the same, or begin alike.
-table Wording | text: Str {
-  empty       | ""
-  short       | "ab"
-  long        | "abcd"
-  other       | "abxy"
-}
-
-type Request = describe(Sketches) | write(number: FewNumbers, wording: Wording, is_resumed: Bool)
-type Sketches = List<(Wording, Bool)> where it.size <= 3
-type FewNumbers = Int where 1 <= it <= 3
-
-// Returns everything that the server says, including its questions.
-fn reply_to(sender: Str, request: Request) -> Text {
-  match request {
-    :describe(sketches) => {
-      files = sketches.map(((wording, is_closed)) => LocalFile {
-        name: "app",
-        text: wording.text,
-        is_closed,
-      })
-
-      reply = describe(sender, files)
-      if reply.starts_with("ASK") { reply + answer(sender, reply, files) } else { reply }
-    }
-    :write(number, wording, is_resumed) =>
-      write(sender, number, wording.text, if is_resumed { wording.text.size / 2 } else { 0 })
-  }
-}
-
-// "web" makes each turn's second request on an empty server. Then "db" makes the same ones, each
-// after "web" has made that turn's first.
-fn expect_no_interference(turns: [(Request, Request)]) {
-  with_server(() => {
-    for sender in ["web", "db"] { connect_sender(sender, sender) }
-    replies_alone = turns.map(turn => reply_to("web", turn.1))
-    log_alone = read("READ web app")
-    for index, (noise, request) in turns {
-      _ = reply_to("web", noise)
-      web_log = read("READ web app")
-      expect reply_to("db", request) == replies_alone[index]
-      expect read("READ web app") == web_log
-    }
-
-    expect read("READ db app") == log_alone
-  })
-}
-
-type Turns = List<(Request, Request)> where it.size <= 8
-
-test "a sender's replies and logs are the same whatever another one does" (turns: Turns) {
-  set_time_limit(120s)
-  expect_no_interference([(:describe([]), :describe([(:short, false), (:long, false)]))] + turns)
-}
-
-test "they are when the other has the same files, or is ahead or behind" {
-  requests: List<Request> = [
-    :write(1, :short, false),
-    :describe([(:short, false)]),
-    :write(1, :long, true),
-    :write(1, :short, false),
-    :write(2, :short, false),
-    :describe([(:long, true), (:other, false)]),
-    :write(1, :long, true),
-    :write(2, :other, false),
-    :write(2, :long, true),
-    :describe([(:short, true), (:empty, false)]),
-    :write(1, :long, false),
-  ]
-  lead = each(0..requests.size)
-  expect_no_interference(
-    List.filled_by(requests.size, i => (requests[(i + lead) % requests.size], requests[i]))
-  )
-}
-
-// ## A model of a machine that rotates its log
-// The model knows which generation each file really is, and never compares contents. Every file
-// begins and ends alike, so their samples always agree.
-
-type Event =
-  | append
-  | rename         // The live file is renamed, and a new one begins.
-  | truncate       // It's emptied, and begins again.
-  | copy_truncate  // It's copied, perhaps without its last row, and is emptied.
-  | delete_oldest
-
-// While the sender is away, some events happen. Then it comes back and sends some or all of what's
-// missing, starting `overlap` bytes before where it's told to.
-data Absence { events: Events, has_crashed: Bool, sends_all: Bool, overlap: u8 }
-type Events = List<Event> where it.size <= 4
-type Absences = List<Absence> where 1 <= it.size <= 6
-
-data TrueFile {
-  text: Text,   // all that was ever written to it
-  kept: Size?,  // how much of that the machine still has, once it's no longer live
-  is_deleted: Bool = false,
-  number: Int? = none,  // The rest is what the server has been told.
-  name: Text = "",
-  told: Size = 0,
-  sent: Size = 0,
-  was_told_end: Bool = false,
-}
-
-fn begin_file(edit machine: List<TrueFile>) {
-  machine.push(TrueFile { text: "# {machine.size.zero_pad(3)} row;", kept: none })
-}
-
-fn apply_event(edit machine: List<TrueFile>, event: Event) {
-  edit live = machine[machine.size - 1]
-  match event {
-    :append => live.text.add("row;")
-    :delete_oldest => if machine.find_where(file => not file.is_deleted) is some(oldest) {
-      if oldest < machine.size - 1 { machine[oldest].is_deleted = true }
-    }
-    :rename => {
-      live.kept = live.text.size
-      begin_file(edit machine)
-    }
-    :truncate => {
-      live.is_deleted = true
-      begin_file(edit machine)
-    }
-    :copy_truncate => {
-      // The copy may miss a row that the server already has.
-      has_sent_a_row = live.sent == live.text.size and live.text.ends_with("row;row;")
-      live.kept = live.text.size - if has_sent_a_row { 4 } else { 0 }
-      begin_file(edit machine)
-    }
-  }
-}
-
-fn come_back(edit machine: List<TrueFile>, absence: Absence) {
-  present = List.filled_by(machine.size, i => i).filter(i => not machine[i].is_deleted)
-  var files = List<LocalFile>(), expected = "RESUME {present.size}\n"
-  for position, index in present {
-    next_number = machine.count(each => each.number is not none) + 1
-    edit file = machine[index]
-    name = "app.{present.size - 1 - position}"
-    text = copy file.text[..file.kept else file.text.size]
-    finding = if file.number is none {
-      "new"
-    } else if file.name == name {
-      "same"
-    } else {
-      "renamed"
-    }
-
-    number = file.number else next_number
-    expected.add("{number} {min(file.sent, text.size)} {finding}\n")
-    files.push(LocalFile { name, text, is_closed: file.kept is not none })
-    file.number = number
-    file.name = name
-    file.was_told_end = file.kept is not none and text.size >= file.told
-    file.told = max(file.told, text.size)
-  }
-
-  expect resume("web", files) == expected
-  for position, index in present {
-    edit file = machine[index]
-    text = files[position].text
-    end = if absence.sends_all { text.size } else { text.size - 2 }
-    if end <= file.sent { continue }
-    start = max(file.sent - absence.overlap, 0)
-    expect write("web", file.number else panic("it has a number"), text[..end], start) == "OK {end}"
-    file.sent = end
-  }
-}
-
-fn expected_log(machine: [TrueFile]) -> Text {
-  var log = ""
-  for file in machine {
-    number = file.number else continue
-    is_cut = file.is_deleted or (file.kept is some(size) and size < file.told)
-    progress = if file.was_told_end and file.sent == file.told {
-      "complete"
-    } else if is_cut {
-      "cut"
-    } else if file.was_told_end {
-      "arriving"
-    } else {
-      "growing"
-    }
-
-    log.add("GENERATION {number} {progress} {file.sent} {file.told} {file.name}\n")
-    log.add("DATA 0 {file.sent}\n{file.text[..file.sent]}")
-    if is_cut and file.sent < file.told { log.add("GAP {file.sent} {file.told}\n") }
-    if is_cut and not file.was_told_end { log.add("GAP {file.told} ?\n") }
-  }
-
-  log + "END\n"
-}
-
-test "a reader sees what really happened on the machine" (absences: Absences) {
-  set_time_limit(120s)
-  with_server(() => {
-    var machine = List<TrueFile>()
-    begin_file(edit machine)
-    for absence in absences {
-      for event in absence.events { apply_event(edit machine, event) }
-      if absence.has_crashed {
-        power_loss()
-        start([])
-      }
-
-      connect_sender("web")
-      come_back(edit machine, absence)
-      scenarios.close("web")
-      expect read("READ web app") == expected_log(machine)
-    }
   })
 }

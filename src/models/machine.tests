@@ -6,11 +6,11 @@
 // This drives the State directly, since the hard cases take thousands of runs to turn up.
 import random
 import sha256
-import ./evidence { File, Piece, Sample, Stretch }
-import ./matching { Answers, Question }
-import ./quotas { Quota }
-import ./state { Resumption, State, Visit }
-import ./values { FileId, Number }
+import ../evidence { File, Piece, Sample, Stretch }
+import ../matching { Answers, Question }
+import ../quotas { Quota }
+import ../state { Resumption, State, Visit }
+import ../values { FileId, Number }
 
 // A number picks one of the files that the event could happen to.
 type Event =

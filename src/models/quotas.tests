@@ -2,11 +2,11 @@
 // generation each time. Sizes are tiny, so that logs often tie.
 import random
 import sha256
-import ./evidence { File, Piece }
-import ./ledger { Usage }
-import ./quotas { Quota }
-import ./state { State }
-import ./values { Name, Number }
+import ../evidence { File, Piece }
+import ../ledger { Usage }
+import ../quotas { Quota }
+import ../state { State }
+import ../values { Name, Number }
 
 // These are in byte order.
 const log_names: List<Name> = ["B", "a", "a!", "ab"]
