@@ -158,7 +158,7 @@ test "a file with rows keeps its copy among any header-only files" (older: Blank
   expect_rows_to_win(["head", "HEAD"], older, newer)
 }
 
-test "it does if their header is too large to ask other files about" {
+test "a file with rows keeps its copy among files whose header is too large to ask about" {
   header = "#".repeat(max_header_size + 1)
   expect_rows_to_win(
     [header, header],

@@ -22,7 +22,7 @@ pub fn oldest_first(count: Size, comes_before: Map<Number, Number>) -> List<Numb
   numbers.reversed()
 }
 
-test "agrees with inserting into a plain list" (places: List<u8?>) {
+test "the order of generations is that of inserting each into a plain list" (places: List<u8?>) {
   var model = List<Number>(), comes_before = Map<Number, Number>()
   for index, place in places {
     if place is some(at) and at < model.size {

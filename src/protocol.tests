@@ -8,7 +8,7 @@ test "a file's line has its name, length, state and samples" {
   expect parse_file("app.log 0 open").samples.is_empty()
 }
 
-test "it may have an id after its state, even one that looks like another field" {
+test "a file's line may have an id after its state, even one that looks like another field" {
   id = each("1", "Aa", "!~", "id=1", "0+5=00", "open", "i".repeat(64))
   (head, samples) = each(("app.log 0 open", ""), ("app.log 5 closed", " 0+5={zeros}"))
   plain = parse_file("{head}{samples}")

@@ -51,7 +51,7 @@ fn expect_models_answers(texts: [Str]) {
   }
 }
 
-test "finds the model's line in every short text, wherever the steps end" {
+test "a search finds the model's line in every short text, wherever its steps end" {
   for size in 0..=7 {
     for bits in 0..1 << size {
       text = List.filled_by(size, i => if ((bits >> i) & 1) == 1 { "\n" } else { "x" }).join("")
@@ -60,7 +60,7 @@ test "finds the model's line in every short text, wherever the steps end" {
   }
 }
 
-test "counts back through generations that are empty, blank or end in the middle of a line" {
+test "a search counts back through generations that are empty, blank or end in mid-line" {
   texts = ["", "\n", "a", "a\r\n\rb\n", "\n\nab"]
   expect_models_answers([])
   expect_models_answers([texts[each(0..5)], texts[each(0..5)], texts[each(0..5)]])

@@ -59,7 +59,7 @@ test "a sender's replies and logs are the same whatever another one does" (turns
   expect_no_interference([(:describe([]), :describe([(:short, false), (:long, false)]))] + turns)
 }
 
-test "they are when the other has the same files, or is ahead or behind" {
+test "a sender's replies and logs are the same beside another with its files, ahead or behind" {
   requests: List<Request> = [
     :write(1, :short, false),
     :describe([(:short, false)]),

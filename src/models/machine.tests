@@ -300,7 +300,7 @@ test "files that begin alike keep their own rows, in order" (style: Style, event
   _ = run(style, :absent, events)
 }
 
-test "with ids, none takes another's place or hides its gap" (style: Style, events: Events) {
+test "with ids, no file takes another's place or hides its gap" (style: Style, events: Events) {
   _ = run(style, each(:own, :patchy), events)
 }
 
@@ -345,7 +345,7 @@ test "files keep their rows in thousands of runs with long absences" {
   run_with_long_absences(:absent, 16_000)
 }
 
-test "they do if their sender gives ids" {
+test "files with ids keep their rows in thousands of runs with long absences" {
   set_time_limit(120s)
   run_with_long_absences(each(:own, :patchy), 4_000)
 }

@@ -60,7 +60,7 @@ test "an empty file that's filled and deleted while its sender is away leaves a 
   })
 }
 
-test "so does a file that held only a header" {
+test "a header-only file that's replaced by one with another id leaves a gap" {
   with_sender(() => {
     _ = catch_up([open("a", "#h\n").with_id("1")])
     expect catch_up([open("a", "#h\nsat\n").with_id("5")]) == ["2 0 new"]

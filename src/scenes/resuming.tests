@@ -195,7 +195,7 @@ test "a sender may take minutes over its answers" {
   })
 }
 
-test "it may even if its buffer has sent only part of one" {
+test "a sender may take minutes over an answer that its buffer has sent only part of" {
   with_sender(() => {
     store_first(open("app", "abc"))
     _ = describe("web", [open("app", "abc")])
@@ -205,7 +205,7 @@ test "it may even if its buffer has sent only part of one" {
   })
 }
 
-test "it has 5 minutes wherever its answers pause, and then requests have 30 seconds again" {
+test "a sender has 5 minutes wherever its answers pause, and then 30 seconds for a request again" {
   with_sender(() => {
     files = [closed("app.1", "ab"), open("app", "xyz")]
     _ = describe("web", files)
