@@ -1,23 +1,14 @@
 import sha256
-
-fn file_of_length(length: Offset) -> File {
-  File { name: "app", length, is_closed: false, samples: [] }
-}
+import ./fixtures { plain_file, sample_of }
 
 // Pairs each file with each copy that isn't longer, as if all of their samples agreed.
 fn lookalikes_of(copies: [Str], files: [Str]) -> List<Lookalike> {
   var pairs = List<Lookalike>()
   for generation, text in copies {
     var checks = List<Sample>()
-    if not text.is_empty() {
-      checks.push(Sample {
-        stretch: Stretch { start: 0, end: text.size },
-        checksum: sha256.sha256(text),
-      })
-    }
-
+    if not text.is_empty() { checks.push(sample_of(text, 0, text.size)) }
     for file in 0..files.size {
-      witnesses = witnesses_for(file, checks, files.map(each => file_of_length(each.size)))
+      witnesses = witnesses_for(file, checks, files.map(each => plain_file(each.size)))
       if files[file].size >= text.size {
         pairs.push(Lookalike { file, generation, checks, witnesses })
       }
@@ -69,7 +60,7 @@ expect matches(["", "data"], ["data", "", "more"]) == [(1, 0)]
 expect matches(["head", "head", "head 1"], ["head 1", "head", "head"]) == [(2, 0)]
 
 test "every other file that's long enough is a witness, but only for a header" {
-  files = [3, max_header_size, max_header_size + 1].map(length => file_of_length(length))
+  files = [3, max_header_size, max_header_size + 1].map(length => plain_file(length))
   cases: List<(Int, List<Size>)> = [(3, [0, 1]), (4, [1]), (65_536, [1]), (65_537, [])]
   (end, expected) = each(cases)
   checks = [Sample { stretch: Stretch { start: 2, end }, checksum: [0; 32] }]
@@ -77,13 +68,9 @@ test "every other file that's long enough is a witness, but only for a header" {
   expect witnesses_for(0, checks, files[2..]).is_empty()
 }
 
-fn sample_of(text: Str, start: Offset, end: Offset) -> Sample {
-  Sample { stretch: Stretch { start, end }, checksum: sha256.sha256(text[start..end]) }
-}
-
 test "a file isn't asked if its samples already differ within what's checked" {
   files = ["head 1", "head 2", "HEAD 1", "heAD 1"].map(text => File {
-    ..file_of_length(6),
+    ..plain_file(6),
     samples: [sample_of(text, 0, 2), sample_of(text, 3, 6)],
   })
 

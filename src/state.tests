@@ -1,22 +1,12 @@
-import sha256
+import ./fixtures { piece_of, plain_file, record_new_files, visit_now }
 
 const first_id = GenerationId { log: 1, number: 1 }
-
-fn empty_file() -> File {
-  File { name: "app", length: 0, is_closed: false, samples: [] }
-}
 
 // Returns a State whose one log has one generation, which holds "abc".
 fn state_with_copy() -> State {
   var state = State {}
-  visit = state.begin_visit("web", "app", state.clock)
-  _ = state.record_files(visit, [empty_file()], [], none)
-  _ = state.write(
-    visit,
-    1,
-    Piece { start: 0, bytes: copy "abc".bytes, seam: sha256.sha256("") },
-    none,
-  )
+  visit = record_new_files(edit state, [plain_file()])
+  _ = state.write(visit, 1, piece_of("abc"), none)
   state
 }
 
@@ -35,13 +25,13 @@ test "the rules refuse a change that loses a log or shrinks a copy" {
 
   expect not is_allowed(before, state => state.logs.remove(("web", "app")))
   expect not is_allowed(before, state => state.generations.remove((1, 1)))
-  expect not is_allowed(before, state => state.generations.put((1, 1), Generation(empty_file())))
+  expect not is_allowed(before, state => state.generations.put((1, 1), Generation(plain_file())))
 }
 
 test "the rules refuse to bring back a generation that's gone" {
   var before = state_with_copy()
   alive = before.generation(first_id)
-  _ = before.record_files(before.begin_visit("web", "app", before.clock), [], [], none)
+  _ = record_new_files(edit before, [])
   expect not is_allowed(before, state => state.generations.put((1, 1), alive))
 }
 
@@ -53,7 +43,7 @@ test "the rules refuse more bytes for a copy that's complete or cut, and a chang
 
   // The file is closed at the copy's three bytes, or turns out to have only two.
   var over = copy before
-  file = File { ..empty_file(), length: each(3, 2), is_closed: true }
+  file = plain_file(each(3, 2), is_closed: true)
   _ = over.generations.update((1, 1), generation => generation.resume(file))
   expect is_allowed(before, state => state.generations.put((1, 1), over.generation(first_id)))
   expect not is_allowed(over, state => state.generations.put((1, 1), longer))
@@ -64,7 +54,7 @@ test "the rules refuse to move a generation, but let a new one go in front of it
   before = state_with_copy()
   expect not is_allowed(before, state => state.comes_before.put((1, 1), 2))
   expect is_allowed(before, state => {
-    state.generations.put((1, 2), Generation(empty_file()))
+    state.generations.put((1, 2), Generation(plain_file()))
     state.comes_before.put((1, 2), 1)
   })
 }
@@ -73,8 +63,8 @@ test "a generation has the id that its file had last, or none, even if the file 
   var state = state_with_copy()
   (length, is_closed) = each((3, false), (5, false), (3, true), (2, true))
   for id in [some("1"), none, some("2")] {
-    visit = state.begin_visit("web", "app", state.clock)
-    file = File { ..empty_file(), length, is_closed, id }
+    visit = visit_now(edit state)
+    file = plain_file(length, is_closed, id)
     _ = state.record_files(visit, [file], state.lookalikes(visit, [file]), none)
     expect state.generation(first_id).file_id == id
   }
@@ -83,12 +73,12 @@ test "a generation has the id that its file had last, or none, even if the file 
 test "a sender's logs are limited, and are listed in pages" {
   var state = State {}
   for index in 0..max_logs_per_sender {
-    _ = state.begin_visit("web", "log-{index.zero_pad(4)}", state.clock)
+    _ = visit_now(edit state, "web", "log-{index.zero_pad(4)}")
   }
 
-  expect state.begin_visit("web", "one-more", state.clock) fails :full
-  expect state.begin_visit("web", "log-0000", state.clock).number == 2
-  expect state.begin_visit("db", "app", state.clock).number == 1
+  expect visit_now(edit state, "web", "one-more") fails :full
+  expect visit_now(edit state, "web", "log-0000").number == 2
+  expect visit_now(edit state, "db", "app").number == 1
 
   first_page = state.logs_after(none, 2)
   expect first_page == [("db", "app"), ("web", "log-0000")]
@@ -97,8 +87,8 @@ test "a sender's logs are limited, and are listed in pages" {
 
 test "logs from before there was a ledger are counted, once" {
   var state = state_with_copy()
-  _ = state.record_files(state.begin_visit("web", "app", state.clock), [empty_file()], [], none)
-  _ = state.begin_visit("web", "undescribed", state.clock)
+  _ = record_new_files(edit state, [plain_file()])
+  _ = visit_now(edit state, "web", "undescribed")
   state.ledger = Ledger()
 
   expected = Usage { held: 3, droppable: 3, generations: 2 }
@@ -113,7 +103,7 @@ test "logs from before there was a ledger are counted, once" {
 test "the rules let only a finished copy be dropped, for good, and its chunks go only after that" {
   growing = state_with_copy()
   var cut = copy growing
-  _ = cut.record_files(cut.begin_visit("web", "app", cut.clock), [], [], none)
+  _ = record_new_files(edit cut, [])
   var dropped = copy cut
   dropped.drop_copy(first_id)
 
@@ -130,11 +120,9 @@ test "the rules let only a finished copy be dropped, for good, and its chunks go
 test "sweeps of any size remove all the chunks of dropped copies, and no others" {
   var state = State {}
   for number in 1..=3 {
-    visit = state.begin_visit("web", "app", state.clock)
-    _ = state.record_files(visit, [empty_file()], [], none)
+    visit = record_new_files(edit state, [plain_file()])
     for start in 0..4 {
-      piece = Piece { start, bytes: ['x'], seam: sha256.sha256("x".repeat(start)) }
-      _ = state.write(visit, number, piece, none)
+      _ = state.write(visit, number, piece_of("x".repeat(start + 1), start), none)
     }
   }
 

@@ -1,21 +1,12 @@
 // Compares the search with a slow model, which lists every line of the log from its beginning.
-import sha256
-import ./evidence { File, Piece }
+import ./fixtures { piece_of, plain_file, record_new_files }
 import ./quotas { Quota }
-
-fn whole(text: Str) -> Piece {
-  Piece { start: 0, bytes: copy text.bytes, seam: sha256.sha256("") }
-}
 
 // Returns a State whose one log has a generation for each text.
 fn state_with(texts: [Str]) -> State {
   var server = State()
-  visit = server.begin_visit("web", "app", server.clock)
-  files = texts.map(_ => File { name: "a", length: 0, is_closed: false, samples: [] })
-  for index, resumption in server.record_files(visit, files, [], none) {
-    _ = server.write(visit, resumption.number, whole(texts[index]), none)
-  }
-
+  visit = record_new_files(edit server, texts.map(_ => plain_file()))
+  for index, text in texts { _ = server.write(visit, index + 1, piece_of(text), none) }
   server
 }
 
@@ -75,21 +66,14 @@ test "lines that are written during a search aren't counted" {
 
 test "a search doesn't stop in a copy that's dropped under it" {
   var server = State()
-  visit = server.begin_visit("web", "app", server.clock)
-  growing = File { name: "a", length: 0, is_closed: false, samples: [] }
-  _ = server.record_files(
-    visit,
-    [growing, File { ..growing, length: 6, is_closed: true }],
-    [],
-    none,
-  )
-  _ = server.write(visit, 1, whole("a\nb\n"), none)
-  _ = server.write(visit, 2, whole("c\nlong"), none)
+  visit = record_new_files(edit server, [plain_file(), plain_file(6, is_closed: true)])
+  _ = server.write(visit, 1, piece_of("a\nb\n"), none)
+  _ = server.write(visit, 2, piece_of("c\nlong"), none)
   view = View(server, "web", "app")
   search = Search(view, 1).step(server, view, 2).step(server, view, 2)
   expect (search.first, search.start) == (1, 4)
 
-  _ = server.write(visit, 1, whole("a\nb\nmore"), Quota { bytes: 10, generations: 2 })
+  _ = server.write(visit, 1, piece_of("a\nb\nmore"), Quota { bytes: 10, generations: 2 })
   server.sweep(9)
   expect search.finish(server, view, 2) == (0, 2)
 }

@@ -6,7 +6,8 @@
 // This drives the State directly, since the hard cases take thousands of runs to turn up.
 import random
 import sha256
-import ../evidence { File, Piece, Sample, Stretch }
+import ../evidence { File, Stretch }
+import ../fixtures { piece_of, plain_file, sample_of, visit_now }
 import ../matching { Answers, Question }
 import ../quotas { Quota }
 import ../state { Resumption, State, Visit }
@@ -124,12 +125,8 @@ fn Machine.given_id(self, file: TrueFile) -> FileId? {
 fn described(file: TrueFile, id: FileId?) -> File {
   size = file.text.size
   starts: List<Size> = if size == 0 { [] } else { [0, size - 2] }
-  samples = starts.map(start => Sample {
-    stretch: Stretch { start, end: start + 2 },
-    checksum: sha256.sha256(file.text[start..start + 2]),
-  })
-
-  File { name: "app", length: size, is_closed: file.is_closed, id, samples }
+  samples = starts.map(start => sample_of(file.text, start, start + 2))
+  File { ..plain_file(size, file.is_closed, id), samples }
 }
 
 fn Machine.describe(edit self, visit: Visit) -> List<Resumption> {
@@ -152,7 +149,7 @@ fn Machine.describe(edit self, visit: Visit) -> List<Resumption> {
 
 fn Machine.visit(edit self, effort: Effort) {
   @visit_count += 1
-  visit = @server.begin_visit("web", "app", @server.clock)
+  visit = visit_now(edit @server)
   resumptions = @describe(visit)
   @replies.push(:resume(resumptions))
   if @ids is :own { @check_vanished_files() }
@@ -168,8 +165,7 @@ fn Machine.visit(edit self, effort: Effort) {
     }
 
     if end == start { continue }
-    piece = Piece { start, bytes: text.bytes[start..end], seam: sha256.sha256(text[..start]) }
-    expect @server.write(visit, resumption.number, piece, none) == end
+    expect @server.write(visit, resumption.number, piece_of(text[..end], start), none) == end
     @copies[resumption.number].sent = end
   }
 
@@ -193,10 +189,9 @@ fn Machine.visit(edit self, effort: Effort) {
 fn Machine.force_a_drop(edit self) {
   usage = @server.ledger.usage("web")
   if usage.droppable == 0 { return }
-  visit = @server.begin_visit("web", "other-{@visit_count}", @server.clock)
-  _ = @server.record_files(visit, [described(TrueFile { id: 0, text: "" }, none)], [], none)
-  piece = Piece { start: 0, bytes: ['x'], seam: sha256.sha256("") }
-  _ = @server.write(visit, 1, piece, Quota { bytes: usage.held, generations: 1 })
+  visit = visit_now(edit @server, log: "other-{@visit_count}")
+  _ = @server.record_files(visit, [plain_file()], [], none)
+  _ = @server.write(visit, 1, piece_of("x"), Quota { bytes: usage.held, generations: 1 })
   expect @server.ledger.usage("web").droppable < usage.droppable
   @server.sweep(1_000)
 }

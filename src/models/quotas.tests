@@ -1,8 +1,8 @@
 // Compares the State with a slow model of quotas, which keeps no totals and looks at every
 // generation each time. Sizes are tiny, so that logs often tie.
 import random
-import sha256
-import ../evidence { File, Piece }
+import ../evidence { File }
+import ../fixtures { piece_of, plain_file, visit_now }
 import ../ledger { Usage }
 import ../quotas { Quota }
 import ../state { State }
@@ -67,7 +67,7 @@ fn change_files(edit files: List<File>, edit rng: random.Rng, step: Int) {
   at = rng.below(files.size + 1)
   if at == files.size or rng.below(3) == 0 {
     is_closed = rng.below(3) > 0
-    files.insert(at, File { name: "a", length: rng.below(5), is_closed, id: "{step}", samples: [] })
+    files.insert(at, plain_file(rng.below(5), is_closed, "{step}"))
   } else if files[at].is_closed or rng.below(3) == 0 {
     _ = files.remove(at)
   } else {
@@ -84,7 +84,7 @@ fn visit_log(
   files: [File],
   quota: Quota,
 ) {
-  visit = server.begin_visit(sender, log, server.clock)
+  visit = visit_now(edit server, sender, log)
   matches = server.lookalikes(visit, files)  // Each file has its own id.
   new_count = files.size - matches.size
   var draft = copy server
@@ -96,7 +96,7 @@ fn visit_log(
   for index, resumption in server.record_files(visit, files, matches, quota) {
     if resumption.offset == files[index].length { continue }
     end = min(rng.below(8), files[index].length)
-    piece = Piece { start: 0, bytes: List.filled(end, u8('x')), seam: sha256.sha256("") }
+    piece = piece_of("x".repeat(end))
     added = end - resumption.offset
     expected = with_room(list_all(server, sender), added, files[index], quota) else {
       draft = copy server
