@@ -1,7 +1,9 @@
 // A scene runs the real main on a simulated network, disk and clock. These are about connections,
 // and scenes/ has the rest.
-import server/scenarios { checkpoint, power_loss, send_sigterm, start }
-import ./scenes/helpers { connect_sender, expect_hang_up, read, send, with_sender, with_server }
+import server/scenarios { checkpoint, power_loss, send_sigterm, start, write_bytes }
+import ./scenes/helpers {
+  connect_sender, describe, expect_hang_up, read, send, with_sender, with_server,
+}
 
 with scenarios
 
@@ -30,6 +32,22 @@ test "a client needs a token for its role, and can't use the other role's comman
     expect_hang_up("e", "SENDER token-of-the-web-host\nLOGS\nFILES app 0\n", "OK web\nERR bad\n")
     expect_hang_up("f", "READER token-of-ann-the-reader\nFILES app 0\n", "OK ann\nERR bad\n")
     expect read("LOGS") == "END\n"
+  })
+}
+
+test "a line that's too long is refused, and closes its connection" {
+  with_sender(() => expect_hang_up("web", "x".repeat(3_000) + "\n", "ERR bad\n"))
+}
+
+test "a connection is closed with no ERR after 5 minutes of silence" {
+  with_sender(() => {
+    connect_sender("silent")
+    scenarios.wait(4m)
+    expect describe("web", []) == "RESUME 0\n"
+    scenarios.wait(65s)
+    closing = write_bytes("silent", "", 0s)
+    expect closing.bytes().is_empty() and closing.is_closed()
+    expect describe("web", []) == "RESUME 0\n"
   })
 }
 

@@ -62,6 +62,18 @@ test "every generation counts, in all of a sender's logs, even if it's empty or 
   })
 }
 
+test "a description that's refused for its generations still ends writing, and lists a new log" {
+  with_quotas("web:100:1", () => {
+    _ = catch_up([open("a", "one\n")])
+    expect resume("web", [closed("a.1", "one\n"), open("a", "")], sampling: :whole) == "ERR full\n"
+    expect write("web", 1, "one\ntwo\n", start: 4) == "ERR stale"
+    expect describe("web", [open("n", "")], "new") == "ERR full\n"
+    expect read("LOGS") == lines(["LOG web app", "LOG web new", "END"])
+    expect read("LIST web new") == "END\n"
+    expect read("LIST web app") == "GENERATION 1 growing 4 4 a\nEND\n"
+  })
+}
+
 test "the oldest finished copy makes room, and readers get a gap for it" {
   with_quotas("web:10:9", () => {
     _ = catch_up(three_files())
@@ -163,6 +175,35 @@ test "an open file takes no more bytes once it's described as larger than the wh
     expect write("web", 1, "mon\n") == "OK 4"
     expect write("web", 1, "mon\ntue\n", start: 4) == "ERR full"
     expect read("LIST web app") == "GENERATION 1 growing 4 12 a\nEND\n"
+  })
+}
+
+test "an open file fills the quota between descriptions, and a file that's given up is a gap" {
+  with_quotas("web:10:9", () => {
+    _ = catch_up([closed("a.1", "mon\n"), open("a", "tue\n")])
+    expect write("web", 2, "tue\nwed\n", start: 4) == "OK 8"
+    expect write("web", 2, "tue\nwed\nthu\n", start: 8) == "ERR full"
+    expect read("LIST web app")
+      == lines(["GENERATION 1 dropped 0 4 a.1", "GAP 0 4", "GENERATION 2 growing 8 8 a", "END"])
+
+    expect describe("web", [closed("b", "0123456789\n")], "big", :whole) == "RESUME 1\n1 0 new\n"
+    expect describe("web", [], "big") == "RESUME 0\n"
+    expect read("LIST web big") == lines(["GENERATION 1 cut 0 11 b", "GAP 0 11", "END"])
+  })
+}
+
+test "an old file that's sent late can have a newer copy dropped for it" {
+  with_quotas("web:12:9", () => {
+    files = [closed("a.1", "tue\n"), open("a", "wed\n")]
+    _ = catch_up(files)
+    expect catch_up([closed("a.2", "sun\nmon\n")] + files) == ["3 0 new", "1 4 same", "2 4 same"]
+    expect read("LIST web app") == lines([
+      "GENERATION 3 complete 8 8 a.2",
+      "GENERATION 1 dropped 0 4 a.1",
+      "GAP 0 4",
+      "GENERATION 2 growing 4 4 a",
+      "END",
+    ])
   })
 }
 

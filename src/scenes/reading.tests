@@ -89,3 +89,11 @@ test "a long copy is read in several frames" {
       == "GENERATION 1 complete 65541 65541 app\nDATA 0 65536\n{full_frame}DATA 65536 5\ntail\nEND\n"
   })
 }
+
+test "LOGS gives each of many logs once, in byte order" {
+  with_sender(() => {
+    logs = List.filled_by(250, i => "l{i}")
+    for log in logs { expect describe("web", [], log) == "RESUME 0\n" }
+    expect read("LOGS") == logs.sorted().map(log => "LOG web {log}\n").join("") + "END\n"
+  })
+}

@@ -1,8 +1,8 @@
 // A sender that comes back, and the copies that its files continue.
 import server/scenarios { power_loss, start }
 import ./helpers {
-  answer, checksum, closed, connect_sender, describe, expect_hang_up, lines, open, read, resume,
-  send, store_first, with_sender, write,
+  answer, catch_up, checksum, closed, connect_sender, describe, expect_hang_up, lines, open, read,
+  resume, send, store_first, with_sender, write,
 }
 
 with scenarios
@@ -59,6 +59,20 @@ test "a file that's shorter than it was, but longer than its copy, is stored ane
     _ = describe("web", [open("app", "one two three")])
     expect write("web", 1, "one") == "OK 3"
     expect resume("web", [closed("app.1", "one two")]) == lines(["RESUME 1", "2 0 new"])
+  })
+}
+
+test "of two files that change places, the one with less evidence is stored again" {
+  with_sender(() => {
+    (x, y) = (closed("x", "monday\n"), closed("y", "tue\n"))
+    _ = catch_up([x, y])
+    expect catch_up([y, x]) == ["3 0 new", "1 7 same"]
+    expect read("LIST web app") == lines([
+      "GENERATION 3 complete 4 4 y",
+      "GENERATION 1 complete 7 7 x",
+      "GENERATION 2 complete 4 4 y",
+      "END",
+    ])
   })
 }
 

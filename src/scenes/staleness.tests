@@ -2,8 +2,8 @@
 import tasks
 import server/scenarios
 import ./helpers {
-  catch_up, closed, connect_sender, describe, lines, open, read, resume, send, store_first,
-  with_quotas, with_sender, with_server, write,
+  answer, catch_up, closed, connect_sender, describe, expect_hang_up, lines, open, read, resume,
+  send, store_first, with_quotas, with_sender, with_server, write,
 }
 
 with scenarios
@@ -128,5 +128,32 @@ test "a write doesn't overtake if it's to another log, adds nothing or is the co
     expect write("new", 1, "one\ntwo\n", start: 4) == "OK 8"
     if each(false, true) { expect write("new", 1, "refilled") == "ERR changed" }
     expect catch_up([open("a", "")], "new") == ["2 0 new"]
+  })
+}
+
+test "a description that's malformed or cut off ends no right to write" {
+  with_sender(() => {
+    _ = catch_up([open("a", "one\n")])
+    for name in ["malformed", "cut off"] { connect_sender(name) }
+    expect_hang_up("malformed", "FILES app 1\na 4 open\n", "ERR bad\n")
+    expect send("cut off", "FILES app 2\na 0 open\n") == ""
+    scenarios.close("cut off")
+    expect write("web", 1, "one\ntwo\n", start: 4) == "OK 8"
+    expect read("LIST web app") == "GENERATION 1 growing 8 8 a\nEND\n"
+  })
+}
+
+test "after stale answers, a connection's last FILES counts from the refusal" {
+  with_sender(() => {
+    files = [open("a", "one\n")]
+    _ = catch_up(files)
+    asked = describe("web", files, sampling: :whole)
+    expect asked == lines(["ASK 1", "1 0+4"])
+
+    connect_sender("other")
+    expect catch_up(files, "other") == ["1 4 same"]
+    expect write("other", 1, "one\ntwo\n", start: 4) == "OK 8"
+    expect answer("web", asked, files) == "ERR stale\n"
+    expect catch_up([open("a", "one\ntwo\n")]) == ["1 8 same"]
   })
 }
