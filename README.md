@@ -199,7 +199,7 @@ Also only tested are which files are asked whether they share a header, and refu
 
 One refusal comes before those rules, and is only tested. Once a write gets `ERR changed`, even a correct one to that log gets `ERR stale`, until the connection describes the log again.
 
-**Proved of quotas** (`State.write`, `State.record_files` and src/dropping.stet), going by the running totals in src/ledger.stet:
+**Proved of quotas** (`State.write`, `State.record_files` and src/state/dropping.stet), going by the running totals in src/ledger.stet:
 - A write that adds bytes, or a description that begins generations, leaves its sender's total within that quota.
 - A write drops copies only if it passes and its new bytes wouldn't otherwise fit. They're its own sender's, and were complete or cut before it.
 - No copy is dropped for a generation whose known length is more than the whole quota.

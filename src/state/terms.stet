@@ -1,4 +1,4 @@
-// The terms that the claims in state.stet are written in. None of this is built.
+// The terms that the State's claims are written in. None of this is built.
 part of state
 
 // What's true of every State that the server saves.
