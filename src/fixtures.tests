@@ -1,12 +1,12 @@
 // Builds visits, files and pieces, for the tests that use a State or the matcher with no server.
 import sha256
 import ./evidence { File, Piece, Sample, Stretch }
-import ./state { State, Visit }
+import ./state { LastFiles, State, Visit }
 import ./values { FileId, Name, Offset }
 
 // Begins the visit of a connection that has just opened, so it's never stale.
 pub fn visit_now(edit state: State, sender: Name = "web", log: Name = "app") -> Visit {
-  state.begin_visit(sender, log, state.clock)
+  state.begin_visit(sender, log, LastFiles { at: state.clock }) else panic("it missed nothing")
 }
 
 // A file with no samples, which only its length, state or id can rule out.

@@ -6,7 +6,7 @@ import ./matching { Answers, Lookalike, Question }
 import ./protocol { max_line_size }
 import ./quotas { Quota }
 import ./rejection { Rejection }
-import ./state { State, Visit, change, database, query }
+import ./state { FilesHistory, State, Visit, change, query }
 import ./values { Name, Number, Offset }
 
 // A sender has time to work out its answers at this pace, which is 10 MB a second.
@@ -16,15 +16,12 @@ pub type Session {
   pub readonly sender: Name,
   quota: Quota?,
   visits: Map<Name, Visit> = Map(),  // the logs that this connection has described
-  opened_at: Int,                    // the State's clock when it opened
-  // For each log, the clock when this connection's latest visit to it began, wrote or went stale.
-  // Whatever has happened to the log since then was done by another.
-  heard_at: Map<Name, Int> = Map(),
+  history: FilesHistory,
 }
   claim every _, visit in @visits { visit.sender == @sender }
 
-pub fn Session.new(sender: Name, quota: Quota?, opened_at: Int) -> Session {
-  Session { sender, quota, opened_at }
+pub fn Session.new(sender: Name, quota: Quota?, take history: FilesHistory) -> Session {
+  Session { sender, quota, history }
 }
 
 pub fn Session.respond(edit self, edit connection: Connection, line: [u8]) {
@@ -44,8 +41,7 @@ pub fn Session.respond(edit self, edit connection: Connection, line: [u8]) {
       }
 
       @describe(edit connection, log, files) catch Rejection.stale {
-        // If it tries again, it's still there, and has looked at these files since those visits.
-        @heard_at[log] = database.state().clock
+        @history.note_refusal(log)
         fail Rejection.stale
       }
     }
@@ -56,17 +52,15 @@ pub fn Session.respond(edit self, edit connection: Connection, line: [u8]) {
   }
 }
 
-fn Session.last_heard(self, log: Name) -> Int { @heard_at.get(log) else @opened_at }
-
 fn Session.describe(edit self, edit connection: Connection, log: Name, files: [File]) {
   claim before State.record_files(_, recorded_visit, _, _, _) {
     recorded_visit.sender == old @sender
   }
 
-  // Nothing is recorded unless the log has had no write that the description could have missed.
+  // Nothing is recorded unless the description missed nothing since this connection's last one.
   claim before State.record_files(_, recorded_visit, _, _, _) {
-    any State.was_written_since(_, checked_visit, checked_since) returned false {
-      checked_visit == recorded_visit and checked_since == (old self).last_heard(log)
+    any State.begin_visit(_, _, begun_log, last_files) returned some(begun) {
+      begun == recorded_visit and begun_log == log and last_files == (old @history).last(log)
     }
   }
 
@@ -84,16 +78,13 @@ fn Session.describe(edit self, edit connection: Connection, log: Name, files: [F
 
   sender = @sender
   quota = @quota
-  since = @last_heard(log)
-  (visit, is_overtaken, now) = change(state => {
+  last = @history.last(log)
+  visit = change(state => {
     state.count_old_logs(sender)
-    begun = state.begin_visit(sender, log, since)
-    (begun, state.was_written_since(begun, since), state.clock)
-  })
+    state.begin_visit(sender, log, last)
+  }) else fail Rejection.stale
 
-  // The visit is saved even so. That stops the other connection's writes, so the next try succeeds.
-  if is_overtaken { fail Rejection.stale }
-  @heard_at[log] = now
+  @history.note_visit(visit)
   matches = find_matches(edit connection, query(state => state.lookalikes(visit, files)))
   resumptions = change(state => state.record_files(visit, files, matches, quota))
   @visits[log] = visit
@@ -142,18 +133,15 @@ fn Session.write(edit self, log: Name, number: Number, piece: Piece) -> Offset {
 
   visit = @visits.get(log) else fail Rejection.stale
   quota = @quota
-  (confirmed, now) = change(state => {
+  change(state => {
     size = state.write(visit, number, piece, quota)
 
     // Many connections could outrun the background sweep, so each removes twice what it may add.
     if quota is not none { state.sweep(2 * piece.bytes.size.ceil_div(max_chunk_size)) }
-    (size, state.clock)
+    size
   }) catch :changed {
     // Any writes that are on their way come from the wrong file too, even if they seem to fit.
     @visits.swap_remove(log)
     fail Rejection.changed
   }
-
-  @heard_at[log] = now
-  confirmed
 }

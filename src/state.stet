@@ -43,6 +43,8 @@ pub type State {
   pub readonly clock: Int = 0,  // It ticks when any log is visited, or gains bytes.
 }
 
+// The clock once counted only visits. It keeps the name that it was saved under, so that data
+// opens.
 pub State is store.Tables { clock as "visit_count" }
 
 pub fn State.new() -> State { State {} }

@@ -8,7 +8,7 @@ import ./quotas { Quotas }
 import ./reading
 import ./rejection { Rejection }
 import ./sending
-import ./state { database }
+import ./state { FilesHistory }
 import ./values { Name }
 
 pub const options: listener.Options = listener.Options {
@@ -39,12 +39,12 @@ fn serve(edit connection: Connection, clients: Clients) {
     }
   }
 
-  opened_at = database.state().clock  // The greeting may be held up too.
+  history = FilesHistory()
   greeting = protocol.parse_greeting(next_request(edit connection))
   match greeting.role {
     :sender => {
       sender = sign_in(edit connection, greeting.token, clients.senders)
-      var session = sending.Session(sender, clients.quotas.get(sender), opened_at)
+      var session = sending.Session(sender, clients.quotas.get(sender), history)
       serve_requests(edit connection, (client, line) => session.respond(edit client, line))
     }
     :reader => {

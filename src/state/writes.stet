@@ -150,8 +150,7 @@ pub fn State.write(edit self, visit: Visit, number: Number, piece: Piece, quota:
       droppable: generation.droppable(),
     })
 
-    @clock += 1
-    @written_at.put(id.log, @clock)
+    @note_new_bytes(id.log)
   }
 
   generation.stored
