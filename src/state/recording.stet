@@ -73,99 +73,73 @@ pub fn State.record_files(
     prove @is_kept(was, visited.id, GenerationId { log: key.0, number: key.1 })
   }
 
-  var log = @visited_log(visit), resumptions = List<Resumption>()
+  var log = @visited_log(visit)
   earlier_count = log.generation_count
   earlier_droppable = @droppable_in_present(log)
+  resumptions = @record_each_file(edit log, files, matches)
+  present = resumptions.map(resumption => resumption.number)
+  @mark_others_gone(log, present)
+  added = Usage {
+    droppable: @droppable_in_present(log) - earlier_droppable,
+    generations: log.generation_count - earlier_count,
+  }
+
+  @count_description(visit, added, quota)
+  log.present = present
+  @logs.put((visit.sender, visit.log), log)
+  resumptions
+}
+
+// Gives each file the generation that it was matched to, or a new one.
+fn State.record_each_file(
+  edit self,
+  edit log: StoredLog,
+  files: [File],
+  matches: [Lookalike],
+) -> List<Resumption> {
+  spec was = self
+  spec visited = log
+  var resumptions = List<Resumption>()
   for index, file in files {
-    invariant identical(@content, old @content) and identical(@logs, old @logs)
-    invariant identical(@ledger, old @ledger)
+    invariant @has_only_recorded(was, visited.id)
     invariant identical(log, StoredLog { ..visited, generation_count: log.generation_count })
     invariant 0 <= log.generation_count - visited.generation_count <= index
       and resumptions.size == index
-    invariant every id: GenerationId { @is_kept(was, visited.id, id) }
     invariant if was.tracks(visited) {
       every done in 0..index {
         @is_recorded(visited, files[done], done, matches, resumptions[done])
       }
     }
 
-    invariant if was.tracks(visited) {
-      every later in 0..index {
-        every earlier in 0..later { resumptions[earlier].number != resumptions[later].number }
-      }
-    }
-
-    invariant if was.tracks(visited) {
-      every number: Number {
-        generation = @row(GenerationId { log: log.id, number })
-        is_new = visited.generation_count < number <= log.generation_count
-        (generation is not none) == (number <= log.generation_count)
-          and (visited.present.has(number) or is_new)
-            == (generation is some(found) and found.source is not :gone)
-          and (not is_new or any each in resumptions { each.number == number })
-      }
-    }
-
+    invariant if was.tracks(visited) { @tracks_so_far(visited, log.generation_count, resumptions) }
     invariant every number: Number {
       @has_same_end(was, GenerationId { log: log.id, number })
         or any each in resumptions { each.number == number }
     }
 
     if matches.first_where(pair => pair.file == index) is some(pair) {
-      resumptions.push(
-        @resume(GenerationId { log: log.id, number: log.present[pair.generation] }, file)
-      )
+      id = GenerationId { log: log.id, number: log.present[pair.generation] }
+      resumptions.push(@resume(id, file))
     } else {
-      number = Number.of(log.generation_count + 1) else fail Rejection.full
-      log.generation_count = number
-      @generations.insert((log.id, number), Generation(file))
-      if matches.first_where(pair => pair.file > index) is some(newer) {
-        @comes_before.insert((log.id, number), log.present[newer.generation])
-      }
-
-      resumptions.push(Resumption { number, offset: 0, finding: :new })
+      next_match = matches.first_where(pair => pair.file > index)
+      resumptions.push(@begin_generation(edit log, file, next_match?.generation))
     }
   }
 
-  present = resumptions.map(resumption => resumption.number)
-  spec resumed = self
-  for at, number in log.present {
-    invariant identical(@content, old @content) and identical(@logs, old @logs)
-    invariant identical(@ledger, old @ledger)
-    invariant every id: GenerationId { @is_kept(was, visited.id, id) }
-    invariant every id: GenerationId { @has_same_end(resumed, id) }
-    invariant every each: Number {
-      id = GenerationId { log: log.id, number: each }
-      if log.present[..at].has(each) and not present.has(each) and resumed.row(id) is not none {
-        @row(id) is some(generation) and generation.source is :gone
-      } else {
-        identical(@row(id), resumed.row(id))
-      }
-    }
-
-    if present.has(number) { continue }
-    _ = @generations.update((log.id, number), generation => generation.mark_gone())
-  }
-
-  @ledger.add(visit.sender, visit.log, Usage {
-    droppable: @droppable_in_present(log) - earlier_droppable,
-    generations: log.generation_count - earlier_count,
-  })
-
-  if log.generation_count > earlier_count
-      and quota is some(limit)
-      and @ledger.usage(visit.sender).generations > limit.generations {
-    fail Rejection.full
-  }
-
-  log.present = present
-  @logs.put((visit.sender, visit.log), log)
   resumptions
 }
 
-// A description can finish only the generations that the one before it had.
-fn State.droppable_in_present(self, log: StoredLog) -> Int {
-  log.present.sum(number => @generation(GenerationId { log: log.id, number }).droppable())
+// If a newer file was matched, the generation goes in front of the one at that position in
+// `log.present`.
+fn State.begin_generation(edit self, edit log: StoredLog, file: File, newer: Size?) -> Resumption {
+  number = Number.of(log.generation_count + 1) else fail Rejection.full
+  log.generation_count = number
+  @generations.insert((log.id, number), Generation(file))
+  if newer is some(position) {
+    @comes_before.insert((log.id, number), log.present[position])
+  }
+
+  Resumption { number, offset: 0, finding: :new }
 }
 
 fn State.resume(edit self, id: GenerationId, file: File) -> Resumption {
@@ -186,4 +160,39 @@ fn State.resume(edit self, id: GenerationId, file: File) -> Resumption {
   generation.resume(file)
   @generations.put((id.log, id.number), generation)
   Resumption { number: id.number, offset: generation.shared_size(file), finding }
+}
+
+// Ends each generation that the log's previous description had, unless it's still `present`.
+fn State.mark_others_gone(edit self, log: StoredLog, present: [Number]) {
+  spec was = self
+  for at, number in log.present {
+    invariant @has_only_recorded(was, log.id)
+    invariant every id: GenerationId { @has_same_end(was, id) }
+    invariant every each: Number {
+      id = GenerationId { log: log.id, number: each }
+      if log.present[..at].has(each) and not present.has(each) and was.row(id) is not none {
+        @row(id) is some(generation) and generation.source is :gone
+      } else {
+        identical(@row(id), was.row(id))
+      }
+    }
+
+    if present.has(number) { continue }
+    _ = @generations.update((log.id, number), generation => generation.mark_gone())
+  }
+}
+
+// Only a generation that the previous description had can become droppable by this one.
+fn State.droppable_in_present(self, log: StoredLog) -> Int {
+  log.present.sum(number => @generation(GenerationId { log: log.id, number }).droppable())
+}
+
+// Adds to the sender's totals, and fails if that's by new generations that pass its quota.
+fn State.count_description(edit self, visit: Visit, added: Usage, quota: Quota?) {
+  @ledger.add(visit.sender, visit.log, added)
+  if added.generations > 0
+      and quota is some(limit)
+      and @ledger.usage(visit.sender).generations > limit.generations {
+    fail Rejection.full
+  }
 }

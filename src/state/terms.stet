@@ -178,6 +178,28 @@ spec fn State.is_kept(self, was: State, log: Int, id: GenerationId) -> Bool {
     and has_same_place
 }
 
+// Whether no more has changed than a description of this log may change in its generations.
+spec fn State.has_only_recorded(self, was: State, log: Int) -> Bool {
+  identical(self, State { ..was, generations: @generations, comes_before: @comes_before })
+    and every id: GenerationId { @is_kept(was, log, id) }
+}
+
+// What `tracks` becomes partway through a description, when the log has `count` generations. Each
+// file so far has a generation of its own, each new generation has a file, and none has gone yet.
+spec fn State.tracks_so_far(self, log: StoredLog, count: Int, resumptions: [Resumption]) -> Bool {
+  (every later in 0..resumptions.size {
+    every earlier in 0..later { resumptions[earlier].number != resumptions[later].number }
+  })
+    and every number: Number {
+      generation = @row(GenerationId { log: log.id, number })
+      is_new = log.generation_count < number <= count
+      (generation is not none) == (number <= count)
+        and (log.present.has(number) or is_new)
+          == (generation is some(found) and found.source is not :gone)
+        and (not is_new or any each in resumptions { each.number == number })
+    }
+}
+
 // Whether as much is known of where a generation ends as before.
 spec fn State.has_same_end(self, was: State, id: GenerationId) -> Bool {
   @row(id)?.length == was.row(id)?.length and @row(id)?.has_known_end == was.row(id)?.has_known_end
