@@ -207,6 +207,21 @@ spec fn State.has_same_end(self, was: State, id: GenerationId) -> Bool {
 
 // ## Writing
 
+// Whether a generation takes the piece, and that agrees with its copy's text and with the samples
+// that it completes.
+spec fn is_right_for(piece: Piece, generation: Generation, text: [u8]) -> Bool {
+  end = piece.start + piece.bytes.size
+  end <= max_length
+    and takes_bytes_up_to(generation, end)
+    and follows(piece, text)
+    and fit(generation.awaited, extended(text, piece))
+}
+
+spec fn takes_bytes_up_to(generation: Generation, end: Int) -> Bool {
+  not generation.is_dropped()
+    and (generation.source is :open or (generation.source is :closed and end <= generation.length))
+}
+
 // Whether a piece could be from a file that begins with the text: it leaves no hole, its seam is
 // the text's, and so are the bytes that it sends again.
 spec fn follows(piece: Piece, text: [u8]) -> Bool {
@@ -221,7 +236,27 @@ spec fn extended(text: [u8], piece: Piece) -> [u8] {
   text + piece.bytes[(text.size - piece.start).clamp(0, piece.bytes.size)..]
 }
 
+// Whether a generation has at most gained bytes, with no change in what's known of its file.
+spec fn has_only_received(earlier: Generation, later: Generation) -> Bool {
+  earlier.may_become(later)
+    and later.source == earlier.source
+    and later.file_id == earlier.file_id
+    and later.remnant == earlier.remnant
+}
+
 // ## Dropping
+
+// Whether `added` more bytes would take a sender past its quota.
+spec fn needs_drops(added: Int, usage: Usage, quota: Quota?) -> Bool {
+  added > 0 and quota is some(limit) and usage.held + added > limit.bytes
+}
+
+// Whether `added` more bytes would fit once every droppable copy had gone, and their file is no
+// larger than the whole quota.
+spec fn can_fit(added: Int, file_length: Int, usage: Usage, quota: Quota?) -> Bool {
+  limit = quota else return true
+  added == 0 or (file_length <= limit.bytes and usage.held - usage.droppable + added <= limit.bytes)
+}
 
 // Whether a generation was finished and held bytes, and has only swapped them for their checksum.
 spec fn State.has_dropped(self, was: State, id: GenerationId) -> Bool {

@@ -4,118 +4,125 @@ part of state
 // Adds whatever a piece has beyond the end of a copy, and returns the copy's new size. It drops
 // other copies if the quota calls for that. If this fails, the draft has to be discarded.
 pub fn State.write(edit self, visit: Visit, number: Number, piece: Piece, quota: Quota?) -> Offset {
-  spec log = (old self).log_of(visit)
+  spec was = old self
+  spec log = was.log_of(visit)
   spec target = GenerationId { log: log?.id else 0, number }
-  spec text = (old self).content.text(target)
-  spec was = (old self).row(target)
-  spec usage = (old @ledger).usage(visit.sender)
-  spec added = max(piece.start + piece.bytes.size - (was?.stored else 0), 0)
-  spec excess = if added > 0 and quota is some(limit) {
-    usage.held + added - limit.bytes
-  } else {
-    none
-  }
+  spec row = was.row(target)
+  spec text = was.content.text(target)
+  spec end = piece.start + piece.bytes.size
+  spec added = max(end - (row?.stored else 0), 0)
+  spec usage = was.ledger.usage(visit.sender)
+  spec has_room = can_fit(added, row?.length else 0, usage, quota)
 
-  spec is_oversized = added > 0 and quota is some(limit) and (was?.length else 0) > limit.bytes
-  spec can_fit = not is_oversized and (excess is not some(needed) or needed <= usage.droppable)
-  claim if succeeds { log is not none and was is not none }
-
-  // A piece is accepted just when its generation has room for it, it agrees with the copy and with
-  // the samples that it completes, and it can fit in the quota. Any other error comes before that.
-  claim if log is not none and was is some(generation) and (old self).is_whole(target) {
-    end = piece.start + piece.bytes.size
-    has_room = (generation.source is :open and end <= max_length)
-      or (generation.source is :closed and not generation.is_dropped() and end <= generation.length)
-    is_right = has_room and follows(piece, text) and fit(generation.awaited, extended(text, piece))
-    succeeds == (is_right and can_fit) and (fails :full) == (is_right and not can_fit)
+  // Which writes pass: just those that are right and can fit. Any other error comes before `full`.
+  claim if succeeds { log is not none and row is not none }
+  claim if log is not none and row is some(generation) and was.is_whole(target) {
+    is_right = is_right_for(piece, generation, text)
+    succeeds == (is_right and has_room) and (fails :full) == (is_right and not has_room)
   }
 
   // A refusal says why.
-  claim if log is none { fails :stale } else if was is none { fails :missing }
-  claim if (old self).is_dropped(target) { fails }
-  claim if fails and log is not none and was is some(generation) {
-    end = piece.start + piece.bytes.size
+  claim if log is none { fails :stale } else if row is none { fails :missing }
+  claim if was.is_dropped(target) { fails }
+  claim if fails and log is not none and row is some(generation) {
     if end > max_length {
       fails :bad
-    } else if generation.is_dropped() {
-      fails :ended
-    } else if generation.source is not :open
-        and (generation.source is not :closed or end > generation.length) {
+    } else if not takes_bytes_up_to(generation, end) {
       fails :ended
     } else if piece.start > generation.stored {
       fails :ahead
     } else {
-      fails :changed or (fails :full and not can_fit)
+      fails :changed or (fails :full and not has_room)
     }
   }
 
   // The copy then has each of its bytes once, at its own offset, and the reply is the copy's size.
-  claim if succeeds and (old self).is_whole(target) {
+  claim if succeeds and was.is_whole(target) {
     now = @content.text(target)
     @is_whole(target)
       and now == extended(text, piece)
       and result == now.size
-      and now.size == max(text.size, piece.start + piece.bytes.size)
-      and now[piece.start..piece.start + piece.bytes.size] == piece.bytes
-  }
-
-  claim if succeeds and (old self).is_valid() {
-    @is_valid() and @differs_only_for(visit.sender, old self)
+      and now.size == max(text.size, end)
+      and now[piece.start..end] == piece.bytes
   }
 
   claim if succeeds {
-    was is some(earlier)
-      and @row(target) is some(later)
-      and earlier.may_become(later)
-      and later.source == earlier.source
-      and later.file_id == earlier.file_id
-      and later.remnant == earlier.remnant
+    row is some(earlier) and @row(target) is some(later) and has_only_received(earlier, later)
   }
 
-  // A write that adds bytes leaves its sender within the quota.
+  // Quotas: new bytes leave the sender within its own. Another copy changes only by being dropped,
+  // only if they need its room, and never for a file that's known to be too large to be kept.
   claim if succeeds and added > 0 and quota is some(limit) {
     @ledger.usage(visit.sender).held <= limit.bytes
   }
 
-  // No copy is given up for a file that's known to be too large ever to be kept.
-  claim if was is some(generation) and quota is some(limit) and generation.length > limit.bytes {
-    every each: GenerationId { @is_dropped(each) == (old self).is_dropped(each) }
+  claim every other: GenerationId {
+    other == target
+      or identical(@row(other), was.row(other))
+      or (succeeds and needs_drops(added, usage, quota) and @has_dropped(was, other))
+  }
+
+  claim if row is some(generation) and quota is some(limit) and generation.length > limit.bytes {
+    every each: GenerationId { @is_dropped(each) == was.is_dropped(each) }
   }
 
   // Its log notes when it gained bytes, which is later than any time so far.
   claim if succeeds and added > 0 {
-    @clock > old @clock
+    @clock > was.clock
       and @written_at.row(target.log) == some(@clock)
-      and @written_at.differs_only_at(old @written_at, target.log)
+      and @written_at.differs_only_at(was.written_at, target.log)
   } else {
-    @clock == old @clock and identical(@written_at, old @written_at)
+    @clock == was.clock and identical(@written_at, was.written_at)
   }
 
-  // Nothing else changes, except that finished copies are dropped if the write needs room.
-  claim identical(@logs, old @logs) and identical(@comes_before, old @comes_before)
+  // Nothing else changes, and the State's rules are kept.
+  claim identical(@logs, was.logs) and identical(@comes_before, was.comes_before)
   claim every other: GenerationId {
-    other == target
-      or ((identical(@row(other), (old self).row(other))
-          or (succeeds and (excess else 0) > 0 and @has_dropped(old self, other)))
-        and @content.has_same_copy(old @content, other))
+    other == target or @content.has_same_copy(was.content, other)
   }
 
-  claim @content.has_only_grown(old @content)
+  claim @content.has_only_grown(was.content)
+  claim if succeeds and was.is_valid() { @is_valid() and @differs_only_for(visit.sender, was) }
   claim every key: (Int, Number) {
-    if succeeds and (old @generations).row(key) is some(earlier) {
+    if succeeds and was.generations.row(key) is some(earlier) {
       @generations.row(key) is some(later)
         and earlier.may_become(later)
         and (later.remnant == earlier.remnant or earlier.droppable() > 0)
     }
   } by {
     spec each = GenerationId { log: key.0, number: key.1 }
-    prove each == target
-      or identical(@row(each), (old self).row(each))
-      or @has_dropped(old self, each)
+    prove each == target or identical(@row(each), was.row(each)) or @has_dropped(was, each)
   }
 
   id = GenerationId { log: @visited_log(visit).id, number }
   earlier = @generations.get((id.log, number)) else fail Rejection.missing
+  generation = @append_piece(id, earlier, piece)
+  gained = generation.stored - earlier.stored
+
+  // This comes before the generation is saved, so that a write can't drop the copy that it
+  // finishes.
+  if gained > 0 and quota is some(limit) {
+    if earlier.length > limit.bytes { fail Rejection.full }  // No drops could ever make it fit.
+    @make_room(visit.sender, limit.bytes - gained)
+  }
+
+  @generations.put((id.log, number), generation)
+  if gained > 0 {
+    @ledger.add(visit.sender, visit.log, Usage { held: gained, droppable: generation.droppable() })
+    @note_new_bytes(id.log)
+  }
+
+  generation.stored
+}
+
+// Checks a piece against a copy and the samples that it awaits, and appends what's new in it.
+// Returns the generation as it then is, for the caller to save.
+fn State.append_piece(
+  edit self,
+  id: GenerationId,
+  earlier: Generation,
+  piece: Piece,
+) -> Generation {
   var generation = earlier
   fresh = generation.receive(piece.start, piece.bytes)
   resent = piece.bytes[..piece.bytes.size - fresh.size]
@@ -136,22 +143,5 @@ pub fn State.write(edit self, visit: Visit, number: Number, piece: Piece, quota:
     content.same_copy_has_same_text(old @content, @content, other)
   }
 
-  // This comes before the generation is saved, so that a write can't drop the copy that it
-  // finishes.
-  if not fresh.is_empty() and quota is some(limit) {
-    if earlier.length > limit.bytes { fail Rejection.full }  // No drops could ever make it fit.
-    @make_room(visit.sender, limit.bytes - fresh.size)
-  }
-
-  @generations.put((id.log, number), generation)
-  if not fresh.is_empty() {
-    @ledger.add(visit.sender, visit.log, Usage {
-      held: fresh.size,
-      droppable: generation.droppable(),
-    })
-
-    @note_new_bytes(id.log)
-  }
-
-  generation.stored
+  generation
 }
