@@ -108,20 +108,15 @@ pub fn Generation.shared_size(self, file: File) -> Offset { min(@stored, file.le
 // It's also the awaited samples, since a copy that has little or nothing in it yet would fit many
 // files.
 pub fn Generation.checks(self, file: File, shared_checksum: Checksum) -> List<Sample> {
-  // A file that could ever add to the copy is checked against every byte that's in it.
-  spec may_add = @could_be(file) and (not file.is_closed or file.length > @stored)
-  claim if may_add and @stored > 0 {
-    result.has(Sample { stretch: Stretch { start: 0, end: @stored }, checksum: shared_checksum })
-  }
-
-  claim if may_add {
-    every sample in @awaited { result.has(sample) }
-  }
-
-  // So is a file that's only the copy's start, against all of its own bytes.
+  // A file is checked against every byte that it shares with the copy. If it could ever add to the
+  // copy, that's all of the copy's bytes, and it's checked against the awaited samples too.
   spec shared_end = min(@stored, file.length)
   claim if shared_end > 0 {
     result.has(Sample { stretch: Stretch { start: 0, end: shared_end }, checksum: shared_checksum })
+  }
+
+  claim if @could_be(file) and (not file.is_closed or file.length > @stored) {
+    every sample in @awaited { result.has(sample) }
   }
 
   // Nothing else is required, so the right file can always pass.
