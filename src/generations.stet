@@ -250,7 +250,8 @@ pub fn Generation.held(self) -> Offset {
   if @is_dropped() { 0 } else { @stored }
 }
 
-// How many bytes dropping its copy would free. Only a finished one may be dropped.
+// How many bytes dropping its copy would free. A copy is *droppable* if this isn't 0, which takes
+// one that's complete or cut.
 pub fn Generation.droppable(self) -> Offset {
   if @progress() is :complete | :cut { @stored } else { 0 }
 }

@@ -5,7 +5,7 @@ import ./values { Name }
 // What some generations take up, or a change in that.
 pub data Usage {
   held: Int = 0,       // bytes
-  droppable: Int = 0,  // those of them that are in finished copies
+  droppable: Int = 0,  // those of them that are in droppable copies
   generations: Int = 0,
 }
 
@@ -17,7 +17,7 @@ pub fn Usage.plus(self, other: Usage) -> Usage {
   }
 }
 
-// `fullest` has the logs with something to drop, by sender and then from the most bytes held down.
+// `fullest` has the logs with a droppable copy, by sender and then from the most bytes held down.
 data LogIndexes { fullest: store.Index<(Name, Int)> }
 
 LogIndexes is store.Indexes<(Name, Name), Usage> {
@@ -40,7 +40,7 @@ pub fn Ledger.usage(self, sender: Name) -> Usage { @senders.get(sender) else Usa
 
 pub fn Ledger.has_counted(self, sender: Name) -> Bool { @senders.has(sender) }
 
-// Walks a sender's logs that have something to drop, from the one that holds the most bytes down. A
+// Walks a sender's logs that have a droppable copy, from the one that holds the most bytes down. A
 // tie goes to the first name.
 pub fn Ledger.fullest_logs(
   self,

@@ -100,7 +100,7 @@ test "logs from before there was a ledger are counted, once" {
   }
 }
 
-test "the rules let only a finished copy be dropped, for good, and its chunks go only after that" {
+test "the rules let only a complete or cut copy be dropped, for good, and only then its chunks" {
   growing = state_with_copy()
   var cut = copy growing
   _ = record_new_files(edit cut, [])

@@ -74,7 +74,7 @@ test "a description that's refused for its generations still ends writing, and l
   })
 }
 
-test "the oldest finished copy makes room, and readers get a gap for it" {
+test "the oldest droppable copy makes room, and readers get a gap for it" {
   with_quotas("web:10:9", () => {
     _ = catch_up(three_files())
     if each(false, true) { restart_with_quotas("web:10:9") }

@@ -5,7 +5,7 @@ fn State.is_dropped(self, id: GenerationId) -> Bool {
   @generations.get((id.log, id.number)) is some(generation) and generation.is_dropped()
 }
 
-// Gives up a finished copy. It may have too many chunks to remove in one change, so they're left
+// Gives up a droppable copy. It may have too many chunks to remove in one change, so they're left
 // for `sweep`.
 fn State.drop_copy(edit self, id: GenerationId) {
   claim identical(self, State { ..old self, generations: @generations, leftovers: @leftovers })
@@ -39,57 +39,78 @@ fn State.make_room(edit self, sender: Name, goal: Int) {
 
     log = @logs.get((sender, share.log)) else panic("a log is never removed")
     @ledger.add(sender, share.log, Usage { held: -share.size, droppable: -share.size })
-    for spare in share.spares[..share.count] {
-      @drop_copy(GenerationId { log: log.id, number: spare.number })
+    for chosen in share.copies[..share.count] {
+      @drop_copy(GenerationId { log: log.id, number: chosen.number })
     }
   }
 }
 
-// A finished copy that holds bytes.
-data Spare { number: Number, size: Offset }
+data DroppableCopy { number: Number, size: Offset }
 
-// What one log gives up: the first `count` of its spare copies, which hold `size` bytes.
-data Share { log: Name, spares: List<Spare>, count: Size = 0, size: Int = 0 }
+// What one log gives up: the first `count` of its droppable copies, which hold `size` bytes.
+data Share { log: Name, copies: List<DroppableCopy>, count: Size = 0, size: Int = 0 }
 
-// Takes the first spare copy of whichever log then holds the most, until they have `needed` bytes.
+// A log that still has a droppable copy to give.
+data Candidate {
+  log: Name,
+  held: Int,     // its bytes, without those that it has given
+  share: Size?,  // the position of its Share, or none if it hasn't given anything yet
+}
+
+// The log that holds the most gives next, and a tie goes to the first name.
+fn gives_before(one: Candidate, other: Candidate) -> Bool {
+  one.held > other.held or (one.held == other.held and one.log < other.log)
+}
+
+// Takes the first droppable copy of whichever log then holds the most, until they have `needed`
+// bytes.
 fn State.choose_drops(self, sender: Name, needed: Int) -> List<Share> {
   claim result.sum(share => share.size) >= needed
 
-  // The queue has each log that has given something and has more, and the fullest of the others. An
-  // entry is minus the bytes that the log would hold, its name, and the position of its share.
-  var others = @ledger.fullest_logs(sender), queue = Heap<(Int, Name, Size)>()
-  var shares = List<Share>(), freed = 0, needs_another = true
+  // A sender may have many logs, and the ledger lists them in the queue's order. So the queue needs
+  // only one newcomer at a time, which is the first log that hasn't given anything.
+  var unqueued = @ledger.fullest_logs(sender), queue = Heap<Candidate>()
+  var shares = List<Share>(), freed = 0, has_newcomer = false
   while freed < needed {
     invariant freed == shares.sum(share => share.size)
 
-    if needs_another and others.next() is some(row) {
-      queue.push((-row.value().held, row.key().1, shares.size), (a, b) => a < b)
+    if not has_newcomer and unqueued.next() is some(row) {
+      queue.push(Candidate { log: row.key().1, held: row.value().held, share: none }, gives_before)
+      has_newcomer = true
     }
 
-    (rank, log, position) =
-      queue.pop((a, b) => a < b) else panic("a sender's droppable bytes are in its logs")
-    needs_another = position == shares.size
-    if needs_another { shares.push(Share { log, spares: @spares(sender, log) }) }
+    Candidate { log, held, share: earlier_position } =
+      queue.pop(gives_before) else panic("a sender's droppable bytes are in its logs")
+    position = earlier_position else {
+      has_newcomer = false
+      shares.push(Share { log, copies: @droppable_copies(sender, log) })
+      shares.size - 1
+    }
 
     edit share = shares[position]
-    size = share.spares[share.count].size
+    size = share.copies[share.count].size
     share.count += 1
     share.size += size
     freed += size
-    if share.count < share.spares.size { queue.push((rank + size, log, position), (a, b) => a < b) }
+    if share.count < share.copies.size {
+      queue.push(Candidate { log, held: held - size, share: position }, gives_before)
+    }
   }
 
   shares
 }
 
-// Returns a log's spare copies, oldest first.
-fn State.spares(self, sender: Name, name: Name) -> List<Spare> {
+// Returns a log's droppable copies, oldest first.
+fn State.droppable_copies(self, sender: Name, name: Name) -> List<DroppableCopy> {
   log = @logs.get((sender, name)) else panic("a log is never removed")
+
+  // One walk of the table is quicker than a lookup for each. It goes by number, and a log's numbers
+  // run from 1 with no hole (`State.tracks`), so generation n is at position n - 1.
   sizes =
     @generations.all().under(log.id).map(row => row.read(generation => generation.droppable()))
   @listing(log)
-    .filter(id => sizes[id.number - 1] > 0)
-    .map(id => Spare { number: id.number, size: sizes[id.number - 1] })
+    .map(id => DroppableCopy { number: id.number, size: sizes[id.number - 1] })
+    .filter(each => each.size > 0)
 }
 
 // ## Getting the disk space back

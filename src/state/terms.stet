@@ -258,7 +258,7 @@ spec fn can_fit(added: Int, file_length: Int, usage: Usage, quota: Quota?) -> Bo
   added == 0 or (file_length <= limit.bytes and usage.held - usage.droppable + added <= limit.bytes)
 }
 
-// Whether a generation was finished and held bytes, and has only swapped them for their checksum.
+// Whether a generation was droppable, and has only swapped its bytes for their checksum.
 spec fn State.has_dropped(self, was: State, id: GenerationId) -> Bool {
   earlier = was.row(id) else return false
   later = @row(id) else return false
