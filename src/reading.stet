@@ -73,8 +73,10 @@ fn send_tail(edit connection: Connection, sender: Name, log: Name, count: Size) 
   view = query(state => tail.View(state, sender, log))
   (first, start) = tail.find_start(view, count)
   for index, id in view.ids[first..] {
-    if not tasks.yield_now() { fail Rejection.down }  // Very many may have nothing to send.
-    generation = view.latest_generation(id)
+    // Very many may have nothing to send, so this has to give way too. Each is so little work that
+    // it does so only once a millisecond. `sleep(0s)` would wait behind busy clients for every one.
+    if not tasks.yield_now() { fail Rejection.down }
+    generation = view.look_up(id)
     if generation.held() == 0 and generation.gaps().is_empty() { continue }
     send_generation(edit connection, id, generation, if index == 0 { start } else { 0 })
   }

@@ -22,20 +22,21 @@ pub fn View.new(state: State, sender: Name, log: Name) -> View {
   View { ids: state.generation_order(sender, log), present: state.present_generations(sender, log) }
 }
 
-// Returns a generation without anything that it has gained since.
+// Returns a generation without any bytes that it has gained since the view was taken.
 fn View.generation(self, state: State, id: GenerationId) -> Generation {
   @present.get(id.number) else state.generation(id)
 }
 
-// Looks one up without a `query`, which would wait for a turn. The State isn't held afterward.
-pub fn View.latest_generation(self, id: GenerationId) -> Generation {
-  @generation(database.state(), id)
-}
+// Returns the same as `generation`, to a caller that has no State and mustn't hold one while it
+// waits for its reader. It doesn't use a `query`, which would wait for a turn.
+pub fn View.look_up(self, id: GenerationId) -> Generation { @generation(database.state(), id) }
 
 // Returns a position in the listing, and an offset. Both are 0 if the log has too few lines.
 pub fn find_start(view: View, count: Size) -> (Size, Offset) {
   var search = Search(view, count)
   while not search.is_done() {
+    // A turn is already a whole batch of work, so this gives way after every one. `yield_now` would
+    // do so only once a millisecond, and writes would wait longer.
     if tasks.sleep(0s) is not :woke { fail Rejection.down }
     search = query(state => search.take_turn(state, view, bytes_per_turn))
   }
@@ -62,6 +63,8 @@ fn Search.is_done(self) -> Bool { @wanted == 0 or (@first == 0 and @start == 0) 
 fn Search.take_turn(self, state: State, view: View, limit: Size) -> Search {
   var search = self, allowed: Int = limit
   while allowed > 0 and not search.is_done() {
+    // A step reads at most what's left of the generation that it's in, which is `start`. That has
+    // to be taken first, since the step may move to the end of another generation and read nothing.
     cost = max(search.start, min_bytes_per_step)
     search = search.step(state, view, allowed)
     allowed -= cost
