@@ -97,6 +97,8 @@ fn State.record_each_file(
   files: [File],
   matches: [Lookalike],
 ) -> List<Resumption> {
+  proved require matching.is_in_order(matches)
+
   spec was = self
   spec visited = log
   var resumptions = List<Resumption>()

@@ -123,6 +123,15 @@ fn State.append_piece(
   earlier: Generation,
   piece: Piece,
 ) -> Generation {
+  // The other copies have the same chunks, and so the same text.
+  claim every other: GenerationId {
+    if other != id and (old self).is_whole(other) {
+      @is_whole(other) and @content.text(other) == (old @content).text(other)
+    }
+  } by {
+    content.same_copy_has_same_text(old @content, @content, other)
+  }
+
   var generation = earlier
   fresh = generation.receive(piece.start, piece.bytes)
   resent = piece.bytes[..piece.bytes.size - fresh.size]
@@ -133,15 +142,6 @@ fn State.append_piece(
 
   @content.append(id, earlier.stored, fresh)
   if not @agrees_with_copy(id, generation.stored, earlier.awaited) { fail Rejection.changed }
-
-  // The other copies have the same chunks, and so the same text.
-  prove every other: GenerationId {
-    if other != id and (old self).is_whole(other) {
-      @is_whole(other) and @content.text(other) == (old @content).text(other)
-    }
-  } by {
-    content.same_copy_has_same_text(old @content, @content, other)
-  }
 
   generation
 }
