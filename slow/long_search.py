@@ -5,12 +5,11 @@ Run it in an empty folder, with the built server's path in PROGRAM and a free po
 """
 import os
 import sys
-import time
 from concurrent.futures import ThreadPoolExecutor
 
 sys.path.insert(0, os.path.join(os.path.dirname(__file__), "..", "test"))
-from client import MAX_WRITE, Client, start_server
-from quotas import send_generation
+from client import MAX_WRITE, Client
+from harness import Server, run_check, send_generation
 
 
 def find_the_line(_):
@@ -20,12 +19,11 @@ def find_the_line(_):
     assert reader.reply()[:2] == ["DATA", "2"]
 
 
-server = start_server()
-try:
-    send_generation(Client("SENDER"), "wide", [b"a\n"] + [b"x" * MAX_WRITE] * 2_048)
-    began = time.monotonic()
+def search_at_once():
     with ThreadPoolExecutor(40) as pool:
         list(pool.map(find_the_line, range(40)))
-    print(f"the searches took {time.monotonic() - began:.1f} s")
-finally:
-    server.kill()
+
+
+with Server():
+    send_generation(Client("SENDER"), "wide", [b"a\n"] + [b"x" * MAX_WRITE] * 2_048)
+    run_check(search_at_once)

@@ -6,35 +6,25 @@ Its time has to be in proportion to the copies, whether they're in few logs or m
 Run it in an empty folder, with the built server's path in PROGRAM and a free port in PORT.
 """
 import os
-import shutil
 import sys
 import time
 from concurrent.futures import ThreadPoolExecutor
 
 sys.path.insert(0, os.path.join(os.path.dirname(__file__), "..", "test"))
-from client import Client, checksum, start_server
+from client import Client, checksum
+from harness import Server, fill, seconds_for
 
 
-def fill(log, count):
-    """Sends closed files of 100 bytes. Their ids only make that quicker."""
-    sender = Client("SENDER")
-    for first in range(0, count, 100):
-        files = [b"%099d\n" % index for index in range(first, min(first + 100, count))]
-        lines = [f"a 100 closed id={int(file)} 0+100={checksum(file)}" for file in files]
-        sender.request(f"FILES {log} {len(files)}", *lines)
-        heads = [f"WRITE {log} {sender.reply()[0]} 0 100 {checksum(b'')}\n" for _ in files]
-        sender.socket.sendall(b"".join(head.encode() + file for head, file in zip(heads, files)))
-        assert all(sender.reply() == ["OK", "100"] for _ in files)
-
-
-def time_a_write(name, delay):
-    time.sleep(delay)
-    began = time.monotonic()
+def send_a_file(name):
     sender = Client("SENDER", name=name)
     assert sender.request("FILES new 1", f"n 3 open 0+3={checksum(b'hi!')}") == ["RESUME", "1"]
     assert sender.reply() == ["1", "0", "new"]
     assert sender.request(f"WRITE new 1 0 3 {checksum(b'')}", body=b"hi!") == ["OK", "3"]
-    return time.monotonic() - began
+
+
+def time_a_write(name, delay):
+    time.sleep(delay)
+    return seconds_for(send_a_file, name)
 
 
 def usage():
@@ -44,15 +34,12 @@ def usage():
 
 def drop_nearly_all(logs, copies_each):
     """Returns how long the write took."""
-    os.environ["QUOTAS"] = ""
-    server = start_server()
-    try:
+    files = [b"%099d\n" % index for index in range(copies_each)]
+    with Server() as server:
         with ThreadPoolExecutor(50) as pool:
-            list(pool.map(lambda log: fill(log, copies_each), range(logs)))
-        server.kill()
-        server.wait()
-        os.environ["QUOTAS"] = "web:1000:10000000"
-        server = start_server()
+            list(pool.map(lambda log: fill(log, files), range(logs)))
+        server.quotas = "web:1000:10000000"
+        server.restart()
         with ThreadPoolExecutor(2) as pool:
             own, other = pool.map(time_a_write, ["web", "db"], [0, 1])
         print(f"{logs} logs of {copies_each}: {own:.1f} s, and {other:.1f} s for another sender", flush=True)
@@ -60,15 +47,9 @@ def drop_nearly_all(logs, copies_each):
 
         expected = f"BYTES 903 1000 GENERATIONS {logs * copies_each + 1} 10000000"
         assert usage() == expected
-        server.kill()
-        server.wait()
-        server = start_server()
+        server.restart()
         assert usage() == expected
         return own
-    finally:
-        server.kill()
-        server.wait()
-        shutil.rmtree("data")
 
 
 for logs in [10, 5_000]:

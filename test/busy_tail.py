@@ -6,26 +6,10 @@ import re
 import time
 from concurrent.futures import ThreadPoolExecutor
 
-from client import MAX_WRITE, Client, checksum, start_server
-from quotas import send_generation
+from client import MAX_WRITE, Client
+from harness import Server, fill, send_generation
 
-LOST = b"lost\n"
-
-
-def fill(log, files):
-    """Sends closed files, each with an id of its own. One that's LOST is described, but never written."""
-    sender = Client("SENDER")
-    for first in range(0, len(files), 100):
-        batch = list(enumerate(files[first:first + 100], first + 1))
-        lines = [
-            f"a {len(data)} closed id={number}" + (f" 0+{len(data)}={checksum(data)}" if data else "")
-            for number, data in batch
-        ]
-        sender.request(f"FILES {log} {len(lines)}", *lines)
-        assert [sender.reply()[0] for _ in batch] == [str(number) for number, _ in batch]
-        for number, data in batch:
-            if data and data != LOST:
-                sender.request(f"WRITE {log} {number} 0 {len(data)} {checksum(b'')}", body=data)
+LOST = b"lost\n"  # A file of these bytes is described, but never written.
 
 
 def fetch(request):
@@ -69,19 +53,19 @@ LOGS = {
 }
 
 if __name__ == "__main__":
-    server, others = start_server(), []
-    try:
+    with Server():
         with ThreadPoolExecutor(len(LOGS)) as pool:
-            list(pool.map(lambda log: fill(log, LOGS[log][0]), LOGS))
+            list(pool.map(lambda log: fill(log, LOGS[log][0], unsent=LOST), LOGS))
         send_generation(Client("SENDER"), "large", [b"x" * MAX_WRITE] * 128)
-        for other_count in range(3):
-            print(f"beside {other_count} other readers", flush=True)
-            if other_count > 0:
-                others.append(multiprocessing.Process(target=keep_reading))
-                others[-1].start()
-            for log, (_, count) in LOGS.items():
-                compare(log, count)
-    finally:
-        for other in others:
-            other.kill()
-        server.kill()
+        others = []
+        try:
+            for other_count in range(3):
+                print(f"beside {other_count} other readers", flush=True)
+                if other_count > 0:
+                    others.append(multiprocessing.Process(target=keep_reading))
+                    others[-1].start()
+                for log, (_, count) in LOGS.items():
+                    compare(log, count)
+        finally:
+            for other in others:
+                other.kill()

@@ -1,4 +1,4 @@
-"""A plain sender and reader, written from README.md, for the scripts in this folder."""
+"""A plain sender and reader for the tests' scripts, with their tokens built in."""
 import hashlib
 import os
 import socket
@@ -11,14 +11,6 @@ SEAM = 1024
 
 class Refused(Exception):
     """The server replied with ERR."""
-
-
-def start_server():
-    tokens = {"SENDERS": f"web:{TOKENS['web']},db:{TOKENS['db']}", "READERS": f"ann:{TOKENS['ann']}"}
-    command = [os.environ["PROGRAM"], "--listen", f"127.0.0.1:{os.environ['PORT']}"]
-    server = subprocess.Popen(command, env=os.environ | tokens, stdout=subprocess.PIPE)
-    assert server.stdout.readline().startswith(b"listening on")
-    return server
 
 
 def checksum(data):

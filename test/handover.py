@@ -4,7 +4,8 @@ import threading
 import time
 from concurrent.futures import ThreadPoolExecutor
 
-from client import Client, Refused, start_server
+from client import Client, Refused
+from harness import Server
 
 
 class SlowClient(Client):
@@ -58,9 +59,6 @@ def hand_over(log, gives_ids):
     return was_stale
 
 
-server = start_server()
-try:
+with Server():
     retries = sum(hand_over(f"app-{index}", gives_ids=index % 2 == 0) for index in range(100))
     print(f"{retries} of 100 handovers took a second try")
-finally:
-    server.kill()

@@ -2,10 +2,10 @@
 """Sends the largest requests that the protocol allows, from many senders at once."""
 import os
 import random
-import time
 from concurrent.futures import ThreadPoolExecutor
 
-from client import Client, checksum, start_server
+from client import Client, checksum
+from harness import Server, run_check
 
 rng = random.Random(2)
 
@@ -101,8 +101,7 @@ def fill_a_log_with_generations():
     assert Client("READER").read_generations("TAIL web many 1") == Client("READER").read("many")[:-100]
 
 
-server = start_server()
-try:
+with Server():
     for check in [
         copy_a_large_file,
         send_many_logs_at_once,
@@ -111,8 +110,4 @@ try:
         tell_the_longest_lines_apart_by_id,
         fill_a_log_with_generations,
     ]:
-        began = time.monotonic()
-        check()
-        print(f"{check.__name__}: {time.monotonic() - began:.1f} s", flush=True)
-finally:
-    server.kill()
+        run_check(check)

@@ -2,12 +2,12 @@
 """Keeps senders inside their quotas at real sizes, and prints the disk and time that this takes."""
 import os
 import random
-import shutil
 import subprocess
 import time
 from concurrent.futures import ThreadPoolExecutor
 
-from client import MAX_WRITE, SEAM, Client, checksum, start_server
+from client import MAX_WRITE, Client
+from harness import Server, held, run_check, seconds_for, send_generation
 
 rng = random.Random(3)
 MEGABYTES = int(os.environ.get("MEGABYTES", 400))
@@ -20,21 +20,6 @@ def disk_megabytes():
     """This leaves out the store's fixed reserve. A file may vanish while du runs."""
     du = subprocess.run(["du", "-sm", "--exclude=room", "data"], capture_output=True)
     return int(du.stdout.split()[0])
-
-
-def held():
-    return int(Client("READER").request("USAGE web")[1])
-
-
-def send_generation(sender, log, pieces):
-    """Begins a generation, which cuts the one before it, and makes a write of each piece."""
-    assert sender.request(f"FILES {log} 1", f"a 0 open id={rng.getrandbits(64)}") == ["RESUME", "1"]
-    number, offset, seam = sender.reply()[0], 0, b""
-    for piece in pieces:
-        line = f"WRITE {log} {number} {offset} {len(piece)} {checksum(seam)}"
-        offset += len(piece)
-        assert sender.request(line, body=piece) == ["OK", str(offset)]
-        seam = (seam + piece)[-SEAM:]
 
 
 def drop_a_copy_under_a_paused_reader():
@@ -56,7 +41,7 @@ def drop_a_copy_under_a_paused_reader():
     assert reader.read("app") == [("dropped", b"", ["0 67108864"]), ("complete", second, [])]
 
 
-def get_the_disk_space_back():
+def get_the_disk_space_back(server):
     sender = Client("SENDER")
     send_generation(sender, "app", (rng.randbytes(100) for _ in range(LINES)))
     send_generation(sender, "app", (rng.randbytes(MAX_WRITE) for _ in range(MEGABYTES)))
@@ -64,7 +49,7 @@ def get_the_disk_space_back():
     send_generation(sender, "app", [b"x"])
     assert held() == 1
 
-    restart()  # The sweep has to go on by itself.
+    server.restart()  # The sweep has to go on by itself.
     deadline = time.monotonic() + 90
     while disk_megabytes() > MEGABYTES / 4:
         assert time.monotonic() < deadline, f"{disk_megabytes()} of {before} MiB are still in use"
@@ -73,14 +58,14 @@ def get_the_disk_space_back():
 
 
 def drop_from_many_logs():
-    def fill(start):
+    def send_every_fiftieth_log(start):
         sender = Client("SENDER")
         for index in range(start, LOGS, 50):
             send_generation(sender, f"{index:0255}", [b"x"])
             assert sender.request(f"FILES {index:0255} 0") == ["RESUME", "0"]
 
     with ThreadPoolExecutor(50) as pool:
-        list(pool.map(fill, range(50)))
+        list(pool.map(send_every_fiftieth_log, range(50)))
     drop_some_and_then_all(LOGS)
 
 
@@ -95,33 +80,20 @@ def drop_some_and_then_all(count):
     """The quota is full, of `count` copies of one byte."""
     sender = Client("SENDER")
     for label, pieces in [("100 writes that each drop one", [b"x"] * 100), ("one that drops all", [bytes(count)])]:
-        began = time.monotonic()
-        send_generation(sender, "app", pieces)
-        print(f"  {label}: {time.monotonic() - began:.2f} s")
+        seconds = seconds_for(send_generation, sender, "app", pieces)
+        print(f"  {label}: {seconds:.2f} s")
         assert held() == count
 
 
-def restart():
-    global server
-    server.kill()
-    server.wait()
-    server = start_server()
+def server_with_quota(size):
+    return Server(quotas=f"web:{size}:1000000")
 
 
-if __name__ == "__main__":
-    for check, quota in [
-        (drop_a_copy_under_a_paused_reader, 100_000_000),
-        (drop_from_many_logs, LOGS),
-        (drop_from_many_generations, GENERATIONS),
-        (get_the_disk_space_back, MEGABYTES << 20),
-    ]:
-        os.environ["QUOTAS"] = f"web:{quota}:1000000"
-        server = start_server()
-        try:
-            began = time.monotonic()
-            check()
-            print(f"{check.__name__}: {time.monotonic() - began:.1f} s", flush=True)
-        finally:
-            server.kill()
-            server.wait()
-        shutil.rmtree("data")
+with server_with_quota(100_000_000):
+    run_check(drop_a_copy_under_a_paused_reader)
+with server_with_quota(LOGS):
+    run_check(drop_from_many_logs)
+with server_with_quota(GENERATIONS):
+    run_check(drop_from_many_generations)
+with server_with_quota(MEGABYTES << 20) as server:
+    run_check(get_the_disk_space_back, server)

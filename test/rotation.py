@@ -7,7 +7,8 @@ import os
 import random
 import shutil
 
-from client import Client, Refused, start_server
+from client import Client, Refused
+from harness import Server
 
 rng = random.Random(1)
 
@@ -19,17 +20,15 @@ def grow(path, size):
     return data
 
 
-server = start_server()
-try:
+with Server() as server:
     first = grow("app", 3_000_000)
     assert Client("SENDER").sync("app", ["app"]) == [(1, 0, "new")]
 
     server.kill()
-    server.wait()
     first += grow("app", 1_000)
     os.rename("app", "app.1")
     second = grow("app", 50_000)
-    server = start_server()
+    server.start()
     sender = Client("SENDER")
     assert sender.sync("app", ["app.1", "app"]) == [(1, 3_000_000, "renamed"), (2, 0, "new")]
 
@@ -65,13 +64,12 @@ try:
     assert Client("SENDER", gives_ids=True).sync("quiet", paths) == [(1, 0, "new"), (2, 0, "new")]
 
     server.kill()
-    server.wait()
     with open("quiet"):  # No other file gets its inode, in case this disk keeps no birth times.
         for _ in ["tuesday", "wednesday", "thursday", "friday"]:
             friday = grow("quiet", 100)
             os.rename("quiet", "quiet.1")
         saturday = grow("quiet", 100)
-    server = start_server()
+    server.start()
     sender = Client("SENDER", gives_ids=True)
     assert sender.sync("quiet", paths) == [(3, 0, "new"), (4, 0, "new")]
     assert sender.sync("quiet", paths) == [(3, 100, "same"), (4, 100, "same")]
@@ -82,7 +80,5 @@ try:
         ("growing", saturday, []),
     ]
 
-    server.terminate()
-    assert server.wait(20) == 0
-finally:
-    server.kill()
+    server.process.terminate()
+    assert server.process.wait(20) == 0

@@ -1,10 +1,9 @@
 #!/usr/bin/env python3
 """Asks for the last lines of large logs, and of one that grows while they're being counted."""
-import os
-import time
 from concurrent.futures import ThreadPoolExecutor
 
-from client import SEAM, Client, checksum, start_server
+from client import SEAM, Client, checksum
+from harness import Server, run_check, seconds_for
 
 
 def send(log, data):
@@ -28,13 +27,9 @@ def fetch(request):
 
 
 def best_time(request):
-    times = []
-    for _ in range(3):
-        began = time.monotonic()
-        fetch(request)
-        times.append(time.monotonic() - began)
-    print(f"  {request}: {min(times) * 1000:.1f} ms")
-    return min(times)
+    best = min(seconds_for(fetch, request) for _ in range(3))
+    print(f"  {request}: {best * 1000:.1f} ms")
+    return best
 
 
 def tail_a_large_file():
@@ -69,11 +64,6 @@ def write_during_a_long_search():
         assert start == stored - first_size and received == data[start:stored]
 
 
-server = start_server()
-try:
+with Server():
     for check in [tail_a_large_file, tail_a_long_line, write_during_a_long_search]:
-        began = time.monotonic()
-        check()
-        print(f"{check.__name__}: {time.monotonic() - began:.1f} s", flush=True)
-finally:
-    server.kill()
+        run_check(check)
