@@ -24,6 +24,7 @@
     it looks at that log's files, and then send FILES before any more WRITEs to that log.
 
 ## Other rules
+These are besides those in README.md and its two references, PROTOCOL.md and QUOTAS.md.
 - A file's name is never evidence, and files are matched only within their own log.
 - Samples only rule copies out, since two files can agree at every sample. Before the server resumes
   a copy it asks for the checksum of all that it holds, even if there's only one candidate. That
@@ -76,7 +77,7 @@
 - These are their limits with or without ids:
   - *A refill between descriptions* is caught only if it differs in a write's seam, its overlap or a
     sample that it completes. If the copy had no rows yet, the new file's first bytes can go into
-    it. README.md's advice prevents that, unless the refill is as long as the file was described as,
-    and agrees with every sample that the write completes, as it may if they cover only a header.
+    it. PROTOCOL.md's advice prevents that, unless the refill is as long as the file was described
+    as, and agrees with every sample that the write completes, as it may if they cover only a header.
   - *A file that's never described* is marked only by a `GAP n ?` in front of it. There's none if
     the file before it was seen closed, as when files are deleted from the middle of a log.

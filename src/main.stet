@@ -2,7 +2,7 @@
 //
 // Keeps exact copies of growing log files. SENDERS and READERS hold the clients' tokens, as
 // comma-separated name:token pairs, and QUOTAS limits what senders keep. README.md describes that,
-// and the protocol.
+// and PROTOCOL.md the protocol.
 import cli
 import net
 import system

@@ -1,4 +1,4 @@
-// Parses the lines that clients send. README.md describes the protocol.
+// Parses the lines that clients send. PROTOCOL.md describes the protocol.
 import codec
 import ./evidence { Checksum, File, Sample, Stretch }
 import ./rejection { Rejection }
