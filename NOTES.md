@@ -61,8 +61,8 @@ These are besides those in README.md and its two references, PROTOCOL.md and QUO
 - If a generation grows and is then dropped while it's being read, the reader's gap runs to its
   latest length, which is past the one in its heading.
 - A sender may have 10,000 logs, a log 100,000 generations, and a file 2^50 bytes.
-- A connection is closed, with no `ERR`, after 5 minutes of silence, or 30 seconds in the middle of a
-  request, or a minute of not reading a reply. After ASK, a sender may pause for 5 minutes, and a
+- A connection is closed, with no `ERR`, after 5 minutes of silence, or 30 seconds in the middle of
+  a request, or a minute of not reading a reply. After ASK, a sender may pause for 5 minutes, and a
   second more for each 10 MB that it has to read.
 - Rules 1 and 5 go only as far as the evidence. These are their limits where no id rules a copy out:
   - *Loss with no gap.* Growth looks like a new file that begins with all that's known of an open
@@ -78,6 +78,7 @@ These are besides those in README.md and its two references, PROTOCOL.md and QUO
   - *A refill between descriptions* is caught only if it differs in a write's seam, its overlap or a
     sample that it completes. If the copy had no rows yet, the new file's first bytes can go into
     it. PROTOCOL.md's advice prevents that, unless the refill is as long as the file was described
-    as, and agrees with every sample that the write completes, as it may if they cover only a header.
+    as, and agrees with every sample that the write completes, as it may if they cover only a
+    header.
   - *A file that's never described* is marked only by a `GAP n ?` in front of it. There's none if
     the file before it was seen closed, as when files are deleted from the middle of a log.

@@ -29,6 +29,8 @@ It replies `ERR stale` instead, and changes no generation, if another connection
 
 **`WRITE log generation offset size seam`** is followed by `size` bytes, up to 1 MiB, with no newline after them. `seam` is the checksum of the file's 1,024 bytes before `offset`, or as many as there are. Get them in the same read as the data, so the server notices if the file was emptied and refilled. A write may overlap what's stored, and an open file may grow past its described length. The reply, `OK stored`, is the copy's size, and comes once that's on disk.
 
+A write gets `ERR changed` if its seam or its overlap disagrees with the copy, or its bytes disagree with a sample that they complete. After that, even a correct write to that log gets `ERR stale`, until the connection describes the log again. A write gets `ERR full` for its quota only if there's no other error.
+
 If a file is shorter than you described it, send FILES again and don't write. It has been emptied, and while the copy is empty too, no seam can show that. If it has already grown as long again, the sample of its first bytes shows it, so have the first write cover that sample.
 
 ## Readers
