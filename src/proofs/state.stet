@@ -116,12 +116,6 @@ pub fn write_ignores_other_senders(
     }
   }
 
-  prove if stranger != visit.sender and other.differs_only_for(stranger, one) {
-    other.ledger.usage(visit.sender) == one.ledger.usage(visit.sender)
-      and identical(other.log_of(visit), one.log_of(visit))
-      and (one.log_of(visit) is none or identical(other.row(id), one.row(id)))
-  }
-
   reply_to_write(edit one, visit, number, piece, quota)
     == reply_to_write(edit other, visit, number, piece, quota)
 }

@@ -128,8 +128,6 @@ fn State.append_piece(
     if other != id and (old self).is_whole(other) {
       @is_whole(other) and @content.text(other) == (old @content).text(other)
     }
-  } by {
-    content.same_copy_has_same_text(old @content, @content, other)
   }
 
   var generation = earlier
